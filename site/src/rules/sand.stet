@@ -1,0 +1,87 @@
+// All the sand on the map, and the account of what has come and gone. Sand is counted in whole
+// litres, and a litre on a plot is a millimetre deep. Only this file can change a depth.
+import ./grid { Edge, Plot, plot_count }
+
+pub type Litres = Int where it >= 0
+
+pub type Sand {
+  pub readonly depths: List<Litres>,
+  pub readonly airborne: Litres = 0,
+  pub readonly at_start: Litres,
+  pub readonly blown_in: Litres = 0,
+  pub readonly blown_out: Litres = 0,
+  pub readonly hauled_away: Litres = 0,
+}
+  claim @depths.size == plot_count
+  // No litre is ever made or lost.
+  claim @depths.sum() + @airborne == @at_start + @blown_in - @blown_out - @hauled_away
+
+pub fn Sand.new(take depths: List<Litres>) -> Sand {
+  require depths.size == plot_count
+  claim result.depths == depths and result.airborne == 0
+  claim result.blown_in == 0 and result.blown_out == 0 and result.hauled_away == 0
+
+  Sand { at_start: depths.sum(), depths }
+}
+
+pub fn Sand.on_ground(self) -> Litres { @depths.sum() }
+
+pub fn Sand.on_road(self) -> Litres {
+  var total = 0
+  for plot, depth in @depths {
+    if grid.is_road(plot) { total += depth }
+  }
+
+  total
+}
+
+// How deep the sand is along an edge, which is halfway between the depths on its two sides.
+pub fn Sand.level_at(self, edge: Edge) -> Litres {
+  (a, b) = grid.sides(edge)
+  if a == grid.outside { return @depths[b] }
+  if b == grid.outside { return @depths[a] }
+  (@depths[a] + @depths[b]) / 2
+}
+
+// The wind brings sand over the map's rim.
+pub fn Sand.blow_in(edit self, amount: Litres) {
+  @airborne += amount
+  @blown_in += amount
+}
+
+// The wind takes all that it's carrying off the map.
+pub fn Sand.blow_out(edit self) {
+  @blown_out += @airborne
+  @airborne = 0
+}
+
+// Moves sand from the air to a plot, or from the plot to the air if the amount is negative.
+pub fn Sand.settle(edit self, plot: Plot, amount: Int) {
+  require -@depths[plot] <= amount <= @airborne
+
+  @depths[plot] += amount
+  @airborne -= amount
+}
+
+pub fn Sand.shift(edit self, from: Plot, to: Plot, amount: Litres) {
+  require amount <= @depths[from]
+
+  @depths[from] -= amount
+  @depths[to] += amount
+}
+
+// The road crew takes away all the sand on the road, and touches no other.
+pub fn Sand.clear_road(edit self) {
+  claim every plot in 0..plot_count {
+    @depths[plot] == if grid.is_road(plot) { 0 } else { old @depths[plot] }
+  }
+
+  claim identical(self, Sand { ..old self, depths: @depths, hauled_away: @hauled_away })
+
+  for plot in 0..plot_count {
+    if grid.is_road(plot) {
+      @hauled_away += @depths[plot]
+      @depths[plot] = 0
+    }
+  }
+}
