@@ -1,0 +1,68 @@
+import ./grid { place_at, plot_count }
+import ./shapes { box, line }
+
+const gale = Storm { strength: 20, supply: 3 }
+
+fn planted(take land: Land, edges: [Edge]) -> Land {
+  for edge in edges { land.plant(edge) }
+  land
+}
+
+fn blown(take land: Land, storm: Storm, gusts: Int) -> Land {
+  for gust in 0..gusts { land.blow(storm, gust) }
+  land
+}
+
+fn sheet(depth: Int) -> Land { Land(List.filled(plot_count, depth)) }
+
+test "a ridge walks downwind, and grows a steep face in its lee" {
+  ridge = Land(List.filled_by(plot_count, plot => max(2400 - (plot % 44 - 12).abs() * 300, 0)))
+  line = blown(ridge, gale, 120).sand.depths[place_at(0, 10)..place_at(0, 11)].map(it => Int(it))
+  crest = line.find(line.max() else 0) else 0
+  expect 15 <= crest <= 19
+  expect any x in crest..crest + 6 { line[x] - line[x + 1] > 550 }
+}
+
+// What's left in the corner of a square with sides this long, on the windward rim.
+fn kept(side: Int) -> Int {
+  blown(planted(sheet(400), box(0, 8, side, side)), gale, 12).sand.depths[place_at(0, 8)]
+}
+
+test "the wind strips open ground, and smaller cells keep more" {
+  expect kept(1) >= 400 and kept(1) >= kept(2) > kept(3) > kept(5) > kept(0)
+}
+
+test "a loose line piles up a ridge and is buried in it, in a wind that cells outlast" {
+  (fence, square) = (line(20, 5, 20, 15), box(20, 18, 1, 1))
+  var land = planted(sheet(0), fence + square), gust = 0
+  while land.is_loose(fence[5]) {
+    land.blow(Storm { strength: 20, supply: 10 }, gust)
+    gust += 1
+    expect gust < 120
+  }
+
+  expect land.straw.rows[fence[5]] == :buried
+  expect land.sand.level_at(fence[5]) >= 240 and land.sand.depths[place_at(20, 2)] == 0
+  expect land.cells.shelter(place_at(20, 18)) == 100
+}
+
+test "a cell stops sheltering once its border is buried, and planting again mends it" {
+  border = box(0, 8, 1, 1)
+  var land = planted(sheet(0), border), gust = 0
+  while border.all(edge => land.showing(edge) > 0) {
+    expect land.cells.shelter(place_at(0, 8)) == 100
+    land.blow(Storm { strength: 20, supply: 30 }, gust)
+    gust += 1
+    expect gust < 100
+  }
+
+  expect land.cells.shelter(place_at(0, 8)) == 0
+  expect planted(land, border).cells.shelter(place_at(0, 8)) == 100
+}
+
+test "a row blows away when the sand goes from around it" {
+  row = line(0, 8, 0, 9)
+  land = planted(sheet(1000), row)
+  expect land.is_loose(row[0])
+  expect blown(land, gale, 60).straw.rows[row[0]] == :blown_away
+}

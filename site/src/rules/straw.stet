@@ -1,0 +1,50 @@
+// The rows of straw. A row's top stays where it was planted, while the sand rises or falls around
+// it.
+import ./grid { Edge, edge_count }
+import ./sand { Sand }
+
+// How many millimetres of a fresh row show above the sand, and how many are pressed into it.
+pub const fresh_height = 240
+const root_depth = 360
+
+// Straw that has been buried is crushed, and doesn't stand again if the sand moves on.
+pub type Row = bare | planted(top: Int) | buried | blown_away
+
+pub type Straw { pub readonly rows: List<Row> }
+  claim @rows.size == edge_count
+
+pub fn Straw.new() -> Straw { Straw { rows: List.filled(edge_count, Row.bare) } }
+
+// How many millimetres of a row show above the sand. That's 0 if it's buried, or if there's none.
+pub fn Straw.showing(self, sand: Sand, edge: Edge) -> Int {
+  :planted(top) = @rows[edge] else return 0
+  max(top - sand.level_at(edge), 0)
+}
+
+pub fn Straw.is_standing(self, sand: Sand, edge: Edge) -> Bool {
+  claim result == (@rows[edge] is :planted(top) and sand.level_at(edge) < top)
+
+  @showing(sand, edge) > 0
+}
+
+// Whether the crawler would plant here, which it does unless at least half a row is still showing.
+pub fn Straw.needs_row(self, sand: Sand, edge: Edge) -> Bool {
+  @showing(sand, edge) < fresh_height / 2
+}
+
+pub fn Straw.plant(edit self, sand: Sand, edge: Edge) {
+  claim @showing(sand, edge) == fresh_height
+  claim every other in 0..edge_count { other == edge or @rows[other] == old @rows[other] }
+
+  @rows[edge] = :planted(sand.level_at(edge) + fresh_height)
+}
+
+// A row is lost once the sand has covered its top, or gone from around its roots.
+pub fn Straw.weather(edit self, sand: Sand) {
+  for edge in 0..edge_count {
+    if @rows[edge] is not :planted(_) { continue }
+    showing = @showing(sand, edge)
+    if showing == 0 { @rows[edge] = :buried }
+    if showing > fresh_height + root_depth { @rows[edge] = :blown_away }
+  }
+}

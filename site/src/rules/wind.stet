@@ -1,0 +1,136 @@
+// How a gust moves sand. The wind crosses the map in lanes from the west. It lifts sand where it
+// could carry more, as it speeds up over a dune's back, and drops it in the lee. That's all it
+// takes to make a dune walk.
+import ./cells { Cells, Percent }
+import ./grid { Plot, columns, lines, outside, plot_count }
+import ./sand { Litres, Sand }
+
+pub data Storm {
+  // How many litres a lane can carry over bare, flat ground in one gust.
+  strength: Litres,
+  // How many litres each lane brings onto the map in one gust.
+  supply: Litres,
+  // How many metres the wind drifts south while it goes twelve metres east.
+  veer: Int where -6 <= it <= 6 = 0,
+}
+
+// Over sand this many millimetres deep, the wind can carry twice what it can on the flat.
+const doubling_depth = 700
+
+// The calm air behind a crest reaches down by this many millimetres for each metre.
+const lee_slope = 260
+
+// What a plot catches of the sand that blows over it, in percent.
+const road_catch = 8
+const facing_row_catch = 35
+const lengthwise_row_catch = 15
+const best_cell_catch = 5
+
+// What stands on a plot besides a cell. It catches a share of the passing sand, and if it has a
+// drift, the wind can't take that back.
+pub data Snag { share: Percent = 0, has_drift: Bool = false }
+
+// A row that closes nothing. It has a drift once the sand is deeper than when it was planted.
+pub data LooseRow { edge: grid.Edge, has_drift: Bool }
+
+// What the wind is like over one plot. `rounding` differs from gust to gust, so that a catch of
+// less than a litre is neither always lost nor always made up to a whole one.
+pub data Air { carried: Litres, capacity: Litres, rounding: Int where 0 <= it < 100 }
+
+// How many litres the wind lifts from a plot.
+fn lifted(air: Air, depth: Litres, shelter: Percent) -> Litres {
+  claim result <= depth
+  claim if shelter == 100 { result == 0 }
+
+  felt = air.capacity * (100 - shelter) / 100
+  min(max(felt - air.carried, 0) / 2, depth)
+}
+
+// How many litres the wind leaves on a plot. `snag` is the share that's caught there.
+fn dropped(air: Air, shelter: Percent, snag: Percent) -> Litres {
+  claim result <= air.carried
+
+  excess = max(air.carried - air.capacity, 0)
+  caught = (air.carried * (snag + shelter * best_cell_catch / 100) + air.rounding) / 100
+  min((excess + 1) / 2 + caught, air.carried)
+}
+
+// How much deeper a gust leaves a plot, which is negative if the plot loses sand.
+fn gain(air: Air, depth: Litres, shelter: Percent, snag: Snag) -> Int {
+  dropped(air, shelter, snag.share) - if snag.has_drift { 0 } else { lifted(air, depth, shelter) }
+}
+
+// All else being equal, a gust leaves at least as much sand on a plot in a smaller cell as it would
+// in a larger one, and at least as much in any cell as it would in the open.
+pub proof fn smaller_cells_keep_more(air: Air, depth: Litres, snag: Snag, small: Int, large: Int) {
+  require small <= large
+
+  spec in_small = gain(air, depth, cells.protection(small), snag)
+  spec in_large = gain(air, depth, cells.protection(large), snag)
+  claim in_small >= in_large >= gain(air, depth, 0, snag)
+}
+
+// What stands on each plot: the road's rails, and the loose rows around it.
+pub fn snags(loose_rows: [LooseRow]) -> List<Snag> {
+  claim result.size == plot_count
+
+  rails = Snag { share: road_catch, has_drift: true }
+  var snags = List.filled_by(plot_count, plot => if grid.is_road(plot) { rails } else { Snag {} })
+  for row in loose_rows {
+    share = if grid.runs_north_south(row.edge) { facing_row_catch } else { lengthwise_row_catch }
+    (a, b) = grid.sides(row.edge)
+    for place in [a, b] {
+      if place == outside { continue }
+      edit snag = snags[place]
+      snag.share = min(snag.share + share, 100)
+      snag.has_drift = snag.has_drift or row.has_drift
+    }
+  }
+
+  snags
+}
+
+// One gust, which is number `gust` of its storm.
+pub fn blow(edit sand: Sand, storm: Storm, gust: Size, cells: Cells, snags: [Snag]) {
+  require snags.size == plot_count and sand.airborne == 0
+  claim sand.airborne == 0
+  claim sand.at_start == old sand.at_start and sand.hauled_away == old sand.hauled_away
+
+  // The wind takes nothing from a fully sheltered plot.
+  claim every plot in 0..plot_count {
+    if cells.shelter(plot) == 100 { sand.depths[plot] >= old sand.depths[plot] }
+  }
+
+  // A slanting lane may begin or end beyond the map's northern or southern rim.
+  reach = (storm.veer.abs() * columns).ceil_div(12)
+  for lane in -reach..lines + reach {
+    var lee = 0, upwind_depth: Int? = none
+    for x in 0..columns {
+      // A lane steps sideways at other columns in each gust, so that it leaves no stair pattern.
+      plot = grid.place_at(x, lane + (x * storm.veer + gust * 5 % 12).floor_div(12))
+      if plot == outside { continue }
+      if upwind_depth is none { sand.blow_in(storm.supply) }
+
+      depth = sand.depths[plot]
+      rise = depth - (upwind_depth else depth)
+      upwind_depth = depth
+      lee = max(lee - lee_slope, depth)
+      air = Air {
+        carried: sand.airborne,
+        capacity: capacity(storm, depth, rise, lee - depth),
+        rounding: (gust * 37 + plot * 11) % 100,
+      }
+
+      sand.settle(plot, gain(air, depth, cells.shelter(plot), snags[plot]))
+    }
+
+    sand.blow_out()
+  }
+}
+
+// How much the wind can carry over a plot that's `rise` higher than the last, and has `calm_above`
+// millimetres of calm air over it. Speeding up on a rise is what sharpens a heap into a dune.
+fn capacity(storm: Storm, depth: Litres, rise: Int, calm_above: Litres) -> Litres {
+  in_the_open = storm.strength * max(doubling_depth + depth + 2 * rise, 0) / doubling_depth
+  in_the_open * max(lee_slope - calm_above, 0) / lee_slope
+}

@@ -1,0 +1,31 @@
+import ./grid { edge_count }
+
+const breeze = Air { carried: 10, capacity: 110, rounding: 0 }
+
+expect lifted(breeze, 500, 0) == 50
+expect lifted(breeze, 500, 80) == 6
+expect lifted(breeze, 7, 0) == 7
+expect dropped(Air { carried: 100, capacity: 40, rounding: 0 }, 0, 0) == 30
+expect dropped(Air { carried: 100, capacity: 100, rounding: 0 }, 100, 7) == 12
+
+type Veer = Int where -6 <= it <= 6
+
+test "a gust reaches every plot, however it slants" (veer: Veer, gust: u8) {
+  var sand = Sand(List.filled(plot_count, 0))
+  storm = Storm { strength: 0, supply: 1 << 50, veer }
+  blow(
+    edit sand,
+    storm,
+    gust,
+    Cells(List.filled(edge_count, false)),
+    List.filled(plot_count, Snag {}),
+  )
+  expect sand.depths.all(depth => depth > 0)
+}
+
+test "a west wind brings its supply down each of the 22 lines, and takes what isn't caught" {
+  var sand = Sand(List.filled(plot_count, 0))
+  storm = Storm { strength: 20, supply: 5 }
+  blow(edit sand, storm, 0, Cells(List.filled(edge_count, false)), List.filled(plot_count, Snag {}))
+  expect (sand.blown_in, sand.blown_out, sand.on_ground()) == (110, 110, 0)
+}
