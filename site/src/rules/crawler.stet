@@ -1,0 +1,97 @@
+// The machine that plants the straw. It drives from post to post, and steep sand wears its grip
+// away. With too little left it slides downhill, and only firm ground gives the grip back.
+import ./footing
+import ./grid { Heading, Post }
+import ./land { Land }
+
+pub const full_grip = 4
+
+pub type Crawler {
+  pub readonly post: Post,
+  pub readonly rows_left: Int where it >= 0,
+  pub readonly grip: Int where 0 <= it <= full_grip = full_grip,
+  pub readonly is_sliding: Bool = false,
+}
+
+pub fn Crawler.new(post: Post, rows: Int) -> Crawler {
+  require rows >= 0
+
+  Crawler { post, rows_left: rows }
+}
+
+// The next post that way, unless it's out of bounds or there's no straw for the row to it.
+pub fn Crawler.reach(self, land: Land, heading: Heading) -> Post? {
+  next = try @post.step(heading)
+  if @rows_left == 0 and land.needs_row(grid.edge_between(@post, next)) { return none }
+  next
+}
+
+// Drives one post, and returns false if it can't. It can't be steered while it's sliding.
+pub fn Crawler.drive(edit self, edit land: Land, heading: Heading) -> Bool {
+  claim result == (not old @is_sliding and (old self).reach(old land, heading) is not none)
+  claim if result {
+    (old @post).step(heading) == @post and is_fair_move(old self, old land, self, land)
+  }
+
+  claim if not result { identical(self, old self) and identical(land, old land) }
+
+  if @is_sliding { return false }
+  @move_to(edit land, @reach(land, heading) else return false)
+  true
+}
+
+// Slides one post, if it's sliding.
+pub fn Crawler.slide(edit self, edit land: Land) {
+  claim @post == old @post or is_fair_move(old self, old land, self, land)
+
+  // Each post is lower than the last, so every slide ends.
+  claim not @is_sliding or footing.height(land, @post) < footing.height(land, old @post)
+
+  if @is_sliding and @downhill(land) is some(next) {
+    @move_to(edit land, next)
+  } else {
+    @is_sliding = false
+  }
+}
+
+// What's true of every move, whether it's driven or slid.
+spec fn is_fair_move(before: Crawler, land_before: Land, after: Crawler, land: Land) -> Bool {
+  if not before.post.is_beside(after.post) { return false }
+  edge = grid.edge_between(before.post, after.post)
+  is_firm = footing.at(land, after.post) == :firm
+  leaves_a_row = land.straw.is_standing(land.sand, edge)
+  pays_for_it = after.rows_left
+    == before.rows_left - if land_before.needs_row(edge) { 1 } else { 0 }
+  holds_on = if is_firm {
+    not after.is_sliding and after.grip == full_grip
+  } else {
+    after.grip <= before.grip
+  }
+
+  leaves_a_row and pays_for_it and holds_on and identical(land.sand, land_before.sand)
+}
+
+fn Crawler.move_to(edit self, edit land: Land, next: Post) {
+  edge = grid.edge_between(@post, next)
+  if land.needs_row(edge) {
+    land.plant(edge)
+    @rows_left -= 1
+  }
+
+  // The row comes first, so one that closes a cell saves the crawler from a slide.
+  @post = next
+  ground = footing.at(land, next)
+  @is_sliding = ground.cost > @grip
+  @grip = if ground == :firm { full_grip } else { max(@grip - ground.cost, 0) }
+}
+
+// The lowest post that it can reach, if that's lower than this one.
+fn Crawler.downhill(self, land: Land) -> Post? {
+  var lowest = @post
+  for heading in Heading.all {
+    next = @reach(land, heading) else continue
+    if footing.height(land, next) < footing.height(land, lowest) { lowest = next }
+  }
+
+  if lowest == @post { none } else { lowest }
+}

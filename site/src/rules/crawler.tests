@@ -1,0 +1,61 @@
+import ./grid { place_at, plot_count }
+import ./shapes
+
+// Flat ground, which east of the tenth column rises by this many millimetres for each metre.
+fn ramp(slope: Int) -> Land {
+  Land(List.filled_by(plot_count, plot => max(plot % grid.columns - 9, 0) * slope))
+}
+
+// Drives by the first letters of headings, and doesn't let a slide run.
+fn steer(edit crawler: Crawler, edit land: Land, letters: Str) {
+  for letter in letters.bytes {
+    heading = Heading.all.first_where(it => it.name[0] == letter) else panic("no such heading")
+    expect crawler.drive(edit land, heading)
+  }
+}
+
+test "driving round a square closes a cell, and driving round again costs nothing" {
+  var land = ramp(0), crawler = Crawler(Post { x: 3, y: 3 }, 10)
+  steer(edit crawler, edit land, "eswn")
+  expect land.cells.area_at(place_at(3, 3)) == 1 and crawler.rows_left == 6
+  steer(edit crawler, edit land, "senw")
+  expect crawler.rows_left == 6
+}
+
+test "with no straw it keeps to the rows that stand" {
+  var land = ramp(0), crawler = Crawler(Post { x: 3, y: 3 }, 1)
+  steer(edit crawler, edit land, "e")
+  expect not crawler.drive(edit land, :east)
+  expect crawler.drive(edit land, :west)
+}
+
+test "it climbs four posts of a steep face, and from the fifth slides to the foot" {
+  var land = ramp(400), crawler = Crawler(Post { x: 9, y: 5 }, 99)
+  steer(edit crawler, edit land, "eeee")
+  expect crawler.grip == 0 and not crawler.is_sliding
+  steer(edit crawler, edit land, "e")
+  expect crawler.is_sliding and not crawler.drive(edit land, :north)
+  while crawler.is_sliding { crawler.slide(edit land) }
+  expect crawler.post == Post { x: 9, y: 5 } and crawler.grip == 0
+}
+
+test "a slide plants loose rows" {
+  var land = ramp(600), crawler = Crawler(Post { x: 12, y: 5 }, 99)
+  steer(edit crawler, edit land, "sss")
+  while crawler.is_sliding { crawler.slide(edit land) }
+  expect crawler.post == Post { x: 9, y: 8 } and crawler.rows_left == 93
+  expect shapes.line(9, 8, 12, 8).all(edge => land.is_loose(edge))
+}
+
+test "it can climb even a sheer face by closing one small square after another" {
+  var land = ramp(600), crawler = Crawler(Post { x: 8, y: 5 }, 99)
+  steer(edit crawler, edit land, "eswne")
+  for _ in 0..8 { steer(edit crawler, edit land, "eswne") }
+  expect crawler.post == Post { x: 17, y: 5 } and crawler.grip == full_grip
+}
+
+test "a large cell isn't firm" {
+  var land = ramp(400)
+  for edge in shapes.box(12, 4, 3, 3) { land.plant(edge) }
+  expect footing.at(land, Post { x: 12, y: 4 }) == :steep
+}

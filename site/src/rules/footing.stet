@@ -1,0 +1,35 @@
+// What the ground at a post is like to drive on.
+import arrays
+import ./grid { Post }
+import ./land { Land }
+
+// Each kind of ground, and how much of the crawler's grip it takes to drive onto it.
+pub table Footing | cost: Int {
+  firm            | 0
+  gentle          | 0
+  steep           | 1
+  sheer           | 2
+}
+
+// The slopes at which sand becomes steep and sheer, in millimetres for each metre.
+const steep_slope = 300
+const sheer_slope = 540
+
+// Only a corner of a small closed cell is firm, and it's firm on any slope.
+pub fn at(land: Land, post: Post) -> Footing {
+  claim (result == :firm) == post.plots().any(plot => land.cells.is_firm(plot))
+
+  if post.plots().any(plot => land.cells.is_firm(plot)) { return :firm }
+  [north_west, north_east, south_west, south_east] =
+    arrays.map(post.plots(), plot => land.sand.depths[plot])
+  eastward = (north_east + south_east - north_west - south_west) / 2
+  southward = (south_west + south_east - north_west - north_east) / 2
+  slope_squared = eastward * eastward + southward * southward
+  if slope_squared >= sheer_slope * sheer_slope { return :sheer }
+  if slope_squared >= steep_slope * steep_slope { :steep } else { :gentle }
+}
+
+// How deep the sand is at a post, in millimetres.
+pub fn height(land: Land, post: Post) -> Int {
+  post.plots().sum(plot => land.sand.depths[plot]) / 4
+}
