@@ -1,11 +1,12 @@
 // A game in which the player stitches a dune down with straw, before it reaches a road.
 import site
+import ./keys
 import ./stage { Stage }
 
 const config = site.Config { base: "./", wasm: ["site/src/picture/terrain"] }
 
 view Page() {
-  <main class="game">
+  <main class="game dark" on.keydown={keys.press(event)} on.keyup={keys.release(event)}>
     <header><h1>"Stitching Down the Dune"</h1></header>
     <Stage/>
   </main>

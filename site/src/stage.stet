@@ -1,22 +1,38 @@
-// The picture of the dune.
-import browser
+// The picture of the dune, and the loop that moves it.
+import ./driving
 import ./game
+import ./painter
 import ./picture/scene
-import ./picture/terrain
 
-fn paint_ground(canvas: HTMLCanvasElement) {
-  pen = canvas.get_context("2d") else return
-  image = terrain.paint(game.season.land.sand.depths, scene.pixels_per_metre)
-  canvas.width = image.width
-  canvas.height = image.height
-  pen.put_image_data(ImageData(Uint8ClampedArray(image.bytes), image.width, sh: image.height), 0, 0)
-}
+// A hidden tab gets no frames, so a long gap between two counts as this many milliseconds.
+const longest_frame = 100.0
 
 pub view Stage() {
+  live post = game.season.crawler.post
+  (width, height) = (scene.width * painter.sharpness, scene.height * painter.sharpness)
+
+  task animate {
+    var last_frame = await Window.next_frame()
+    loop {
+      painter.paint()
+      now = await Window.next_frame()
+      driving.advance(min(now - last_frame, longest_frame) / 1000.0)
+      last_frame = now
+    }
+  }
+
   <div class="stage">
     <div class="scene">
       <Horizon/>
-      <canvas id="ground" on.mount={paint_ground(element)}></canvas>
+      <canvas id="ground" aria-hidden="true"></canvas>
+      <canvas id="straw" width={width} height={height} aria-hidden="true"></canvas>
+      <canvas
+        id="action"
+        width={width}
+        height={height}
+        role="img"
+        aria-label="The dune. The crawler is {@post.x} m east and {@post.y} m south."
+      ></canvas>
     </div>
   </div>
 }

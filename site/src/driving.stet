@@ -1,0 +1,87 @@
+// Turns what the player asks for into the crawler's moves, one post at a time, and eases the drawn
+// crawler after them.
+import math { pi, tau }
+import ./game
+import ./picture/machine { Pose }
+import ./picture/scene { Point }
+import ./rules/grid { Heading }
+
+// In metres a second.
+const driving_speed = 7.5
+const sliding_speed = 10.0
+
+// A key has to be down for this many seconds before it counts as held, so a tap is one post.
+const hold_delay = 0.2
+
+data Held { heading: Heading, seconds: F64 = 0.0 }
+
+// The moves that have been asked for and not yet made.
+pub var orders: List<Heading> = []
+
+// The latest of these is the one that counts.
+var held: List<Held> = []
+
+pub var pose = Pose { spot: scene.spot_of(game.season.crawler.post) }
+var facing = Heading.east
+
+pub fn press(heading: Heading) {
+  release(heading)
+  @held.push(Held { heading })
+  @orders.push(heading)
+}
+
+pub fn release(heading: Heading) { @held.retain(key => key.heading != heading) }
+
+pub fn stop() {
+  @orders = []
+  @held = []
+}
+
+pub fn advance(seconds: F64) {
+  for edit key in @held { key.seconds += seconds }
+  speed = if game.season.crawler.is_sliding { sliding_speed } else { driving_speed }
+  var distance = speed * seconds
+  loop {
+    gap = scene.spot_of(game.season.crawler.post) - @pose.spot
+    if gap.length() > distance {
+      @pose.spot += gap * (distance / gap.length())
+      break
+    }
+
+    @pose.spot = scene.spot_of(game.season.crawler.post)
+    distance -= gap.length()
+    if not make_next_move() { break }
+  }
+
+  turn(seconds)
+}
+
+// Returns false if there's nothing to do.
+fn make_next_move() -> Bool {
+  if game.season.crawler.is_sliding {
+    // What was asked for before or during a slide makes no sense from its foot.
+    stop()
+    game.slide()
+    return true
+  }
+
+  heading = next_order() else return false
+  @facing = heading
+  if game.drive(heading) { return true }
+  stop()
+  false
+}
+
+fn next_order() -> Heading? {
+  if not @orders.is_empty() { return @orders.remove(0) }
+  key = try @held.last()
+  if key.seconds >= hold_delay { key.heading } else { none }
+}
+
+// The crawler swings round by the shorter way, and slews sideways in a slide.
+fn turn(seconds: F64) {
+  slew = if game.season.crawler.is_sliding { 0.7 } else { 0.0 }
+  wanted = F64(@facing.dy).atan2(F64(@facing.dx)) + slew
+  swing = (wanted - @pose.angle + pi).floor_mod(tau) - pi
+  @pose.angle += swing.clamp(-18.0 * seconds, 18.0 * seconds)
+}

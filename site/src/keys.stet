@@ -1,0 +1,31 @@
+// The keyboard.
+import ./driving
+import ./rules/grid { Heading }
+
+// These are the keys' places, so that WASD is the same shape on every layout.
+table heading_of(code: Str) -> Heading? {
+  "ArrowUp" or "KeyW"    => :north
+  "ArrowRight" or "KeyD" => :east
+  "ArrowDown" or "KeyS"  => :south
+  "ArrowLeft" or "KeyA"  => :west
+  else                   => none
+}
+
+pub fn press(event: KeyEvent) {
+  if event.ctrl or event.alt or event.meta { return }
+  heading = heading_of(event.code) else return
+  event.prevent_default()
+  if not event.repeat { driving.press(heading) }
+}
+
+pub fn release(event: KeyEvent) {
+  if heading_of(event.code) is some(heading) { driving.release(heading) }
+}
+
+// A key that's let go in another window is never reported.
+task stop_on_leaving {
+  loop {
+    await Window.wait_for(["blur"])
+    driving.stop()
+  }
+}

@@ -1,0 +1,37 @@
+import test_tabs { wait }
+import ./pilot { crawler_at, open_game, steer }
+
+with test_tabs
+
+test "a tap moves the crawler one post, by the arrows or by WASD" {
+  tab = open_game()
+  (x, y) = crawler_at(tab)
+  steer(tab, "wwn")
+  expect crawler_at(tab) == (x - 2, y - 1)
+  for key in ["s", "s", "a"] { tab.press(key) }
+  wait(1s)
+  expect crawler_at(tab) == (x - 3, y + 1)
+}
+
+test "a held key drives on until it's let go" {
+  tab = open_game()
+  (x, y) = crawler_at(tab)
+  tab.key_down("up")
+  wait(700ms)
+  tab.key_up("up")
+  (_, stopped_at) = crawler_at(tab)
+  expect y - 6 <= stopped_at <= y - 4
+  wait(1s)
+  expect crawler_at(tab) == (x, stopped_at)
+}
+
+test "the crawler stops at the map's rim, and the browser keeps its own shortcuts" {
+  tab = open_game()
+  (x, _) = crawler_at(tab)
+  tab.key_down("up")
+  wait(3s)
+  tab.key_up("up")
+  tab.press("ctrl+s")
+  wait(500ms)
+  expect crawler_at(tab) == (x, 0)
+}

@@ -1,0 +1,50 @@
+// Keeps the three canvases up to date. The ground and the straw are slow to draw, so each has a
+// canvas of its own, which is only drawn again when what's on it has changed.
+import browser
+import ./driving
+import ./game
+import ./picture/machine
+import ./picture/scene
+import ./picture/stitches
+import ./picture/terrain
+import ./rules/land { Land }
+
+// How many of a canvas's pixels there are across each of the scene's, where lines are drawn.
+pub const sharpness = 1.5
+
+// The land that the two lower canvases show.
+var drawn: Land? = none
+
+pub fn paint() {
+  land = game.season.land
+  if @drawn?.sand.depths != land.sand.depths { paint_ground(land) }
+  if @drawn != land {
+    if clean_pen(document.element("canvas#straw")) is some(pen) { stitches.draw(pen, land) }
+    @drawn = land
+  }
+
+  if clean_pen(document.element("canvas#action")) is some(pen) { draw_action(pen, land) }
+}
+
+fn paint_ground(land: Land) {
+  canvas = document.element("canvas#ground")
+  pen = canvas.get_context("2d") else return
+  image = terrain.paint(land.sand.depths, scene.pixels_per_metre)
+  canvas.width = image.width
+  canvas.height = image.height
+  pen.put_image_data(ImageData(Uint8ClampedArray(image.bytes), image.width, sh: image.height), 0, 0)
+}
+
+fn draw_action(pen: CanvasRenderingContext2D, land: Land) {
+  machine.mark_posts(pen, land, driving.pose.spot)
+  machine.draw(pen, land, game.season.crawler, driving.pose)
+  machine.draw_grip(pen, land, game.season.crawler, driving.pose)
+}
+
+// Wipes a canvas, and gives a pen that draws on it in the scene's pixels.
+fn clean_pen(canvas: HTMLCanvasElement) -> CanvasRenderingContext2D? {
+  pen = try canvas.get_context("2d")
+  pen.set_transform(sharpness, 0, 0, sharpness, 0, 0)
+  pen.clear_rect(0, 0, scene.width, scene.height)
+  pen
+}

@@ -1,0 +1,31 @@
+// Helpers for page tests, which work the page as a player would.
+import test_tabs { BrowserTab, css, open_tab, wait }
+
+// A low frame rate keeps the tests quick.
+pub fn open_game() -> BrowserTab {
+  tab = open_tab("/")
+  tab.set_frame_rate(10)
+  wait(200ms)
+  tab
+}
+
+// Taps an arrow key for each of the letters n, e, s and w, and waits for the crawler to stop.
+pub fn steer(tab: BrowserTab, letters: Str) {
+  for letter in letters.bytes {
+    tab.press(match letter {
+      'n' => "up"
+      'e' => "right"
+      's' => "down"
+      else => "left"
+    })
+  }
+
+  wait(140ms * letters.size + 200ms)
+}
+
+// The post that the picture's label says that the crawler is at.
+pub fn crawler_at(tab: BrowserTab) -> (Int, Int) {
+  [x, y] = tab.name_of(css("#action")).words().list().filter_map(word => word.to_int())
+    else panic("the label has two numbers")
+  (x, y)
+}
