@@ -9,11 +9,11 @@ pub const largest_firm_cell = 4
 // How much of the wind a closed cell keeps off its ground, by the cell's area in square metres.
 pub table protection(area: Int) -> Percent {
   ..=1    => 100
-  2       => 92
-  3..=4   => 80
-  5..=6   => 65
-  7..=9   => 50
-  10..=16 => 30
+  2       => 96
+  3..=4   => 90
+  5..=6   => 75
+  7..=9   => 60
+  10..=16 => 35
   17..=36 => 12
   else    => 4
 }

@@ -15,7 +15,7 @@ test "bare ground has no cells and no shelter" {
 test "a closed square shelters only the ground inside it" {
   cells = Cells(standing_on(box(3, 4, 2, 2)))
   expect cells.count() == 1
-  expect cells.area_at(place_at(4, 5)) == 4 and cells.shelter(place_at(4, 5)) == 80
+  expect cells.area_at(place_at(4, 5)) == 4 and cells.shelter(place_at(4, 5)) == 90
   expect cells.shelter(place_at(5, 5)) == 0 and cells.shelter(place_at(3, 3)) == 0
 }
 

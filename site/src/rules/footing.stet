@@ -12,8 +12,8 @@ pub table Footing | cost: Int {
 }
 
 // The slopes at which sand becomes steep and sheer, in millimetres for each metre.
-const steep_slope = 300
-const sheer_slope = 540
+const steep_slope = 340
+const sheer_slope = 560
 
 // Only a corner of a small closed cell is firm, and it's firm on any slope.
 pub fn at(land: Land, post: Post) -> Footing {

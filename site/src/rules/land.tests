@@ -42,7 +42,7 @@ test "a loose line piles up a ridge and is buried in it, in a wind that cells ou
   }
 
   expect land.straw.rows[fence[5]] == :buried
-  expect land.sand.level_at(fence[5]) >= 240 and land.sand.depths[place_at(20, 2)] == 0
+  expect land.sand.level_at(fence[5]) >= 300 and land.sand.depths[place_at(20, 2)] == 0
   expect land.cells.shelter(place_at(20, 18)) == 100
 }
 

@@ -1,5 +1,6 @@
 // Simple players, which drive the real crawler through whole seasons.
-import ./grid { Post }
+import ./footing
+import ./grid { Heading, Post }
 import ./route
 import ./season { Season }
 import ./site { Site }
@@ -31,4 +32,106 @@ pub fn play(site: Site, work: fn(edit Season)) -> Season {
   }
 
   season
+}
+
+// What it costs to drive to each post, and the post before it on the cheapest way. Rows that stand
+// are nearly free, and steep sand is dear.
+fn survey(season: Season) -> Map<Post, (Int, Post)> {
+  start = season.crawler.post
+  var best = Map.of([start], post => (post, (0, post))), waiting = Deque<Post>()
+  waiting.push_back(start)
+  while waiting.pop_front() is some(here) {
+    for heading in Heading.all {
+      next = here.step(heading) else continue
+      planting = if season.land.needs_row(grid.edge_between(here, next)) { 10 } else { 0 }
+      cost = best[here].0 + 1 + planting + 12 * footing.at(season.land, next).cost
+      if best.get(next) is some((known, _)) and known <= cost { continue }
+      best[next] = (cost, here)
+      waiting.push_back(next)
+    }
+  }
+
+  best
+}
+
+fn follow(edit season: Season, ways: Map<Post, (Int, Post)>, to: Post) -> Bool {
+  to == season.crawler.post
+    or (follow(edit season, ways, ways[to].1) and go_to(edit season, to.x, to.y))
+}
+
+// A square to close, by the corner to begin at and the one across from it.
+data Square { rank: Int, near: Post, far: Post }
+
+fn open_squares(
+  season: Season,
+  ways: Map<Post, (Int, Post)>,
+  side: Int,
+  worth: fn(Season, Int, Int) -> Int,
+) -> List<Square> {
+  var squares = List<Square>()
+  for y in 0..=grid.lines - side by side {
+    for x in 0..=grid.last_post_x - side by side {
+      area = season.land.cells.area_at(grid.place_at(x, y)) else grid.plot_count
+      value = worth(season, x, y)
+      if area <= max(side * side, 4) or value <= 0 { continue }
+      corners = [
+        Post { x, y },
+        Post { x: x + side, y },
+        Post { x, y: y + side },
+        Post { x: x + side, y: y + side },
+      ]
+      near = corners.min_by(corner => ways[corner].0) else continue
+      far = Post { x: 2 * x + side - near.x, y: 2 * y + side - near.y }
+      squares.push(Square { rank: ways[near].0 - 10 * value, near, far })
+    }
+  }
+
+  squares.sorted_by(square => square.rank)
+}
+
+// Closes one of the best few squares, and returns false if it would slide or run out on them all.
+fn close_one(edit season: Season, ways: Map<Post, (Int, Post)>, squares: [Square]) -> Bool {
+  for square in squares[..min(squares.size, 6)] {
+    var trial = copy season
+    if follow(edit trial, ways, square.near)
+        and go_to(edit trial, square.far.x, square.far.y)
+        and go_to(edit trial, square.near.x, square.near.y) {
+      season = trial
+      return true
+    }
+  }
+
+  false
+}
+
+// Spends a calm on closing squares with sides this long, or of one metre where those would slide.
+pub fn stitch(edit season: Season, side: Int, worth: fn(Season, Int, Int) -> Int) {
+  loop {
+    ways = survey(season)
+    if close_one(edit season, ways, open_squares(season, ways, side, worth)) { continue }
+    if not close_one(edit season, ways, open_squares(season, ways, 1, worth)) { return }
+  }
+}
+
+// These say how much a player wants a square at x and y, and 0 rules it out.
+pub fn on_dune_backs(season: Season, x: Int, y: Int) -> Int {
+  here = season.land.sand.depths[grid.nearest_plot(x, y)]
+  ahead = season.land.sand.depths[grid.nearest_plot(x + 2, y)]
+  if ahead > 150 and ahead > here - 100 { 1 + min(ahead, 1500) / 400 } else { 0 }
+}
+
+pub fn on_the_nearest_sand(season: Season, x: Int, y: Int) -> Int {
+  if season.land.sand.depths[grid.nearest_plot(x + 1, y)] > 100 { 1 + x / 4 } else { 0 }
+}
+
+pub fn by_the_road(_season: Season, x: Int, _y: Int) -> Int {
+  if x >= 28 { x } else { 0 }
+}
+
+// Spends a calm on long loose lines across the wind.
+pub fn build_fences(edit season: Season) {
+  for x in reverse 20..37 by 2 {
+    _ = go_to(edit season, x, season.crawler.post.y)
+    _ = go_to(edit season, x, if season.crawler.post.y > 11 { 0 } else { 22 })
+  }
 }

@@ -3,15 +3,17 @@ import ./dunes { Dune }
 import ./grid { Post }
 import ./wind { Storm }
 
+// `crew_limit` is the most litres that the crew can haul off the road after one storm, and `par` is
+// the most that may reach it in a whole season for three stars.
 pub table Site | title: Str      | rows_per_calm: Size | crew_limit: Size | par: Size {
-  crescent     | "The Crescent"  | 130                 | 6000             | 6000
-  sisters      | "Three Sisters" | 140                 | 6000             | 8000
-  wall         | "The Long Wall" | 160                 | 8000             | 12000
+  crescent     | "The Crescent"  | 180                 | 8000             | 4500
+  sisters      | "Three Sisters" | 180                 | 6000             | 6000
+  wall         | "The Long Wall" | 230                 | 8000             | 10_000
 }
 
 pub fn Site.dunes(self) -> List<Dune> {
   match self {
-    :crescent => [Dune { x: 22.0, y: 11.0, height: 3.2, back: 13.0, half_width: 9.0, horns: 7.0 }]
+    :crescent => [Dune { x: 22.0, y: 11.0, height: 3.0, back: 13.0, half_width: 9.0, horns: 10.0 }]
     :sisters => [
       Dune { x: 25.0, y: 5.0, height: 2.0, back: 8.0, half_width: 5.0, horns: 4.0 },
       Dune { x: 21.0, y: 17.0, height: 2.2, back: 8.5, half_width: 5.5, horns: 4.0 },

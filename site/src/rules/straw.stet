@@ -4,8 +4,8 @@ import ./grid { Edge, edge_count }
 import ./sand { Sand }
 
 // How many millimetres of a fresh row show above the sand, and how many are pressed into it.
-pub const fresh_height = 240
-const root_depth = 360
+pub const fresh_height = 300
+const root_depth = 450
 
 // Straw that has been buried is crushed, and doesn't stand again if the sand moves on.
 pub type Row = bare | planted(top: Int) | buried | blown_away

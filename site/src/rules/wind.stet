@@ -18,13 +18,13 @@ pub data Storm {
 const doubling_depth = 700
 
 // The calm air behind a crest reaches down by this many millimetres for each metre.
-const lee_slope = 260
+const lee_slope = 170
 
 // What a plot catches of the sand that blows over it, in percent.
-const road_catch = 8
+const road_catch = 4
 const facing_row_catch = 35
 const lengthwise_row_catch = 15
-const best_cell_catch = 5
+const best_cell_catch = 4
 
 // What stands on a plot besides a cell. It catches a share of the passing sand, and if it has a
 // drift, the wind can't take that back.

@@ -6,7 +6,7 @@ expect lifted(breeze, 500, 0) == 50
 expect lifted(breeze, 500, 80) == 6
 expect lifted(breeze, 7, 0) == 7
 expect dropped(Air { carried: 100, capacity: 40, rounding: 0 }, 0, 0) == 30
-expect dropped(Air { carried: 100, capacity: 100, rounding: 0 }, 100, 7) == 12
+expect dropped(Air { carried: 100, capacity: 100, rounding: 0 }, 100, 7) == 11
 
 type Veer = Int where -6 <= it <= 6
 
