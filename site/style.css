@@ -5,6 +5,8 @@
 :root {
   --night: #2b1d1b;
   --cream: #fbeed8;
+  --dim: #c4ab94;
+  --gold: #f0bd55;
   --font-heading: "Iowan Old Style", "Palatino Linotype", Palatino, Georgia, serif;
   background: var(--night);
 }

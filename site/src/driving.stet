@@ -25,6 +25,7 @@ pub var pose = Pose { spot: scene.spot_of(game.season.crawler.post) }
 var facing = Heading.east
 
 pub fn press(heading: Heading) {
+  if not game.is_calm { return }
   release(heading)
   @held.push(Held { heading })
   @orders.push(heading)
@@ -43,13 +44,15 @@ pub fn advance(seconds: F64) {
   var distance = speed * seconds
   loop {
     gap = scene.spot_of(game.season.crawler.post) - @pose.spot
-    if gap.length() > distance {
+
+    // A longer gap than one post means that the season has gone back, or begun again.
+    if distance < gap.length() <= 1.0 {
       @pose.spot += gap * (distance / gap.length())
       break
     }
 
     @pose.spot = scene.spot_of(game.season.crawler.post)
-    distance -= gap.length()
+    distance = max(distance - gap.length(), 0.0)
     if not make_next_move() { break }
   }
 
@@ -58,6 +61,7 @@ pub fn advance(seconds: F64) {
 
 // Returns false if there's nothing to do.
 fn make_next_move() -> Bool {
+  if not game.is_calm { return false }
   if game.season.crawler.is_sliding {
     // What was asked for before or during a slide makes no sense from its foot.
     stop()

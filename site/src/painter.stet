@@ -3,6 +3,7 @@
 import browser
 import ./driving
 import ./game
+import ./picture/dust
 import ./picture/machine
 import ./picture/scene
 import ./picture/stitches
@@ -14,31 +15,44 @@ pub const sharpness = 1.5
 
 // The land that the two lower canvases show.
 var drawn: Land? = none
+var drawn_detail = 0
 
-pub fn paint() {
+// `seconds` is the page's age.
+pub fn paint(seconds: F64) {
   land = game.season.land
-  if @drawn?.sand.depths != land.sand.depths { paint_ground(land) }
+
+  // Sand that's moving is painted at half the detail, to keep up with it.
+  detail = scene.pixels_per_metre / if game.is_storming { 2 } else { 1 }
+  if @drawn?.sand.depths != land.sand.depths or @drawn_detail != detail {
+    paint_ground(land, detail)
+    @drawn_detail = detail
+  }
+
   if @drawn != land {
     if clean_pen(document.element("canvas#straw")) is some(pen) { stitches.draw(pen, land) }
     @drawn = land
   }
 
-  if clean_pen(document.element("canvas#action")) is some(pen) { draw_action(pen, land) }
+  if clean_pen(document.element("canvas#action")) is some(pen) { draw_action(pen, land, seconds) }
 }
 
-fn paint_ground(land: Land) {
+fn paint_ground(land: Land, detail: Int) {
   canvas = document.element("canvas#ground")
   pen = canvas.get_context("2d") else return
-  image = terrain.paint(land.sand.depths, scene.pixels_per_metre)
+  image = terrain.paint(land.sand.depths, detail)
   canvas.width = image.width
   canvas.height = image.height
   pen.put_image_data(ImageData(Uint8ClampedArray(image.bytes), image.width, sh: image.height), 0, 0)
 }
 
-fn draw_action(pen: CanvasRenderingContext2D, land: Land) {
-  machine.mark_posts(pen, land, driving.pose.spot)
+fn draw_action(pen: CanvasRenderingContext2D, land: Land, seconds: F64) {
+  if game.is_calm { machine.mark_posts(pen, land, driving.pose.spot) }
   machine.draw(pen, land, game.season.crawler, driving.pose)
-  machine.draw_grip(pen, land, game.season.crawler, driving.pose)
+  if game.is_calm {
+    machine.draw_grip(pen, land, game.season.crawler, driving.pose)
+  }
+
+  dust.draw(pen, game.season, seconds)
 }
 
 // Wipes a canvas, and gives a pen that draws on it in the scene's pixels.

@@ -29,3 +29,15 @@ pub fn crawler_at(tab: BrowserTab) -> (Int, Int) {
     else panic("the label has two numbers")
   (x, y)
 }
+
+// What one of the gauges reads.
+pub fn gauge(tab: BrowserTab, id: Str) -> Text { tab.texts(css("#{id} dd")).join("|") }
+
+pub fn advice(tab: BrowserTab) -> Text { tab.texts(css(".advice")).join("|") }
+
+// Calls a storm, even if nothing has been planted, and waits for it to pass.
+pub fn sit_out_storm(tab: BrowserTab) {
+  tab.click("Bring on the storm")
+  if tab.is_visible("Face it") { tab.click("Face it") }
+  wait(8500ms)
+}

@@ -3,6 +3,7 @@ import ./driving
 import ./game
 import ./painter
 import ./picture/scene
+import ./words
 
 // A hidden tab gets no frames, so a long gap between two counts as this many milliseconds.
 const longest_frame = 100.0
@@ -14,14 +15,16 @@ pub view Stage() {
   task animate {
     var last_frame = await Window.next_frame()
     loop {
-      painter.paint()
+      painter.paint(last_frame / 1000.0)
       now = await Window.next_frame()
-      driving.advance(min(now - last_frame, longest_frame) / 1000.0)
+      seconds = min(now - last_frame, longest_frame) / 1000.0
+      game.advance(seconds)
+      driving.advance(seconds)
       last_frame = now
     }
   }
 
-  <div class="stage">
+  <div class="stage" class.storming={game.is_storming}>
     <div class="scene">
       <Horizon/>
       <canvas id="ground" aria-hidden="true"></canvas>
@@ -34,6 +37,7 @@ pub view Stage() {
         aria-label="The dune. The crawler is {@post.x} m east and {@post.y} m south."
       ></canvas>
     </div>
+    if words.headline(game.season) is some(headline) { <h2>{headline}</h2> }
   </div>
 }
 

@@ -77,10 +77,10 @@ pub fn draw(pen: CanvasRenderingContext2D, land: Land, crawler: Crawler, pose: P
 pub fn draw_grip(pen: CanvasRenderingContext2D, land: Land, crawler: Crawler, pose: Pose) {
   if crawler.grip == full_grip { return }
   middle = scene.project(land.sand, pose.spot)
-  (left, top) = (middle.x - 21.0, max(middle.y - 48.0, 2.0))
+  (left, top) = (middle.x - 25.0, max(middle.y - 48.0, 2.0))
   pen.fill_style = "#2b1d1bcc"
   pen.begin_path()
-  pen.round_rect(left, top, 42, 11, 4)
+  pen.round_rect(left, top, 50, 11, 4)
   pen.fill()
   for pip in 0..full_grip {
     pen.fill_style = if pip < crawler.grip { "#7fe0d4" } else { "#7a4a40" }

@@ -127,6 +127,9 @@ pub fn Cells.is_border(self, edge: Edge) -> Bool {
   @labels[a] != @labels[b]
 }
 
+// How many square metres the cells cover.
+pub fn Cells.closed_area(self) -> Int { plot_count + 1 - @areas[@labels[outside]] }
+
 pub fn Cells.count(self) -> Int {
   @areas.count(area => area > 0) - 1  // One label is the open ground's.
 }

@@ -4,7 +4,8 @@ import ./footing
 import ./grid { Heading, Post }
 import ./land { Land }
 
-pub const full_grip = 4
+// This is just enough to add a two-metre square to the side of another, on steep sand.
+pub const full_grip = 5
 
 pub type Crawler {
   pub readonly post: Post,

@@ -29,9 +29,9 @@ test "with no straw it keeps to the rows that stand" {
   expect crawler.drive(edit land, :west)
 }
 
-test "it climbs four posts of a steep face, and from the fifth slides to the foot" {
+test "it climbs five posts of a steep face, and from the sixth slides to the foot" {
   var land = ramp(400), crawler = Crawler(Post { x: 9, y: 5 }, 99)
-  steer(edit crawler, edit land, "eeee")
+  steer(edit crawler, edit land, "eeeee")
   expect crawler.grip == 0 and not crawler.is_sliding
   steer(edit crawler, edit land, "e")
   expect crawler.is_sliding and not crawler.drive(edit land, :north)

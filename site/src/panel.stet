@@ -1,0 +1,80 @@
+// The panel under the picture, with the advice, the figures and the buttons that move a season on.
+import icons { Icon }
+import widgets/dialog
+import ./driving
+import ./game
+import ./gauges
+import ./words
+
+// Asking first also keeps a double click on the last button from skipping a whole calm.
+action call_storm() {
+  skip if running
+
+  driving.stop()
+  detail = "You haven't planted anything since the calm began."
+  if game.has_planted
+      or await dialog.confirm("Face the storm now?", detail: detail, accept: "Face it") {
+    game.begin_storm()
+  }
+}
+
+action redo_calm() {
+  skip if running
+
+  driving.stop()
+  detail = "The rows that you planted in it are pulled up, and you get their straw back."
+  if await dialog.confirm(
+    "Go back to the start of the latest calm?",
+    detail: detail,
+    accept: "Go back",
+  ) {
+    game.redo_calm()
+  }
+}
+
+pub view Panel() {
+  live land = game.season.land
+
+  <section class="panel" aria-label="Controls">
+    <p class="advice" role="status">{words.advice(game.season)}</p>
+    <div class="actions"><Actions/></div>
+    <dl class="gauges">
+      <gauges.Straw/>
+      <gauges.Grip/>
+      <gauges.Shelter land={@land}/>
+      <gauges.Forecast/>
+      <gauges.Road sand={@land.sand}/>
+    </dl>
+    <footer><gauges.Account sand={@land.sand}/></footer>
+  </section>
+}
+
+view Actions() {
+  <button
+    class="ghost"
+    disabled={game.is_storming or (game.is_calm and not game.has_planted)}
+    on.click={redo_calm()}
+  >
+    <Icon name={icons.undo_2}/>"Redo the calm"
+  </button>
+  match game.season.phase {
+    :calm | :storm(_) => {
+      <button
+        class="primary"
+        disabled={game.is_storming}
+        autofocus={game.season.crawler.rows_left == 0}
+        on.click={call_storm()}
+      >
+        <Icon name={icons.wind}/>"Bring on the storm"
+      </button>
+    }
+    :road_open => <button class="primary" autofocus on.click={game.begin_calm()}>
+      "Clear the road"
+    </button>
+    :road_closed | :won => {
+      <button class="primary" autofocus on.click={game.begin_season(game.season.site)}>
+        "Start again"
+      </button>
+    }
+  }
+}

@@ -1,0 +1,71 @@
+// What the page says about a season.
+import ./rules/season { Report, Season }
+import ./rules/wind { Storm }
+
+pub fn litres(amount: Int) -> Text { "{amount.with_commas()} L" }
+
+table force(strength: Int) -> Str {
+  ..=15   => "Breeze"
+  16..=19 => "Strong wind"
+  20..=25 => "Gale"
+  else    => "Black storm"
+}
+
+// A wind that drifts south comes from north of west.
+table quarter(veer: Int) -> Str {
+  0    => "W"
+  1..  => "WNW"
+  else => "WSW"
+}
+
+pub fn forecast(storm: Storm) -> Text { "{force(storm.strength)}, {quarter(storm.veer)}" }
+
+// What the player most needs to know now.
+pub fn advice(season: Season) -> Text {
+  report = season.reports.last() else Report { on_road: 0, cells_before: 0, cells_after: 0 }
+  match season.phase {
+    :calm => driving_advice(season)
+    :storm(_) => "The storm is testing your work."
+    :road_open =>
+      "It left {litres(report.on_road)} on the road, which the crew can clear. {survivors(report)}"
+    :road_closed => "It left {litres(report.on_road)} on the road, and the crew can only clear {litres(season.site.crew_limit)}. {survivors(report)}"
+    :won => "{litres(season.total_on_road())} reached the road in all. Three stars take {litres(season.site.par)} or less, and two take {litres(2 * season.site.par)} or less."
+  }
+}
+
+fn survivors(report: Report) -> Text {
+  if report.cells_before == 0 { return "You had closed no cells." }
+  "You had {report.cells_before.with_noun("cell", "cells")} before it, and have {report.cells_after} now."
+}
+
+fn driving_advice(season: Season) -> Str {
+  crawler = season.crawler
+  if crawler.rows_left == 0 { return "That's all the straw until the storm has passed." }
+  if crawler.grip == 0 {
+    return "No grip left, so steep sand (▲) will slide you downhill. Touch a cell of 4 m² or less to get it back."
+  }
+
+  if not season.reports.is_empty() {
+    return "Mend what the storm broke, and stitch the sand that's still on the move. Driving over sound rows is free."
+  }
+
+  if crawler.rows_left == season.site.rows_per_calm {
+    return "The wind is walking this sand to the road. Drive with the arrow keys, or click or drag, and go round a small square."
+  }
+
+  if season.land.cells.count() == 0 {
+    return "Red rows are loose, and will only be buried. Drive back to your own row to close a square."
+  }
+
+  "Green ground is sheltered. Stitch squares of 2 by 2 or smaller up the sunny slope, each one off the last."
+}
+
+// What's written across the sky after a storm.
+pub fn headline(season: Season) -> Text? {
+  match season.phase {
+    :calm | :storm(_) => none
+    :road_open => "Storm {season.reports.size} has passed"
+    :road_closed => "Storm {season.reports.size} closed the road"
+    :won => "The road stayed open"
+  }
+}
