@@ -4,7 +4,8 @@ import math { pi, tau }
 import ./game
 import ./picture/machine { Pose }
 import ./picture/scene { Point }
-import ./rules/grid { Heading }
+import ./rules/grid { Heading, Post }
+import ./rules/route
 
 // In metres a second.
 const driving_speed = 7.5
@@ -18,6 +19,13 @@ data Held { heading: Heading, seconds: F64 = 0.0 }
 // The moves that have been asked for and not yet made.
 pub var orders: List<Heading> = []
 
+// Where those moves lead.
+pub live destination =
+  route.posts(game.season.crawler.post, @orders).last() else game.season.crawler.post
+
+// This is false once the crawler has been stopped, so that a drag that's still going on is ignored.
+pub var is_following_pointer = false
+
 // The latest of these is the one that counts.
 var held: List<Held> = []
 
@@ -26,6 +34,7 @@ var facing = Heading.east
 
 pub fn press(heading: Heading) {
   if not game.is_calm { return }
+  if @is_following_pointer { stop() }
   release(heading)
   @held.push(Held { heading })
   @orders.push(heading)
@@ -33,7 +42,15 @@ pub fn press(heading: Heading) {
 
 pub fn release(heading: Heading) { @held.retain(key => key.heading != heading) }
 
+pub fn send_to(post: Post) {
+  if not game.is_calm { return }
+  @held = []
+  @orders.extend(route.between(@destination, post))
+  @is_following_pointer = true
+}
+
 pub fn stop() {
+  @is_following_pointer = false
   @orders = []
   @held = []
 }

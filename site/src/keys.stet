@@ -13,6 +13,7 @@ table heading_of(code: Str) -> Heading? {
 
 pub fn press(event: KeyEvent) {
   if event.ctrl or event.alt or event.meta { return }
+  if event.key == "Escape" { driving.stop() }
   heading = heading_of(event.code) else return
   event.prevent_default()
   if not event.repeat { driving.press(heading) }

@@ -8,7 +8,9 @@ import ./picture/machine
 import ./picture/scene
 import ./picture/stitches
 import ./picture/terrain
+import ./pointer
 import ./rules/land { Land }
+import ./rules/route
 
 // How many of a canvas's pixels there are across each of the scene's, where lines are drawn.
 pub const sharpness = 1.5
@@ -46,13 +48,27 @@ fn paint_ground(land: Land, detail: Int) {
 }
 
 fn draw_action(pen: CanvasRenderingContext2D, land: Land, seconds: F64) {
-  if game.is_calm { machine.mark_posts(pen, land, driving.pose.spot) }
+  if game.is_calm { draw_plans(pen, land) }
   machine.draw(pen, land, game.season.crawler, driving.pose)
   if game.is_calm {
     machine.draw_grip(pen, land, game.season.crawler, driving.pose)
   }
 
   dust.draw(pen, game.season, seconds)
+}
+
+// The route that's been ordered, and more faintly the one that a click would add.
+fn draw_plans(pen: CanvasRenderingContext2D, land: Land) {
+  machine.mark_posts(pen, land, driving.pose.spot)
+  machine.draw_route(pen, land, game.season.crawler.post, driving.orders, 0.95)
+  hovered = pointer.hovered else return
+  machine.draw_route(
+    pen,
+    land,
+    driving.destination,
+    route.between(driving.destination, hovered),
+    0.55,
+  )
 }
 
 // Wipes a canvas, and gives a pen that draws on it in the scene's pixels.

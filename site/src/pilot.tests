@@ -41,3 +41,9 @@ pub fn sit_out_storm(tab: BrowserTab) {
   if tab.is_visible("Face it") { tab.click("Face it") }
   wait(8500ms)
 }
+
+// Where a spot on bare ground is, in the pixels of a picture that's 1,280 wide.
+pub fn pixel_of(x: F64, y: F64) -> (F64, F64) {
+  metre = 1280.0 / 44.0
+  (x * metre, (3.2 + 0.72 * y) * metre)
+}

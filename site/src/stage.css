@@ -18,6 +18,7 @@
 }
 
 .scene canvas { position: absolute; inset: 0; width: 100%; height: 100%; }
+#action { touch-action: none; cursor: crosshair; }
 .horizon { position: absolute; top: 0; width: 100%; }
 
 /* A storm's haze lies over the sky as well as the ground. */

@@ -3,6 +3,7 @@ import ./driving
 import ./game
 import ./painter
 import ./picture/scene
+import ./pointer
 import ./words
 
 // A hidden tab gets no frames, so a long gap between two counts as this many milliseconds.
@@ -35,6 +36,11 @@ pub view Stage() {
         height={height}
         role="img"
         aria-label="The dune. The crawler is {@post.x} m east and {@post.y} m south."
+        on.pointerdown={pointer.press(event)}
+        on.pointermove={pointer.move(event)}
+        on.pointerup={pointer.release(event)}
+        on.pointercancel={pointer.release(event)}
+        on.pointerleave={pointer.leave()}
       ></canvas>
     </div>
     if words.headline(game.season) is some(headline) { <h2>{headline}</h2> }

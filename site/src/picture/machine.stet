@@ -3,8 +3,9 @@ import browser
 import math { tau }
 import ../rules/crawler { Crawler, full_grip }
 import ../rules/footing
-import ../rules/grid { Post }
+import ../rules/grid { Heading, Post }
 import ../rules/land { Land }
+import ../rules/route
 import ./blocks { Block }
 import ./scene { Point }
 
@@ -102,7 +103,33 @@ pub fn mark_posts(pen: CanvasRenderingContext2D, land: Land, around: Point) {
   pen.global_alpha = 1
 }
 
-pub fn mark_post(pen: CanvasRenderingContext2D, land: Land, post: Post) {
+pub fn draw_route(
+  pen: CanvasRenderingContext2D,
+  land: Land,
+  from: Post,
+  headings: [Heading],
+  opacity: F64,
+) {
+  posts = route.posts(from, headings)
+  end = scene.project(land.sand, scene.spot_of(posts.last() else return))
+  pen.stroke_style = "rgb(14 84 96 / {opacity})"
+  pen.line_width = 2
+  pen.begin_path()
+  for post in [from] + posts {
+    point = scene.project(land.sand, scene.spot_of(post))
+    pen.line_to(point.x, point.y)
+  }
+
+  pen.set_line_dash([5, 4])
+  pen.stroke()
+  pen.set_line_dash(List<Int>())
+  pen.begin_path()
+  pen.ellipse(end.x, end.y, 8, 8.0 * scene.tilt, 0, 0, tau)
+  pen.stroke()
+  for post in posts { mark_post(pen, land, post) }
+}
+
+fn mark_post(pen: CanvasRenderingContext2D, land: Land, post: Post) {
   point = scene.project(land.sand, scene.spot_of(post))
   match footing.at(land, post) {
     :firm => {}
