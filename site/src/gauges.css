@@ -1,4 +1,4 @@
-.gauge { display: grid; align-content: start; gap: 0.1rem; min-width: 0; }
+.gauge { display: grid; align-content: start; gap: 0.1rem; min-width: 0; margin: 0; }
 
 dt {
   font-size: 0.7rem;

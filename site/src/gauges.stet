@@ -5,8 +5,8 @@ import ./rules/land { Land }
 import ./rules/sand { Sand }
 import ./words { litres }
 
-view Gauge(label: Str, children: view(), ...div) {
-  <div class="gauge" ...><dt>{label}</dt><dd>children()</dd></div>
+view Gauge(label: Str, children: view(), ...dl) {
+  <dl class="gauge" ...><dt>{label}</dt><dd>children()</dd></dl>
 }
 
 view Bar(amount: Int, full: Int) {
@@ -55,6 +55,21 @@ pub view Forecast() {
     <span class="pips">
       for pip in 0..@total { <span class.lit={pip < @passed}></span> }
     </span>
+  </Gauge>
+}
+
+// How far the middle of the sand has moved since the first storm began.
+pub view Walk(sand: Sand) {
+  first = game.diary.frames.first() else return
+  metres = (sand.middle_x() - first.land.sand.middle_x()).round_to(1)
+
+  <Gauge label="Sand has walked" id="walk">
+    <b>
+      "{metres.abs().to_fixed(1)} m "
+      <small>
+        if metres < 0.0 { "west" } else { "east" }
+      </small>
+    </b>
   </Gauge>
 }
 

@@ -3,8 +3,10 @@
 import browser
 import ./driving
 import ./game
+import ./lapse
 import ./picture/dust
 import ./picture/machine
+import ./picture/outline
 import ./picture/scene
 import ./picture/stitches
 import ./picture/terrain
@@ -17,25 +19,35 @@ pub const sharpness = 1.5
 
 // The land that the two lower canvases show.
 var drawn: Land? = none
-var drawn_detail = 0
+
+// When the sand last moved, and whether it was painted roughly then.
+var moved_at = -1.0
+var is_rough = false
 
 // `seconds` is the page's age.
 pub fn paint(seconds: F64) {
-  land = game.season.land
+  land = lapse.land
 
-  // Sand that's moving is painted at half the detail, to keep up with it.
-  detail = scene.pixels_per_metre / if game.is_storming { 2 } else { 1 }
-  if @drawn?.sand.depths != land.sand.depths or @drawn_detail != detail {
-    paint_ground(land, detail)
-    @drawn_detail = detail
-  }
-
+  refresh_ground(land, seconds)
   if @drawn != land {
     if clean_pen(document.element("canvas#straw")) is some(pen) { stitches.draw(pen, land) }
     @drawn = land
   }
 
   if clean_pen(document.element("canvas#action")) is some(pen) { draw_action(pen, land, seconds) }
+}
+
+// While the sand keeps moving it's painted at half the detail, to keep up with it.
+fn refresh_ground(land: Land, seconds: F64) {
+  is_moving = seconds - @moved_at < 0.25
+  if @drawn?.sand.depths != land.sand.depths {
+    @moved_at = seconds
+  } else if is_moving or not @is_rough {
+    return
+  }
+
+  @is_rough = is_moving
+  paint_ground(land, if is_moving { scene.pixels_per_metre / 2 } else { scene.pixels_per_metre })
 }
 
 fn paint_ground(land: Land, detail: Int) {
@@ -49,7 +61,8 @@ fn paint_ground(land: Land, detail: Int) {
 
 fn draw_action(pen: CanvasRenderingContext2D, land: Land, seconds: F64) {
   if game.is_calm { draw_plans(pen, land) }
-  machine.draw(pen, land, game.season.crawler, driving.pose)
+  if game.is_after_storm { outline.draw(pen, game.diary.frames[0].land.sand, land.sand) }
+  if lapse.shows_present { machine.draw(pen, land, game.season.crawler, driving.pose) }
   if game.is_calm {
     machine.draw_grip(pen, land, game.season.crawler, driving.pose)
   }

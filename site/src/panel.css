@@ -12,7 +12,8 @@
 
 .gauges {
   display: grid;
-  grid-template-columns: 1fr 0.7fr 1fr 1.1fr 1.5fr;
+  grid-template-columns: 1.3fr 1fr 1.1fr 1fr 1.3fr;
   gap: 0.6rem 2rem;
-  margin: 0;
 }
+
+.report { grid-template-columns: 1.6fr 1fr 0.8fr 1fr 1.3fr; }

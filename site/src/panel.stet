@@ -4,6 +4,7 @@ import widgets/dialog
 import ./driving
 import ./game
 import ./gauges
+import ./lapse
 import ./words
 
 // Asking first also keeps a double click on the last button from skipping a whole calm.
@@ -33,19 +34,22 @@ action redo_calm() {
 }
 
 pub view Panel() {
-  live land = game.season.land
-
   <section class="panel" aria-label="Controls">
     <p class="advice" role="status">{words.advice(game.season)}</p>
     <div class="actions"><Actions/></div>
-    <dl class="gauges">
-      <gauges.Straw/>
-      <gauges.Grip/>
-      <gauges.Shelter land={@land}/>
-      <gauges.Forecast/>
-      <gauges.Road sand={@land.sand}/>
-    </dl>
-    <footer><gauges.Account sand={@land.sand}/></footer>
+    <div class="gauges" class.report={game.is_after_storm}>
+      if game.is_after_storm {
+        <lapse.Controls/>
+        <gauges.Walk sand={lapse.land.sand}/>
+      } else {
+        <gauges.Straw/>
+        <gauges.Grip/>
+        <gauges.Forecast/>
+      }
+      <gauges.Shelter land={lapse.land}/>
+      <gauges.Road sand={lapse.land.sand}/>
+    </div>
+    <footer><gauges.Account sand={lapse.land.sand}/></footer>
   </section>
 }
 

@@ -35,6 +35,13 @@ pub fn Sand.on_road(self) -> Litres {
   total
 }
 
+// How many metres east of the western rim the sand's centre of mass is.
+pub fn Sand.middle_x(self) -> F64 {
+  var moment = 0.0
+  for plot, depth in @depths { moment += F64(depth) * (F64(plot % grid.columns) + 0.5) }
+  moment / F64(max(@on_ground(), 1))
+}
+
 // How deep the sand is along an edge, which is halfway between the depths on its two sides.
 pub fn Sand.level_at(self, edge: Edge) -> Litres {
   (a, b) = grid.sides(edge)

@@ -24,3 +24,9 @@ test "an edge's level is between its two sides, and on the rim it's the plot's o
   expect sand.level_at(grid.edge_between(Post { x: 2, y: 3 }, Post { x: 2, y: 4 })) == 115
   expect sand.level_at(grid.edge_between(Post { x: 0, y: 3 }, Post { x: 0, y: 4 })) == 100
 }
+
+test "the middle of the sand is nearer to its larger heap" {
+  var depths: List<Litres> = List.filled(plot_count, 0)
+  (depths[place_at(2, 1)], depths[place_at(10, 7)]) = (300, 100)
+  expect Sand(depths).middle_x() == 4.5
+}
