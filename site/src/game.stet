@@ -1,39 +1,48 @@
 // The season that's being played.
+import ./progress
 import ./rules/diary { Diary }
 import ./rules/grid { Heading }
 import ./rules/site { Site }
 
 const gusts_per_second = 15.0
 
-pub var diary = Diary(:crescent)
-
-// The diary as it was when the latest calm began.
-var checkpoint = Diary(:crescent)
+pub var diary = progress.resume()
 
 pub live season = @diary.season
 pub live is_calm = @season.phase == :calm
 pub live is_storming = @season.phase is :storm(_)
 pub live is_after_storm = not @is_calm and not @is_storming
-pub live has_planted = @season.crawler.rows_left < @checkpoint.season.crawler.rows_left
+pub live has_driven = @diary.has_driven_this_calm()
 
 // The part of a gust that's due, but hasn't blown yet.
 var gust_due = 0.0
 
-pub fn drive(heading: Heading) -> Bool { @diary.drive(heading) }
-pub fn slide() { @diary.slide() }
-pub fn begin_storm() { @diary.begin_storm() }
-
-pub fn begin_calm() {
-  if @season.phase != :road_open { return }
-  @diary.begin_calm()
-  @checkpoint = @diary
+pub fn drive(heading: Heading) -> Bool {
+  if not @diary.drive(heading) { return false }
+  progress.save(@diary)
+  true
 }
 
-pub fn redo_calm() { @diary = @checkpoint }
+pub fn slide() { @diary.slide() }
+
+pub fn begin_storm() {
+  @diary.begin_storm()
+  progress.save(@diary)
+}
+
+pub fn begin_calm() {
+  @diary.begin_calm()
+  progress.save(@diary)
+}
+
+pub fn redo_calm() {
+  @diary = @diary.rewound()
+  progress.save(@diary)
+}
 
 pub fn begin_season(site: Site) {
   @diary = Diary(site)
-  @checkpoint = @diary
+  progress.save(@diary)
 }
 
 pub fn advance(seconds: F64) {

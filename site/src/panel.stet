@@ -13,7 +13,7 @@ action call_storm() {
 
   driving.stop()
   detail = "You haven't planted anything since the calm began."
-  if game.has_planted
+  if game.has_driven
       or await dialog.confirm("Face the storm now?", detail: detail, accept: "Face it") {
     game.begin_storm()
   }
@@ -56,7 +56,7 @@ pub view Panel() {
 view Actions() {
   <button
     class="ghost"
-    disabled={game.is_storming or (game.is_calm and not game.has_planted)}
+    disabled={game.is_storming or (game.is_calm and not game.has_driven)}
     on.click={redo_calm()}
   >
     <Icon name={icons.undo_2}/>"Redo the calm"

@@ -1,4 +1,5 @@
-// A season, together with a film of its storms for the time lapse.
+// A season, together with a film of its storms for the time lapse, and a log of what the player
+// did. Nothing in a season is random, so the log is all that has to be saved.
 import ./grid { Heading }
 import ./land { Land }
 import ./season { Season }
@@ -6,12 +7,17 @@ import ./site { Site }
 
 const gusts_per_frame = 3
 
+const storm_mark = '!'
+const calm_mark = '.'
+
 // `untouched` is the same site after the same gusts, with no straw and no road crew.
 pub data Frame { storm_number: Int, land: Land, untouched: Land }
 
 pub type Diary {
   pub readonly season: Season,
   pub readonly frames: List<Frozen<Frame>> = [],
+  // The log has the first letter of each heading that was driven, and the two marks above.
+  pub readonly log: Text = "",
   untouched: Land,
 }
 
@@ -20,13 +26,24 @@ pub fn Diary.new(site: Site) -> Diary {
   Diary { untouched: season.land, season }
 }
 
-pub fn Diary.drive(edit self, heading: Heading) -> Bool { @season.drive(heading) }
+pub fn Diary.drive(edit self, heading: Heading) -> Bool {
+  if not @season.drive(heading) { return false }
+  @log.add(heading.name[..1])
+  true
+}
+
 pub fn Diary.slide(edit self) { @season.slide() }
-pub fn Diary.begin_calm(edit self) { @season.begin_calm() }
+
+pub fn Diary.begin_calm(edit self) {
+  if @season.phase != :road_open { return }
+  @season.begin_calm()
+  @log.push(calm_mark)
+}
 
 pub fn Diary.begin_storm(edit self) {
   if @season.phase != :calm { return }
   @season.begin_storm()
+  @log.push(storm_mark)
   @take_frame(@season.reports.size + 1)
 }
 
@@ -41,3 +58,33 @@ pub fn Diary.blow(edit self) {
 fn Diary.take_frame(edit self, storm_number: Int) {
   @frames.push(Frozen.of(Frame { storm_number, land: @season.land, untouched: @untouched }))
 }
+
+// Does what a log says, with each slide and storm run to its end. Whatever can't be done is
+// skipped.
+pub fn replay(site: Site, log: Str) -> Diary {
+  var diary = Diary(site)
+  for letter in log.bytes {
+    if letter == storm_mark { diary.begin_storm() }
+    if letter == calm_mark { diary.begin_calm() }
+    if Heading.all.first_where(it => it.name[0] == letter) is some(heading) {
+      _ = diary.drive(heading)
+    }
+
+    while diary.season.phase == :calm and diary.season.crawler.is_sliding { diary.slide() }
+    while diary.season.phase is :storm(_) { diary.blow() }
+  }
+
+  diary
+}
+
+// The part of the log from before the latest calm's work.
+fn Diary.earlier_log(self) -> Str {
+  @log[..if @log.find_last(calm_mark) is some(at) { at + 1 } else { 0 }]
+}
+
+pub fn Diary.has_driven_this_calm(self) -> Bool {
+  @log[@earlier_log().size..].bytes.any(letter => letter != storm_mark)
+}
+
+// The diary as it was when the latest calm began.
+pub fn Diary.rewound(self) -> Diary { replay(@season.site, @earlier_log()) }
