@@ -25,8 +25,22 @@
   position: absolute;
   z-index: 2;
   inset: 0 0 auto;
-  padding: 0.9rem 1.5rem;
+  display: flex;
+  align-items: center;
+  gap: 0.5rem;
+  padding: 0.8rem 1.5rem;
   color: var(--night);
 }
 
-.game > header h1 { margin: 0; font-size: 1.7rem; font-weight: 600; }
+.game > header h1 { flex: 1; margin: 0; font-size: 1.7rem; font-weight: 600; }
+
+.game > header button {
+  border-color: #2b1d1b30;
+  background: #fff6e4a0;
+  color: var(--night);
+}
+
+.game > header button:hover { background: #fff6e4; }
+
+.game dialog { background: #35241f; color: var(--cream); }
+.game dialog h2 { font-family: var(--font-heading); font-size: 1.5rem; }

@@ -1,17 +1,44 @@
 // A game in which the player stitches a dune down with straw, before it reaches a road.
+import icons { Icon }
 import site
 import widgets/dialog
+import ./driving
+import ./game
+import ./help { Help }
 import ./keys
 import ./panel { Panel }
+import ./sites { SitePicker }
 import ./stage { Stage }
 
 const config = site.Config { base: "./", wasm: ["site/src/picture/terrain"] }
 
+type Sheet = sites | help
+
 view Page() {
+  var sheet: Sheet? = none
+
+  fn open(chosen: Sheet) {
+    driving.stop()
+    @sheet = chosen
+  }
+
   <main class="game dark" on.keydown={keys.press(event)} on.keyup={keys.release(event)}>
-    <header><h1>"Stitching Down the Dune"</h1></header>
+    <header>
+      <h1>"Stitching Down the Dune"</h1>
+      <button aria-label="Sites" on.click={open(:sites)}>
+        <Icon name={icons.map}/><span class="wide-only">{game.season.site.title}</span>
+      </button>
+      <button aria-label="How to play" on.click={open(:help)}>
+        <Icon name={icons.circle_question_mark}/><span class="wide-only">"How to play"</span>
+      </button>
+    </header>
     <Stage/>
     <Panel/>
+    match @sheet {
+      some(:sites) => <SitePicker on.close={@sheet = none}/>
+      some(:help) => <Help on.close={@sheet = none}/>
+      none => {}
+    }
     <dialog.ConfirmDialog/>
   </main>
 }

@@ -45,6 +45,12 @@ pub fn begin_season(site: Site) {
   progress.save(@diary)
 }
 
+task keep_records {
+  restart on @season.stars()
+
+  progress.record_stars(@season.site, @season.stars())
+}
+
 pub fn advance(seconds: F64) {
   if not @is_storming { return }
   @gust_due += seconds * gusts_per_second

@@ -75,6 +75,11 @@ view Actions() {
     :road_open => <button class="primary" autofocus on.click={game.begin_calm()}>
       "Clear the road"
     </button>
+    :won if game.season.site.next() is some(next) => {
+      <button class="primary" autofocus on.click={game.begin_season(next)}>
+        "On to {next.title}"
+      </button>
+    }
     :road_closed | :won => {
       <button class="primary" autofocus on.click={game.begin_season(game.season.site)}>
         "Start again"

@@ -1,9 +1,11 @@
 // Helpers for page tests, which work the page as a player would.
-import test_tabs { BrowserTab, css, open_tab, wait }
+import test_tabs { BrowserTab, css, open_blank_tab, wait }
 
-// A low frame rate keeps the tests quick.
-pub fn open_game() -> BrowserTab {
-  tab = open_tab("/")
+// Opens The Crescent as a saved log left it. A low frame rate keeps the tests quick.
+pub fn open_game(log: Str = "") -> BrowserTab {
+  tab = open_blank_tab()
+  tab.store(:local, "dune-season", `{"site":"crescent","log":"` + log.replace("\n", "") + `"}`)
+  tab.visit("/")
   tab.set_frame_rate(10)
   wait(200ms)
   tab

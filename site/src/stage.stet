@@ -4,6 +4,7 @@ import ./game
 import ./painter
 import ./picture/scene
 import ./pointer
+import ./sites { Stars }
 import ./words
 
 // A hidden tab gets no frames, so a long gap between two counts as this many milliseconds.
@@ -43,7 +44,11 @@ pub view Stage() {
         on.pointerleave={pointer.leave()}
       ></canvas>
     </div>
-    if words.headline(game.season) is some(headline) { <h2>{headline}</h2> }
+    if words.headline(game.season) is some(headline) {
+      <h2>
+        {headline} if game.season.phase == :won { <Stars count={game.season.stars()}/> }
+      </h2>
+    }
   </div>
 }
 

@@ -11,6 +11,14 @@ pub table Site | title: Str      | rows_per_calm: Size | crew_limit: Size | par:
   wall         | "The Long Wall" | 230                 | 8000             | 10_000
 }
 
+pub table description(site: Site) -> Str {
+  :crescent => "One dune, and room to learn."
+  :sisters  => "Three quick dunes, and the first is nearly at the road."
+  :wall     => "A ridge from rim to rim, where only the smallest squares will last."
+}
+
+pub fn Site.next(self) -> Site? { Site.all.get(Int(self) + 1) }
+
 pub fn Site.dunes(self) -> List<Dune> {
   match self {
     :crescent => [Dune { x: 22.0, y: 11.0, height: 3.0, back: 13.0, half_width: 9.0, horns: 10.0 }]

@@ -1,0 +1,42 @@
+// How to play.
+import widgets/dialog
+import ./rules/cells
+import ./rules/crawler { full_grip }
+
+pub view Help(on.close) {
+  <dialog.Dialog class="help" aria-label="How to play" on.close={on.close()}>
+    <h2>"How to play"</h2>
+    <p>
+      "Keep the road open through every storm. There's no clock, but each calm brings only one load of straw."
+    </p>
+    <h3>"Drive"</h3>
+    <p>
+      "Tap or hold the arrow keys or WASD, click where to go, or drag a route. Escape stops. "
+      "The crawler plants a row on every metre, unless a sound one is there already."
+    </p>
+    <h3>"Close small cells"</h3>
+    <ul class="sizes">
+      for side in 1..=5 {
+        <li>
+          <span style.width="{side * 11}px" style.height="{side * 11}px"></span>
+          <b>"{cells.protection(side * side)}%"</b>
+          <small>"{side} × {side} m"</small>
+        </li>
+      }
+    </ul>
+    <p>
+      "That's how much of the wind a cell keeps off its ground, until one row of its border is buried or blown away. "
+      "Dull rows are half buried, and driving over them renews them. "
+      "Red rows close nothing, and heap up sand until it covers them."
+    </p>
+    <h3>"Keep your grip"</h3>
+    <p>
+      "You have {full_grip} points of grip. A "
+      <span class="steep">"▲"</span>
+      " steep post takes one, and a "
+      <span class="sheer">"▲"</span> " sheer one takes two. Without enough, you slide downhill. "
+      "Only a cell of {cells.largest_firm_cell} m² or less gives it back, so climb by closing one square after another."
+    </p>
+    <footer><button class="primary" on.click={on.close()}>"Got it"</button></footer>
+  </dialog.Dialog>
+}

@@ -1,0 +1,38 @@
+// Choosing a site.
+import widgets/dialog
+import ./game
+import ./progress
+import ./rules/site { Site }
+
+pub view Stars(count: Int) {
+  <span class="stars" role="img" aria-label="{count} of 3 stars">
+    for star in 0..3 { <span class.earned={star < count}>"★"</span> }
+  </span>
+}
+
+pub view SitePicker(on.close) {
+  live is_under_way = not game.diary.log.is_empty() and not game.season.is_over()
+
+  fn choose(chosen: Site) {
+    game.begin_season(chosen)
+    on.close()
+  }
+
+  <dialog.Dialog aria-label="Choose a site" on.close={on.close()}>
+    <h2>"Choose a site"</h2>
+    if @is_under_way { <p>"Starting one gives up the season that you're in."</p> }
+    <ul class="list">
+      for choice in Site.all {
+        <li>
+          <div>
+            <b>{choice.title}</b>
+            <small>"{site.description(choice)} {choice.storms().size} storms."</small>
+          </div>
+          <Stars count={progress.best_stars(choice)}/>
+          <button aria-label="Start {choice.title}" on.click={choose(choice)}>"Start"</button>
+        </li>
+      }
+    </ul>
+    <footer><button autofocus on.click={on.close()}>"Close"</button></footer>
+  </dialog.Dialog>
+}

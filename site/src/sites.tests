@@ -1,0 +1,60 @@
+import test_tabs { BrowserTab, css, in_row, role, wait }
+import ./pilot { advice, gauge, open_game, sit_out_storm, steer }
+import ./rules/diary
+import ./winning
+
+with test_tabs
+
+fn best_stars(tab: BrowserTab, site: Str) -> Text { tab.name_of(in_row(site, css(".stars"))) }
+
+test "a win earns stars, plays the film, leads on to the next site and is remembered" {
+  set_time_limit(120s)
+  reports = diary.replay(:crescent, winning.log + "!").season.reports
+  total = reports[0].on_road + reports[1].on_road + reports[2].on_road + reports[3].on_road
+
+  tab = open_game(log: winning.log)
+  sit_out_storm(tab)
+  expect tab.has_text(css("h2"), "The road stayed open")
+    and tab.is_visible(role(:img, "3 of 3 stars"))
+  expect advice(tab)
+    == "{total.with_commas()} L reached the road in all. Three stars take 4,500 L or less, and two take 9,000 L or less."
+  wait(2s)
+  expect tab.is_visible("Pause")
+
+  tab.click("On to Three Sisters")
+  tab.reload()
+  expect tab.texts(css("#forecast")) == ["Storm 1 of 5 Breeze, W"]
+  tab.click("Sites")
+  expect best_stars(tab, "The Crescent") == "3 of 3 stars"
+  expect best_stars(tab, "Three Sisters") == "0 of 3 stars"
+}
+
+test "a closed road earns nothing, and its last calm or the whole season can be tried again" {
+  tab = open_game(log: "!.!.!")
+  expect tab.is_visible("Storm 3 closed the road") and not tab.is_visible("Clear the road")
+  tab.click("Redo the calm")
+  tab.click("Go back")
+  expect tab.texts(css("#forecast")) == ["Storm 3 of 4 Gale, WNW"]
+  tab.click("Bring on the storm")
+  tab.click("Face it")
+  tab.reload()
+  tab.click("Start again")
+  expect gauge(tab, "straw-left") == "180 rows"
+  tab.click("Sites")
+  expect best_stars(tab, "The Crescent") == "0 of 3 stars"
+}
+
+test "the picker warns before it gives up a season, even in a storm" {
+  warning = "Starting one gives up the season that you're in."
+  tab = open_game()
+  tab.click("Sites")
+  expect not tab.is_visible(warning)
+  tab.click("Close")
+  steer(tab, "w")
+  tab.click("Bring on the storm")
+  tab.click("Sites")
+  expect tab.is_visible(warning)
+  tab.click("Start The Long Wall")
+  wait(1s)
+  expect gauge(tab, "straw-left") == "230 rows" and tab.has_text(css("#account"), "+ 0 blown in")
+}
