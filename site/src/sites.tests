@@ -17,7 +17,7 @@ test "a win earns stars, plays the film, leads on to the next site and is rememb
   expect tab.has_text(css("h2"), "The road stayed open")
     and tab.is_visible(role(:img, "3 of 3 stars"))
   expect advice(tab)
-    == "{total.with_commas()} L reached the road in all. Three stars take 4,500 L or less, and two take 9,000 L or less."
+    == "{total.with_commas()} L reached the road in all. Three stars take 3,500 L or less, and two take 7,000 L or less."
   wait(2s)
   expect tab.is_visible("Pause")
 

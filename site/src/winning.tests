@@ -6,18 +6,15 @@ pub const log = """
   seesswwnnnnnnnnnnwwwwnneesswwwwnneesswwwwsseennsssssswwsseenneesseesswwnnnnwwwwwwnneessnnn
   nwwnneessnneenneeeeeennwwsseesswwnneeeesswwnneeeesswwnnwwnneesseennwwsssssswwsssssssseessw
   wnneeeesswwnneennwwssnnenws!.nnnnwwnnnnnnnneeeeeeeesswwnneeeesswwnnwwwwsssswwsswwsssssssse
-  eeeeeeeeesswwnneeeesswwnnwneswwneswwneswwneswwneswwnnwnwnnnwwnnnnnnwwwneswwneswwwswsenwnes
-  wwsenswwwswsenswsenswsenswsensseeswneeesseeswnennnnnnnnnnneenwsneeeeeeeeeeeenwswneswwnesww
-  seneeeenwseeennwwsseeeennwwsseeeennwwsseesswwnnnneennwwsssssseesswwnnsseesswwnnsseesswwnns
-  seesswwnnsseesswwnnsseesswwnnsseesswwnnsseesswwnnwwnneesswwsseennnnwwnneessnnwwnneessnnwwn
-  neess!.sssswwwwwwwwwwwwwwwwwwwwnneessnnnneeeeenwseesesesseeeeeeenwseenwsnennnnneennwwssnne
-  ennwwssnneennwwssnneennwwssnnnneennwwsswwnneesssswwsseennsswwsseennsswwsseennsswwsseennssw
-  wsseennsswwsseennsswwsseennsssswwsseennwwwwsseennnnwwnneessnnwwnneessnnwwnneessnnwwnneessn
-  nwwnneessnnwwnneessnnnnwwnneessnnwwnneesseeeeeeenwseswnnenwssseswnseswnseswnseswnseswnsesw
-  nseswnseswnseswnseswnseswnseswnseswnseswnseswnseswnseswnseswnseswn!.nnnwwwwwwwwwwwwnnwnwnw
-  wwwnneesswwwwnneesswwwwnneessnnwwnneesseennwwsseeeennwwssnneennwwsseeeennwwsseeeennwwssnne
-  ennwwsseeeesswwnnsseesswwnneeeesswwnnnnwwwwwwnneesswwwwwwsseennwwnneesseennwwsswwwwsseennw
-  wwwsseennnneeeeeeeennwwssnneeeeeeeeeesswwnnwwwwssseswnssswwwwsssssssseeeeenenwsseeeeeeennw
-  wnneessnnwwnneessnnwwnneessnnwwnneessnnwwnneesswwwwnneesswwsseennsswwsseennsswwsseennsswws
-  seenn
+  eeeeeeeeesswwnneeeesswwnnwneswwneswwneswwneswwneswwnnwnwnnnwwnnnnnnwwwneswwwwswsenwneswwse
+  nneeeenwsneenwsneeeeeeeeeeeenwswneseenwswwwwsenwwsssswwwwwwwwwwwwwwswsenswsenswsenswsensse
+  eswneeesseeswneeeeeeeeesseeeeeeeeeennwwsseeeennwwsseesswwnnnneennwwssnneennwwssnneennwwssn
+  neennwwssnneennwwssnneennwwssnneennwwssnneennwwsssssssssssssssssssseesswwnnwwnneesswwsseen
+  nnnnnwwnneessnnwwnneessnnwwnneessnnwwnneessnnwwnneess!.sssssssssswwwwwwwwwwwwwwwwwwwwnnees
+  seeeeeeeeeeeeeeenwseenwsnennnnnnnnnnneennwwnesweennwwsseesswwnnnneennwwsswwnneesswwsseenns
+  swwsseennsswwsseennsswwsseennsswwsseennsswwsseennsswwsseennsswwsseennsssswwsseennwwwwsseen
+  nnnwwnneessnnwwnneessnnwwnneessnnwwnneessnnwwnneessnnwwnneessnnnnwwnneessnnwwnneesseeeeeee
+  nwseswnnenwssseswnseswnseswnseswnseswnseswnseswnseswnseswnseswnseswnseswnseswnseswnseswnse
+  swnseswnseswnseswn!.nnnnnnnnnnnnnnnnnwwwwwwwwwwwwsseenneeeesseesswwnneesssssswwsseennwwwwn
+  neesswwsseennnnwwnneessnnwwnneess
   """

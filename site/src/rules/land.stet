@@ -52,7 +52,7 @@ pub fn Land.blow(edit self, storm: Storm, gust: Size) {
   }
 
   wind.blow(edit @sand, storm, gust, @cells, wind.snags(loose_rows))
-  slump(edit @sand)
+  slump(edit @sand, @cells)
   @straw.weather(@sand)
   @cells = find_cells(@sand, @straw)
 }

@@ -62,7 +62,7 @@ test "a cell stops sheltering once its border is buried, and planting again mend
 
 test "a row blows away when the sand goes from around it" {
   row = line(0, 8, 0, 9)
-  land = planted(sheet(1000), row)
+  land = planted(sheet(1500), row)
   expect land.is_loose(row[0])
-  expect blown(land, gale, 60).straw.rows[row[0]] == :blown_away
+  expect blown(land, gale, 120).straw.rows[row[0]] == :blown_away
 }

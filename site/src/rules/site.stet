@@ -6,9 +6,9 @@ import ./wind { Storm }
 // `crew_limit` is the most litres that the crew can haul off the road after one storm, and `par` is
 // the most that may reach it in a whole season for three stars.
 pub table Site | title: Str      | rows_per_calm: Size | crew_limit: Size | par: Size {
-  crescent     | "The Crescent"  | 180                 | 8000             | 4500
+  crescent     | "The Crescent"  | 180                 | 8000             | 3500
   sisters      | "Three Sisters" | 180                 | 6000             | 6000
-  wall         | "The Long Wall" | 230                 | 8000             | 10_000
+  wall         | "The Long Wall" | 230                 | 8000             | 5000
 }
 
 pub table description(site: Site) -> Str {

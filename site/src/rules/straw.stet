@@ -5,7 +5,7 @@ import ./sand { Sand }
 
 // How many millimetres of a fresh row show above the sand, and how many are pressed into it.
 pub const fresh_height = 300
-const root_depth = 450
+const root_depth = 700
 
 // Straw that has been buried is crushed, and doesn't stand again if the sand moves on.
 pub type Row = bare | planted(top: Int) | buried | blown_away
