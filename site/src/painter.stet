@@ -5,12 +5,14 @@ import ./driving
 import ./game
 import ./lapse
 import ./picture/dust
+import ./picture/life
 import ./picture/machine
 import ./picture/outline
 import ./picture/scene
 import ./picture/stitches
 import ./picture/terrain
 import ./pointer
+import ./rules/grid { Plot }
 import ./rules/land { Land }
 import ./rules/route
 
@@ -24,16 +26,16 @@ var drawn: Land? = none
 var moved_at = -1.0
 var is_rough = false
 
+// The plots of the cell that was closed last, and when that was.
+var just_closed: List<Plot> = []
+var closed_at = -1.0
+
 // `seconds` is the page's age.
 pub fn paint(seconds: F64) {
   land = lapse.land
 
   refresh_ground(land, seconds)
-  if @drawn != land {
-    if clean_pen(document.element("canvas#straw")) is some(pen) { stitches.draw(pen, land) }
-    @drawn = land
-  }
-
+  if @drawn != land { refresh_straw(land, seconds) }
   if clean_pen(document.element("canvas#action")) is some(pen) { draw_action(pen, land, seconds) }
 }
 
@@ -59,9 +61,34 @@ fn paint_ground(land: Land, detail: Int) {
   pen.put_image_data(ImageData(Uint8ClampedArray(image.bytes), image.width, sh: image.height), 0, 0)
 }
 
+fn refresh_straw(land: Land, seconds: F64) {
+  if clean_pen(document.element("canvas#straw")) is some(pen) {
+    stitches.draw(pen, land)
+    life.draw_shrubs(pen, land)
+  }
+
+  if game.is_calm and @drawn is some(before) and before.sand == land.sand {
+    closed = land.cells.improved_since(before.cells)
+    if not closed.is_empty() { (@just_closed, @closed_at) = (closed, seconds) }
+  }
+
+  @drawn = land
+}
+
 fn draw_action(pen: CanvasRenderingContext2D, land: Land, seconds: F64) {
-  if game.is_calm { draw_plans(pen, land) }
+  glow = 0.8 - 2.0 * (seconds - @closed_at)
+  if glow > 0.0 { stitches.flash(pen, land, @just_closed, glow) }
+  if game.is_calm {
+    draw_plans(pen, land)
+    life.draw_lorries(pen, land.sand, seconds)
+  }
+
+  life.draw_poplars(pen, land.sand, seconds, game.is_storming)
   if game.is_after_storm { outline.draw(pen, game.diary.frames[0].land.sand, land.sand) }
+  if game.season.crawler.is_sliding {
+    dust.draw_spray(pen, scene.project(land.sand, driving.pose.spot), seconds)
+  }
+
   if lapse.shows_present { machine.draw(pen, land, game.season.crawler, driving.pose) }
   if game.is_calm {
     machine.draw_grip(pen, land, game.season.crawler, driving.pose)

@@ -29,7 +29,7 @@ test "clicking a far corner and then the first one closes a square, which is dra
   click_on(tab, 6.0, 11.0)
   wait(1s)
   expect gauge(tab, "shelter") == "4 m² in 1 cell" and gauge(tab, "straw-left") == "168 rows"
-  expect opacity_at(tab, "#straw", 5.0, 10.0) > 60 and opacity_at(tab, "#straw", 7.0, 10.0) == 0
+  expect opacity_at(tab, "#straw", 5.0, 10.0) > 50 and opacity_at(tab, "#straw", 7.0, 10.0) == 0
 }
 
 test "a wobbly drag draws a clean route, and the pointer does nothing once it's up" {

@@ -20,6 +20,19 @@ pub fn draw(pen: CanvasRenderingContext2D, season: Season, seconds: F64) {
   draw_streaks(pen, count, seconds * (400.0 + 25.0 * F64(storm.strength)), slant, 0.4)
 }
 
+// The sand that a sliding crawler throws up.
+pub fn draw_spray(pen: CanvasRenderingContext2D, middle: Point, seconds: F64) {
+  for puff in 0..14 {
+    age = (3.0 * seconds + speckle(F64(puff), 4.0)).floor_mod(1.0)
+    angle = F64(puff) * 2.4
+    at = middle + Point { x: angle.cos(), y: angle.sin() * scene.tilt } * (12.0 + 24.0 * age)
+    pen.fill_style = "rgb(255 232 190 / {0.7 * (1.0 - age)})"
+    pen.begin_path()
+    pen.arc(at.x, at.y - 8.0 * age, 4.0 + 6.0 * age, 0, 2.0 * pi)
+    pen.fill()
+  }
+}
+
 // Each streak has its own line and speed, and comes round again when it has crossed the picture.
 fn draw_streaks(pen: CanvasRenderingContext2D, count: Int, travel: F64, slant: F64, opacity: F64) {
   pen.begin_path()

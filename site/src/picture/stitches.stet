@@ -56,20 +56,31 @@ fn look_of(land: Land, edge: Edge) -> Look? {
   if land.needs_row(edge) { :worn } else { :border }
 }
 
+// Lights up plots that have just been sheltered.
+pub fn flash(pen: CanvasRenderingContext2D, land: Land, plots: [grid.Plot], opacity: F64) {
+  posts = Posts(land)
+  pen.fill_style = "rgb(240 255 220 / {opacity})"
+  for plot in plots { fill_plot(pen, posts, plot) }
+}
+
+fn fill_plot(pen: CanvasRenderingContext2D, posts: Posts, plot: grid.Plot) {
+  (x, y) = (plot % columns, plot / columns)
+  pen.begin_path()
+  for corner in [posts.at(x, y), posts.at(x + 1, y), posts.at(x + 1, y + 1), posts.at(x, y + 1)] {
+    pen.line_to(corner.x, corner.y)
+  }
+
+  pen.fill()
+}
+
 // The better a plot is sheltered, the greener it is.
 fn tint_cells(pen: CanvasRenderingContext2D, land: Land, posts: Posts) {
   pen.fill_style = "#4f8f63"
   for plot in 0..grid.plot_count {
     shelter = land.cells.shelter(plot)
     if shelter == 0 { continue }
-    (x, y) = (plot % columns, plot / columns)
-    pen.global_alpha = 0.06 + 0.36 * F64(shelter) / 100.0
-    pen.begin_path()
-    for corner in [posts.at(x, y), posts.at(x + 1, y), posts.at(x + 1, y + 1), posts.at(x, y + 1)] {
-      pen.line_to(corner.x, corner.y)
-    }
-
-    pen.fill()
+    pen.global_alpha = 0.05 + 0.23 * F64(shelter) / 100.0
+    fill_plot(pen, posts, plot)
   }
 
   pen.global_alpha = 1

@@ -133,3 +133,13 @@ pub fn Cells.closed_area(self) -> Int { plot_count + 1 - @areas[@labels[outside]
 pub fn Cells.count(self) -> Int {
   @areas.count(area => area > 0) - 1  // One label is the open ground's.
 }
+
+// The plots that are better sheltered than they were.
+pub fn Cells.improved_since(self, earlier: Cells) -> List<Plot> {
+  var plots = List<Plot>()
+  for plot in 0..plot_count {
+    if @shelter(plot) > earlier.shelter(plot) { plots.push(plot) }
+  }
+
+  plots
+}

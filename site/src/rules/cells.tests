@@ -33,7 +33,8 @@ test "the map's rim is no border, though a row along it is" {
 test "dividing a large cell makes firm ones" {
   whole = Cells(standing_on(box(3, 4, 3, 2)))
   divided = Cells(standing_on(box(3, 4, 3, 2) + line(4, 4, 4, 6)))
-  expect not whole.is_firm(place_at(3, 4))
+  expect not whole.is_firm(place_at(3, 4)) and whole.closed_area() == 6
+  expect divided.improved_since(whole).size == 6 and whole.improved_since(divided).is_empty()
   expect divided.area_at(place_at(3, 4)) == 2 and divided.area_at(place_at(5, 5)) == 4
   expect divided.is_firm(place_at(3, 4)) and divided.is_firm(place_at(5, 5))
 }

@@ -7,7 +7,13 @@ import ./slump { slump }
 import ./straw { Straw }
 import ./wind { Storm }
 
-pub type Land { pub readonly sand: Sand, pub readonly straw: Straw, pub readonly cells: Cells }
+pub type Land {
+  pub readonly sand: Sand,
+  pub readonly straw: Straw,
+  pub readonly cells: Cells,
+  // For how many gusts on end each plot has been firm, which is how far its shrub has grown.
+  pub readonly growth: List<Int> = List.filled(grid.plot_count, 0),
+}
   // Between gusts no sand is in the air, so the account covers just what lies on the ground.
   claim @sand.airborne == 0
   // Every stretch of a cell's border has a row of straw that isn't buried.
@@ -55,6 +61,9 @@ pub fn Land.blow(edit self, storm: Storm, gust: Size) {
   slump(edit @sand, @cells)
   @straw.weather(@sand)
   @cells = find_cells(@sand, @straw)
+  for plot in 0..grid.plot_count {
+    @growth[plot] = if @cells.is_firm(plot) { @growth[plot] + 1 } else { 0 }
+  }
 }
 
 pub fn Land.clear_road(edit self) {

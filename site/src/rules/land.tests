@@ -51,12 +51,13 @@ test "a cell stops sheltering once its border is buried, and planting again mend
   var land = planted(sheet(0), border), gust = 0
   while border.all(edge => land.showing(edge) > 0) {
     expect land.cells.shelter(place_at(0, 8)) == 100
+    expect land.growth[place_at(0, 8)] == gust and land.growth[place_at(1, 8)] == 0
     land.blow(Storm { strength: 20, supply: 30 }, gust)
     gust += 1
     expect gust < 100
   }
 
-  expect land.cells.shelter(place_at(0, 8)) == 0
+  expect land.cells.shelter(place_at(0, 8)) == 0 and land.growth[place_at(0, 8)] == 0
   expect planted(land, border).cells.shelter(place_at(0, 8)) == 100
 }
 
