@@ -14,8 +14,8 @@
 .game {
   position: relative;
   display: grid;
-  grid-template: minmax(15rem, 1fr) auto / minmax(0, 1fr);
-  height: 100dvh;
+  grid-template: minmax(19rem, 1fr) auto / minmax(0, 1fr);
+  min-height: 100dvh;
   background: var(--night);
   color: var(--cream);
 }
@@ -30,13 +30,15 @@
   gap: 0.5rem;
   padding: 0.8rem 1.5rem;
   color: var(--night);
+  pointer-events: none;
 }
 
 .game > header h1 { flex: 1; margin: 0; font-size: 1.7rem; font-weight: 600; }
 
 .game > header button {
   border-color: #2b1d1b30;
-  background: #fff6e4a0;
+  background: #fff6e4c0;
+  pointer-events: auto;
   color: var(--night);
 }
 
@@ -44,3 +46,11 @@
 
 .game dialog { background: #35241f; color: var(--cream); }
 .game dialog h2 { font-family: var(--font-heading); font-size: 1.5rem; }
+
+.game :is(dialog, .lapse) button:not(.primary) { background: #523a30; }
+.game :is(dialog, .lapse) button:not(.primary):hover { background: #66493c; }
+
+@media (max-width: 640px) {
+  .game > header { gap: 0.3rem; padding: 0.5rem 0.6rem 0.5rem 1rem; }
+  .game > header h1 { font-size: 1.1rem; }
+}

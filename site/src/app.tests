@@ -1,12 +1,41 @@
-import test_tabs { css, open_tab }
+import test_tabs { css, open_blank_tab, wait }
+import ./pilot { crawler_at, open_game }
 
 with test_tabs
 
 test "the ground shows a sunlit dune, its shadow and a dark road, under a clear sky" {
-  tab = open_tab("/")
+  tab = open_game()
   ground = css("#ground")
   (back, lee) = (tab.color_at(ground, 520.0, 290.0), tab.color_at(ground, 710.0, 290.0))
   expect back.r > 230 and lee.r < back.r - 50
   expect tab.color_at(ground, 1130.0, 300.0).r < 100
   expect tab.color_at(ground, 600.0, 20.0).a == 0
+}
+
+test "a phone fits the page, follows the crawler, and drives it by the pad" {
+  tab = open_blank_tab()
+  tab.add_touch_screen()
+  tab.resize(390, 800)
+  tab.visit("/")
+  tab.set_frame_rate(10)
+  (x, y) = crawler_at(tab)
+  before = tab.bounding_box(css("#action"))
+  for _ in 0..3 { tab.tap("Drive east") }
+  wait(2s)
+  expect crawler_at(tab) == (x + 3, y)
+  expect tab.bounding_box(css("#action")).x < before.x - 30.0
+  expect not tab.overflows_horizontally(css("html"))
+    and not tab.overflows_horizontally(css(".panel"))
+}
+
+test "in a low window, where the picture is flattened, a click still finds its post" {
+  tab = open_game()
+  tab.resize(1440, 680)
+  box = tab.bounding_box(css("#action"))
+  expect box.width == 1440.0 and box.height < 560.0
+  tab.point_at(css("#action"), box.width * 5.0 / 44.0, box.height * (3.2 + 0.72 * 20.0) / 20.0)
+  tab.pointer_down()
+  tab.pointer_up()
+  wait(3s)
+  expect crawler_at(tab) == (5, 20)
 }

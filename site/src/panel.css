@@ -17,3 +17,17 @@
 }
 
 .report { grid-template-columns: 1.6fr 1fr 0.8fr 1fr 1.3fr; }
+
+@media (max-width: 1000px) {
+  .advice { min-height: 2.5em; font-size: 0.9rem; }
+  .gauges { column-gap: 1rem; }
+  .report { grid-template-columns: repeat(3, 1fr); }
+}
+
+@media (max-width: 640px) {
+  .panel { grid-template-columns: minmax(0, 1fr); padding-inline: 1rem; }
+  .advice { min-height: 3.75em; }
+  .actions { order: 1; justify-content: space-between; }
+  .gauges { grid-template-columns: 0.8fr 0.6fr 1.4fr; }
+  .report { grid-template-columns: 1fr 1.3fr; }
+}

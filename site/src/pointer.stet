@@ -9,6 +9,7 @@ pub var hovered: Post? = none
 
 // Which pointer is drawing a route, so that a second finger can't.
 var drawing: Int? = none
+pub live is_down = @drawing is not none
 
 pub fn press(event: PointerEvent) {
   if event.button != 0 or @drawing is not none { return }
@@ -35,5 +36,5 @@ pub fn release(event: PointerEvent) {
 pub fn leave() { @hovered = none }
 
 fn point_of(event: PointerEvent) -> Point {
-  Point { x: event.x, y: event.y } * (scene.width / event.width)
+  Point { x: event.x * scene.width / event.width, y: event.y * scene.height / event.height }
 }

@@ -2,3 +2,4 @@
 .stars span { opacity: 0.25; }
 .stars .earned { opacity: 1; color: #e08f12; }
 footer { display: flex; justify-content: end; margin-top: 1rem; }
+li small { white-space: normal; }

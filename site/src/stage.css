@@ -7,19 +7,29 @@
     linear-gradient(#a5c3cf, #ead9bd 16%, #f5cfa0 32%);
 }
 
-/* The scene is as large as fits, though a little of its sky may be cut off. */
+/* The scene fills the stage's width. In a low window it's flattened, up to a point. */
 .scene {
-  --width: min(100cqw, 228cqh);
+  --width: min(100cqw, 290cqh);
   position: absolute;
   bottom: 0;
   left: calc(50cqw - var(--width) / 2);
   width: var(--width);
-  aspect-ratio: 1320 / 600;
+  height: min(var(--width) / 2.2, 97cqh);
+}
+
+/* On a narrow screen, a calm is seen from close up, around the crawler. */
+@container (max-width: 800px) and (max-aspect-ratio: 3 / 2) {
+  .scene { transition: left 0.6s, width 0.6s, height 0.6s; }
+
+  .close {
+    --width: max(100cqw, 205cqh);
+    left: clamp(100cqw - var(--width), 50cqw - var(--focus) * var(--width), 0px);
+  }
 }
 
 .scene canvas { position: absolute; inset: 0; width: 100%; height: 100%; }
 #action { touch-action: none; cursor: crosshair; }
-.horizon { position: absolute; top: 0; width: 100%; }
+.horizon { position: absolute; top: 0; width: 100%; height: 16.7%; }
 
 /* A storm's haze lies over the sky as well as the ground. */
 .stage::after {
@@ -36,7 +46,7 @@
 
 h2 {
   position: absolute;
-  inset: 3.2rem 0 auto;
+  inset: 3.6rem 0 auto;
   margin: 0;
   font-size: clamp(1.4rem, 3vw, 2.4rem);
   font-family: var(--font-heading);
@@ -47,3 +57,34 @@ h2 {
   text-shadow: 0 0 0.6em #fff0cc;
   pointer-events: none;
 }
+
+@container (min-aspect-ratio: 2.05) and (min-width: 1100px) {
+  h2 { top: 0.7rem; font-size: 1.7rem; }
+}
+
+.pad { display: none; }
+
+@media (pointer: coarse) {
+  .pad {
+    position: absolute;
+    right: 0.4rem;
+    bottom: 0.4rem;
+    display: grid;
+    grid-template: ". north ." 2.8rem "west . east" 2.8rem ". south ." 2.8rem / 2.8rem 2.8rem 2.8rem;
+    pointer-events: none;
+  }
+}
+
+.pad button {
+  padding: 0;
+  border-radius: 50%;
+  background: #2b1d1b90;
+  touch-action: none;
+  user-select: none;
+  pointer-events: auto;
+}
+
+.pad-north { grid-area: north; }
+.pad-east { grid-area: east; rotate: 90deg; }
+.pad-south { grid-area: south; rotate: 180deg; }
+.pad-west { grid-area: west; rotate: 270deg; }

@@ -1,9 +1,11 @@
 // The picture of the dune, and the loop that moves it.
+import icons { Icon }
 import ./driving
 import ./game
 import ./painter
 import ./picture/scene
 import ./pointer
+import ./rules/grid { Heading, columns }
 import ./sites { Stars }
 import ./words
 
@@ -13,6 +15,15 @@ const longest_frame = 100.0
 pub view Stage() {
   live post = game.season.crawler.post
   (width, height) = (scene.width * painter.sharpness, scene.height * painter.sharpness)
+
+  // On a narrow screen the view follows the crawler, but it holds still under a finger.
+  var followed_x = game.season.crawler.post.x
+  task follow_crawler {
+    run while not pointer.is_down
+    restart on @post
+
+    @followed_x = @post.x
+  }
 
   task animate {
     var last_frame = await Window.next_frame()
@@ -27,7 +38,7 @@ pub view Stage() {
   }
 
   <div class="stage" class.storming={game.is_storming}>
-    <div class="scene">
+    <div class="scene" class.close={game.is_calm} style.--focus={F64(@followed_x) / F64(columns)}>
       <Horizon/>
       <canvas id="ground" aria-hidden="true"></canvas>
       <canvas id="straw" width={width} height={height} aria-hidden="true"></canvas>
@@ -44,6 +55,7 @@ pub view Stage() {
         on.pointerleave={pointer.leave()}
       ></canvas>
     </div>
+    if game.is_calm { <Pad/> }
     if words.headline(game.season) is some(headline) {
       <h2>
         {headline} if game.season.phase == :won { <Stars count={game.season.stars()}/> }
@@ -52,9 +64,28 @@ pub view Stage() {
   </div>
 }
 
+// Arrow keys for a touch screen.
+view Pad() {
+  <div class="pad">
+    for heading in Heading.all {
+      <button
+        class="pad-{heading.name}"
+        aria-label="Drive {heading.name}"
+        on.pointerdown={driving.press(heading)}
+        on.pointerup={driving.release(heading)}
+        on.pointerleave={driving.release(heading)}
+        on.pointercancel={driving.release(heading)}
+        on.contextmenu.prevent={}
+      >
+        <Icon name={icons.chevron_up}/>
+      </button>
+    }
+  </div>
+}
+
 // The sand sea that the dunes come from, far to the north.
 view Horizon() {
-  <svg class="horizon" viewBox="0 0 1320 100" aria-hidden="true">
+  <svg class="horizon" viewBox="0 0 1320 100" preserveAspectRatio="none" aria-hidden="true">
     <path
       fill="#d9a583"
       d="M0 100V62Q70 58 150 36Q185 62 250 66Q360 60 440 44Q480 66 560 70Q690 64 770 34Q815 64 890 68Q990 66 1050 54Q1100 76 1320 78V100Z"

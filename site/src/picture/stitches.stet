@@ -75,7 +75,7 @@ fn fill_plot(pen: CanvasRenderingContext2D, posts: Posts, plot: grid.Plot) {
 
 // The better a plot is sheltered, the greener it is.
 fn tint_cells(pen: CanvasRenderingContext2D, land: Land, posts: Posts) {
-  pen.fill_style = "#4f8f63"
+  pen.fill_style = "#2f9a55"
   for plot in 0..grid.plot_count {
     shelter = land.cells.shelter(plot)
     if shelter == 0 { continue }

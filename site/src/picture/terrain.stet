@@ -57,7 +57,7 @@ fn paint_column(
 
   // The map's southern rim is a cut through the sand and the rock below it.
   for below in row..image.height {
-    level = altitude - F64(below - row) * step_size / scene.lift
+    level = (scene.metres_down(F64(lines), 0.0) - (F64(below) + 0.5) * step_size) / scene.lift
     set_pixel(edit image, column, below, ground.cut(x, level, altitude))
   }
 }

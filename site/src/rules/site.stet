@@ -13,8 +13,8 @@ pub table Site | title: Str      | rows_per_calm: Size | crew_limit: Size | par:
 
 pub table description(site: Site) -> Str {
   :crescent => "One dune, and room to learn."
-  :sisters  => "Three quick dunes, and the first is nearly at the road."
-  :wall     => "A ridge from rim to rim, where only the smallest squares will last."
+  :sisters  => "Three quick dunes, and too little straw for them all at once."
+  :wall     => "A ridge from rim to rim, which calls for the smallest squares."
 }
 
 pub fn Site.next(self) -> Site? { Site.all.get(Int(self) + 1) }
