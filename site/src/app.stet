@@ -8,6 +8,7 @@ import ./help { Help }
 import ./keys
 import ./panel { Panel }
 import ./sites { SitePicker }
+import ./sound
 import ./stage { Stage }
 
 const config = site.Config { base: "./", wasm: ["site/src/picture/terrain"] }
@@ -30,6 +31,9 @@ view Page() {
       </button>
       <button aria-label="How to play" on.click={open(:help)}>
         <Icon name={icons.circle_question_mark}/><span class="wide-only">"How to play"</span>
+      </button>
+      <button aria-label="Sound" aria-pressed={sound.is_on} on.click={sound.toggle()}>
+        <Icon name={if sound.is_on { icons.volume_2 } else { icons.volume_x }}/>
       </button>
     </header>
     <Stage/>

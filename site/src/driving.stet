@@ -6,6 +6,7 @@ import ./picture/machine { Pose }
 import ./picture/scene { Point }
 import ./rules/grid { Heading, Post }
 import ./rules/route
+import ./sound
 
 // In metres a second.
 const driving_speed = 7.5
@@ -83,14 +84,21 @@ fn make_next_move() -> Bool {
     // What was asked for before or during a slide makes no sense from its foot.
     stop()
     game.slide()
+    sound.slide()
     return true
   }
 
   heading = next_order() else return false
   @facing = heading
-  if game.drive(heading) { return true }
-  stop()
-  false
+  (rows, cells) = (game.season.crawler.rows_left, game.season.land.cells.count())
+  if not game.drive(heading) {
+    stop()
+    return false
+  }
+
+  if game.season.crawler.rows_left < rows { sound.plant() }
+  if game.season.land.cells.count() > cells { sound.close_cell(cells) }
+  true
 }
 
 fn next_order() -> Heading? {
