@@ -39,3 +39,8 @@ test "in a low window, where the picture is flattened, a click still finds its p
   wait(3s)
   expect crawler_at(tab) == (5, 20)
 }
+
+test "nothing that a player does at random breaks the page" {
+  set_time_limit(120s)
+  open_game(log: "eswn!").run_random_steps(30)
+}

@@ -26,8 +26,8 @@ pub view Help(on.close) {
     </ul>
     <p>
       "That's how much of the wind a cell keeps off its ground, until one row of its border is buried or blown away. "
-      "Dull rows are half buried, and driving over them renews them. "
-      "Red rows close nothing, and heap up sand until it covers them."
+      "Dull rows are more than half buried, and driving over them renews them. "
+      "Red rows close nothing, and heap up the sand that blows past until it covers them."
     </p>
     <h3>"Keep your grip"</h3>
     <p>
@@ -37,6 +37,8 @@ pub view Help(on.close) {
       <span class="sheer">"▲"</span> " sheer one takes two. Without enough, you slide downhill. "
       "Only a cell of {cells.largest_firm_cell} m² or less gives it back, so climb by closing one square after another."
     </p>
+    <h3>"See what the dune did"</h3>
+    <p>"After a storm, play the time lapse. The dashed line is where the sand lay at first."</p>
     <footer><button class="primary" on.click={on.close()}>"Got it"</button></footer>
   </dialog.Dialog>
 }

@@ -1,5 +1,6 @@
 // The keyboard.
 import ./driving
+import ./game
 import ./rules/grid { Heading }
 
 // These are the keys' places, so that WASD is the same shape on every layout.
@@ -12,7 +13,8 @@ table heading_of(code: Str) -> Heading? {
 }
 
 pub fn press(event: KeyEvent) {
-  if event.ctrl or event.alt or event.meta { return }
+  // After a storm, the arrows belong to the time lapse's slider.
+  if event.ctrl or event.alt or event.meta or game.is_after_storm { return }
   if event.key == "Escape" { driving.stop() }
   heading = heading_of(event.code) else return
   event.prevent_default()

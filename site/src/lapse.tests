@@ -53,3 +53,9 @@ test "carrying on in the middle of the time lapse goes back to the present" {
   expect tab.value("Moment") == "81" and not tab.is_checked("If left alone")
   expect tab.texts(css("#moment")) == ["Storm 2"]
 }
+
+test "the arrow keys step through the time lapse" {
+  tab = open_game(log: "!")
+  tab.press_in("Moment", "left")
+  expect tab.value("Moment") == "39"
+}

@@ -36,7 +36,10 @@ pub fn paint(seconds: F64) {
 
   refresh_ground(land, seconds)
   if @drawn != land { refresh_straw(land, seconds) }
-  if clean_pen(document.element("canvas#action")) is some(pen) { draw_action(pen, land, seconds) }
+  if clean_pen(document.element("canvas#action")) is some(pen) {
+    draw_action(pen, land, seconds)
+    draw_surroundings(pen, land, seconds)
+  }
 }
 
 // While the sand keeps moving it's painted at half the detail, to keep up with it.
@@ -78,12 +81,7 @@ fn refresh_straw(land: Land, seconds: F64) {
 fn draw_action(pen: CanvasRenderingContext2D, land: Land, seconds: F64) {
   glow = 0.8 - 2.0 * (seconds - @closed_at)
   if glow > 0.0 { stitches.flash(pen, land, @just_closed, glow) }
-  if game.is_calm {
-    draw_plans(pen, land)
-    life.draw_lorries(pen, land.sand, seconds)
-  }
-
-  life.draw_poplars(pen, land.sand, seconds, game.is_storming)
+  if game.is_calm { draw_plans(pen, land) }
   if game.is_after_storm { outline.draw(pen, game.diary.frames[0].land.sand, land.sand) }
   if game.season.crawler.is_sliding {
     dust.draw_spray(pen, scene.project(land.sand, driving.pose.spot), seconds)
@@ -93,7 +91,14 @@ fn draw_action(pen: CanvasRenderingContext2D, land: Land, seconds: F64) {
   if game.is_calm {
     machine.draw_grip(pen, land, game.season.crawler, driving.pose)
   }
+}
 
+// These move all the time, so they're left out or held still for someone who wants less motion.
+fn draw_surroundings(pen: CanvasRenderingContext2D, land: Land, seconds: F64) {
+  is_still = window.match_media("(prefers-reduced-motion: reduce)").matches
+  life.draw_poplars(pen, land.sand, if is_still { 0.0 } else { seconds }, game.is_storming)
+  if is_still { return }
+  if game.is_calm { life.draw_lorries(pen, land.sand, seconds) }
   dust.draw(pen, game.season, seconds)
 }
 

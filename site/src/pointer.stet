@@ -12,7 +12,8 @@ var drawing: Int? = none
 pub live is_down = @drawing is not none
 
 pub fn press(event: PointerEvent) {
-  if event.button != 0 or @drawing is not none { return }
+  // The same pointer may press again, since a context menu can swallow its release.
+  if event.button != 0 or (@drawing else event.id) != event.id { return }
   @drawing = event.id
   driving.send_to(scene.post_near(game.season.land.sand, point_of(event)))
 }

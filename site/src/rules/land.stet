@@ -51,6 +51,9 @@ pub fn Land.is_loose(self, edge: Edge) -> Bool {
 }
 
 pub fn Land.blow(edit self, storm: Storm, gust: Size) {
+  // The wind can't balance the account by any entry but its own two.
+  claim @sand.at_start == old @sand.at_start and @sand.hauled_away == old @sand.hauled_away
+
   var loose_rows = List<wind.LooseRow>()
   for edge in 0..edge_count {
     if not @is_loose(edge) { continue }

@@ -30,3 +30,12 @@ test "nothing can be done out of turn" {
   season.begin_calm()
   expect season == during
 }
+
+// A season at The Crescent, whose par is 3,500, that was won with this much on the road.
+fn won_with(last_storm: Int) -> Season {
+  reports =
+    [1000, 0, 1000, last_storm].map(on_road => Report { on_road, cells_before: 0, cells_after: 0 })
+  Season { ..Season(:crescent), phase: :won, reports }
+}
+
+expect [1500, 1501, 5000, 5001].map(litres => won_with(litres).stars()) == [3, 2, 2, 1]

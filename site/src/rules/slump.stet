@@ -10,6 +10,7 @@ const diagonal_repose = 905
 // Each plot sheds sand to its neighbours once, so a tall face takes several calls to settle.
 pub fn slump(edit sand: Sand, cells: Cells) {
   claim sand.on_ground() == old sand.on_ground() and sand.airborne == old sand.airborne
+  claim sand.at_start == old sand.at_start and sand.hauled_away == old sand.hauled_away
 
   for y in 0..lines {
     for x in 0..columns {

@@ -1,0 +1,46 @@
+import test_tabs { BrowserTab, TestColor, css, wait }
+import ./pilot { open_game, pixel_of, steer }
+
+with test_tabs
+
+fn color_at(tab: BrowserTab, canvas: Str, x: F64, y: F64) -> TestColor {
+  (across, down) = pixel_of(x, y)
+  tab.color_at(css(canvas), across, down)
+}
+
+// How green the straw is for its redness, along a metre of the row that runs south from a post.
+// Gold is over 0.65, and the red of a loose row is under 0.5.
+fn goldness(tab: BrowserTab, x: F64, y: F64) -> F64 {
+  colors = [0.1, 0.3, 0.5, 0.7].map(along => color_at(tab, "#straw", x, y + along))
+  F64(colors.sum(color => color.g)) / F64(colors.sum(color => color.r))
+}
+
+test "a row is red while it's loose, and gold once it closes a cell" {
+  tab = open_game(log: "wwwwnnww")
+  expect goldness(tab, 6.0, 10.0) < 0.5
+  steer(tab, "ssee")
+  expect goldness(tab, 6.0, 10.0) > 0.65
+}
+
+test "the crawler is drawn where it is, and no longer where it was" {
+  tab = open_game(log: "wwww")
+  tab.set_reduced_motion(true)
+  wait(200ms)
+  expect color_at(tab, "#action", 6.3, 11.0).a == 255 and color_at(tab, "#action", 6.3, 15.0).a == 0
+  steer(tab, "ssss")
+  expect color_at(tab, "#action", 6.3, 11.0).a == 0 and color_at(tab, "#action", 6.3, 15.0).a == 255
+}
+
+test "the time lapse draws the straw of the moment, and none on the dune that's left alone" {
+  tab = open_game(log: "wwww!.nnwwssee!")
+  expect color_at(tab, "#straw", 5.0, 10.0).a > 50
+  tab.type("Moment", "40")
+  wait(200ms)
+  expect color_at(tab, "#straw", 5.0, 10.0).a == 0
+  tab.type("Moment", "41")
+  wait(200ms)
+  expect color_at(tab, "#straw", 5.0, 10.0).a > 50
+  tab.click("If left alone")
+  wait(200ms)
+  expect color_at(tab, "#straw", 5.0, 10.0).a == 0
+}
