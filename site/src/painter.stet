@@ -33,7 +33,6 @@ var closed_at = -1.0
 // `seconds` is the page's age.
 pub fn paint(seconds: F64) {
   land = lapse.land
-
   refresh_ground(land, seconds)
   if @drawn != land { refresh_straw(land, seconds) }
   if clean_pen(document.element("canvas#action")) is some(pen) {
@@ -44,7 +43,7 @@ pub fn paint(seconds: F64) {
 
 // While the sand keeps moving it's painted at half the detail, to keep up with it.
 fn refresh_ground(land: Land, seconds: F64) {
-  is_moving = seconds - @moved_at < 0.25
+  is_moving = game.is_storming or lapse.is_playing or seconds - @moved_at < 0.25
   if @drawn?.sand.depths != land.sand.depths {
     @moved_at = seconds
   } else if is_moving or not @is_rough {
@@ -107,13 +106,8 @@ fn draw_plans(pen: CanvasRenderingContext2D, land: Land) {
   machine.mark_posts(pen, land, driving.pose.spot)
   machine.draw_route(pen, land, game.season.crawler.post, driving.orders, 0.95)
   hovered = pointer.hovered else return
-  machine.draw_route(
-    pen,
-    land,
-    driving.destination,
-    route.between(driving.destination, hovered),
-    0.55,
-  )
+  preview = route.between(driving.destination, hovered)
+  machine.draw_route(pen, land, driving.destination, preview, 0.55)
 }
 
 // Wipes a canvas, and gives a pen that draws on it in the scene's pixels.
