@@ -1,5 +1,4 @@
 // What the ground at a post is like to drive on.
-import arrays
 import ./grid { Post }
 import ./land { Land }
 
@@ -20,10 +19,10 @@ pub fn at(land: Land, post: Post) -> Footing {
   claim (result == :firm) == post.plots().any(plot => land.cells.is_firm(plot))
 
   if post.plots().any(plot => land.cells.is_firm(plot)) { return :firm }
-  [north_west, north_east, south_west, south_east] =
-    arrays.map(post.plots(), plot => land.sand.depths[plot])
-  eastward = (north_east + south_east - north_west - south_west) / 2
-  southward = (south_west + south_east - north_west - north_east) / 2
+  [north_west, north_east, south_west, south_east] = post.plots()
+  depths = land.sand.depths
+  eastward = (depths[north_east] + depths[south_east] - depths[north_west] - depths[south_west]) / 2
+  southward = (depths[south_west] + depths[south_east] - depths[north_west] - depths[north_east]) / 2
   slope_squared = eastward * eastward + southward * southward
   if slope_squared >= sheer_slope * sheer_slope { return :sheer }
   if slope_squared >= steep_slope * steep_slope { :steep } else { :gentle }
