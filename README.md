@@ -39,9 +39,9 @@ These are proved for every input, apart from those that would make the code pani
 - The cells match a plain flood fill.
 - Simple players that drive the real crawler earn three stars at every site, and doing nothing or planting loose lines loses at every site.
 - A saved log replays to the very same season.
-- The page: keys, pointer and touch, the gauges, the reports, the time lapse, saving, and a few pixels of the ground, the straw and the crawler.
+- The page: keys, pointer and touch, the gauges, the reports, the time lapse, saving, and a few pixels of the ground, the straw, the crawler, the slope markers and the dashed outline.
 
-The scenery, the slope markers, the route's line and the dashed outline have only been looked at. The sounds run in the tests, but nobody has listened to them.
+The scenery and the route's line have only been looked at. The sounds run in the tests, but nobody has listened to them.
 
 ## The code
 

@@ -1,5 +1,7 @@
 import test_tabs { BrowserTab, TestColor, css, wait }
 import ./pilot { open_game, pixel_of, steer }
+import ./rules/diary
+import ./rules/grid { Post }
 
 with test_tabs
 
@@ -43,4 +45,32 @@ test "the time lapse draws the straw of the moment, and none on the dune that's 
   tab.click("If left alone")
   wait(200ms)
   expect color_at(tab, "#straw", 5.0, 10.0).a == 0
+}
+
+test "the markers tell steep posts from sheer ones" {
+  log = "eeeeees"
+  sand = diary.replay(:crescent, log).season.land.sand
+  tab = open_game(log: log)
+  tab.set_reduced_motion(true)
+  wait(200ms)
+  [steep, sheer] = [Post { x: 18, y: 13 }, Post { x: 18, y: 15 }].map(post => {
+    point = scene.project(sand, scene.spot_of(post)) * (1280.0 / scene.width)
+    tab.color_at(css("#action"), point.x, point.y)
+  }) else panic("two posts")
+
+  expect steep.r > 200 and 100 < steep.g < 130 and sheer.r > 160 and sheer.g < 50
+}
+
+// Whether the dashed line is drawn near a spot on bare ground.
+fn has_outline_near(tab: BrowserTab, x: F64, y: F64) -> Bool {
+  List
+    .filled_by(30, step => x - 0.5 + F64(step) / 30.0)
+    .any(at => color_at(tab, "#action", at, y).a > 100)
+}
+
+test "the dashed line stays where the dune's foot was at first" {
+  tab = open_game(log: "nnnn!")
+  tab.set_reduced_motion(true)
+  wait(200ms)
+  expect has_outline_near(tab, 11.0, 11.0)
 }

@@ -58,3 +58,12 @@ test "the picker warns before it gives up a season, even in a storm" {
   wait(1s)
   expect gauge(tab, "straw-left") == "230 rows" and tab.has_text(css("#account"), "+ 0 blown in")
 }
+
+test "a later, worse season doesn't lower the best stars" {
+  tab = open_game(log: winning.log + "!")
+  tab.click("Sites")
+  tab.click("Start The Crescent")
+  tab.reload()
+  tab.click("Sites")
+  expect best_stars(tab, "The Crescent") == "3 of 3 stars"
+}

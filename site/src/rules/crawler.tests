@@ -1,5 +1,6 @@
 import ./grid { place_at, plot_count }
 import ./shapes
+import ./wind
 
 // Flat ground, which east of the tenth column rises by this many millimetres for each metre.
 fn ramp(slope: Int) -> Land {
@@ -58,4 +59,20 @@ test "a large cell isn't firm" {
   var land = ramp(400)
   for edge in shapes.box(12, 4, 3, 3) { land.plant(edge) }
   expect footing.at(land, Post { x: 12, y: 4 }) == :steep
+}
+
+test "a row that's more than half buried is planted afresh, and a sounder one isn't" {
+  row = shapes.line(0, 3, 0, 4)[0]
+  var land = ramp(0)
+  land.plant(row)
+  for gust in 0..100 {
+    showing = land.showing(row)
+    var driven = copy land, crawler = Crawler(Post { x: 0, y: 3 }, 1)
+    steer(edit crawler, edit driven, "s")
+    expect (crawler.rows_left, driven.showing(row))
+      == if showing < 150 { (0, 300) } else { (1, showing) }
+    land.blow(wind.Storm { strength: 20, supply: 20 }, gust)
+  }
+
+  expect land.showing(row) == 0
 }

@@ -22,7 +22,8 @@ pub fn at(land: Land, post: Post) -> Footing {
   [north_west, north_east, south_west, south_east] = post.plots()
   depths = land.sand.depths
   eastward = (depths[north_east] + depths[south_east] - depths[north_west] - depths[south_west]) / 2
-  southward = (depths[south_west] + depths[south_east] - depths[north_west] - depths[north_east]) / 2
+  southward =
+    (depths[south_west] + depths[south_east] - depths[north_west] - depths[north_east]) / 2
   slope_squared = eastward * eastward + southward * southward
   if slope_squared >= sheer_slope * sheer_slope { return :sheer }
   if slope_squared >= steep_slope * steep_slope { :steep } else { :gentle }

@@ -29,3 +29,18 @@ test "a west wind brings its supply down each of the 22 lines, and takes what is
   blow(edit sand, storm, 0, Cells(List.filled(edge_count, false)), List.filled(plot_count, Snag {}))
   expect (sand.blown_in, sand.blown_out, sand.on_ground()) == (110, 110, 0)
 }
+
+test "a wind that veers south carries sand to the south-east" {
+  var sand =
+    Sand(List.filled_by(plot_count, plot => if plot == grid.place_at(2, 5) { 100 } else { 0 }))
+  wall =
+    List.filled_by(plot_count, plot => Snag { share: if plot % columns == 14 { 100 } else { 0 } })
+  blow(
+    edit sand,
+    Storm { strength: 20, supply: 0, veer: 3 },
+    0,
+    Cells(List.filled(edge_count, false)),
+    wall,
+  )
+  expect sand.depths[grid.place_at(14, 8)] > 0
+}

@@ -1,0 +1,16 @@
+import ../rules/shapes
+import ../rules/wind { Storm }
+
+test "a cell's row looks sound, then worn, and then isn't drawn as the sand covers it" {
+  border = shapes.box(0, 8, 1, 1)
+  windward = border[2]
+  var land = Land(List.filled(grid.plot_count, 0)), looks = List<Look?>()
+  for edge in border { land.plant(edge) }
+  for gust in 0..100 {
+    look = look_of(land, windward)
+    if not looks.has(look) { looks.push(look) }
+    land.blow(Storm { strength: 20, supply: 30 }, gust)
+  }
+
+  expect looks == [Look.border, Look.worn, none]
+}
