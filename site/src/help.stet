@@ -35,7 +35,7 @@ pub view Help(on.close) {
       <span class="steep">"▲"</span>
       " steep post takes one, and a "
       <span class="sheer">"▲"</span> " sheer one takes two. Without enough, you slide downhill. "
-      "Only a cell of {cells.largest_firm_cell} m² or less gives it back, so climb by closing one square after another."
+      "Within a calm, only a cell of {cells.largest_firm_cell} m² or less gives it back, so climb by closing one square after another."
     </p>
     <h3>"See what the dune did"</h3>
     <p>"After a storm, play the time lapse. The dashed line is where the sand lay at first."</p>

@@ -118,7 +118,10 @@ pub fn Cells.shelter(self, plot: Plot) -> Percent {
 }
 
 pub fn Cells.is_firm(self, plot: Plot) -> Bool {
-  @area_at(plot) is some(area) and area <= largest_firm_cell
+  spec area = @labels.count(label => label == @labels[plot])
+  claim result == (@labels[plot] != @labels[outside] and area <= 4)
+
+  @area_at(plot) is some(size) and size <= largest_firm_cell
 }
 
 // Whether an edge is part of some cell's border.
