@@ -44,6 +44,12 @@ pub fn nearest_plot(x: Int, y: Int) -> Plot {
 
 pub fn is_road(plot: Plot) -> Bool { road_start <= plot % columns < road_end }
 
+// The road is three metres wide, and runs from rim to rim.
+pub proof fn road_crosses_the_map(x: Int, y: Int) {
+  require 0 <= x < columns and 0 <= y < lines
+  claim is_road(place_at(x, y)) == (38 <= x <= 40)
+}
+
 // The two posts that an edge joins, with the northern or western one first.
 pub fn ends(edge: Edge) -> (Post, Post) {
   if edge < west_east_count {

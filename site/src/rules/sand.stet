@@ -27,6 +27,10 @@ pub fn Sand.new(take depths: List<Litres>) -> Sand {
 pub fn Sand.on_ground(self) -> Litres { @depths.sum() }
 
 pub fn Sand.on_road(self) -> Litres {
+  // Each plot of the road counts once, and no other plot does.
+  claim result
+    == range_list(0, plot_count).sum(plot => if grid.is_road(plot) { @depths[plot] } else { 0 })
+
   var total = 0
   for plot, depth in @depths {
     if grid.is_road(plot) { total += depth }
@@ -44,6 +48,10 @@ pub fn Sand.middle_x(self) -> F64 {
 
 // How deep the sand is along an edge, which is halfway between the depths on its two sides.
 pub fn Sand.level_at(self, edge: Edge) -> Litres {
+  // This is the mean of the plots beside it, rounded down. On the map's rim there's only one.
+  spec beside = [grid.sides(edge).0, grid.sides(edge).1].filter(place => place != grid.outside)
+  claim beside.size > 0 and result == beside.sum(plot => @depths[plot]) / beside.size
+
   (a, b) = grid.sides(edge)
   if a == grid.outside { return @depths[b] }
   if b == grid.outside { return @depths[a] }
@@ -83,6 +91,7 @@ pub fn Sand.clear_road(edit self) {
     @depths[plot] == if grid.is_road(plot) { 0 } else { old @depths[plot] }
   }
 
+  claim @hauled_away == old @hauled_away + old @on_road()
   claim identical(self, Sand { ..old self, depths: @depths, hauled_away: @hauled_away })
 
   for plot in 0..plot_count {
