@@ -22,6 +22,22 @@ pub type Land {
   }
   // The cells are those of the rows that are standing now.
   claim @cells == find_cells(@sand, @straw)
+  // No row waits under the sand to be uncovered.
+  claim every edge in 0..edge_count {
+    (@straw.rows[edge] is :planted(_)) == @straw.is_standing(@sand, edge)
+  }
+  // Nothing but planting adds a row, raises one, or stands a lost one up again.
+  claim every method except [plant] { gains_no_row(old self, self) }
+
+// Whether each row that stands afterward stood before, with its top where it is now.
+pub spec fn gains_no_row(before: Land, after: Land) -> Bool {
+  every edge in 0..edge_count {
+    if after.straw.is_standing(after.sand, edge) {
+      before.straw.is_standing(before.sand, edge)
+        and after.straw.rows[edge] == before.straw.rows[edge]
+    }
+  }
+}
 
 fn find_cells(sand: Sand, straw: Straw) -> Cells {
   Cells(List.filled_by(edge_count, edge => straw.is_standing(sand, edge)))
@@ -29,6 +45,7 @@ fn find_cells(sand: Sand, straw: Straw) -> Cells {
 
 pub fn Land.new(take depths: List<sand.Litres>) -> Land {
   require depths.size == grid.plot_count
+  claim result.sand == Sand(depths) and every row in result.straw.rows { row == :bare }
 
   (sand, straw) = (Sand(depths), Straw())
   Land { cells: find_cells(sand, straw), sand, straw }
@@ -39,6 +56,10 @@ pub fn Land.needs_row(self, edge: Edge) -> Bool { @straw.needs_row(@sand, edge) 
 
 pub fn Land.plant(edit self, edge: Edge) {
   claim @showing(edge) == straw.fresh_height
+  claim every other in 0..edge_count {
+    other == edge or @straw.rows[other] == old @straw.rows[other]
+  }
+
   claim identical(@sand, old @sand)
 
   @straw.plant(@sand, edge)
@@ -53,6 +74,11 @@ pub fn Land.is_loose(self, edge: Edge) -> Bool {
 pub fn Land.blow(edit self, storm: Storm, gust: Size) {
   // The wind can't balance the account by any entry but its own two.
   claim @sand.at_start == old @sand.at_start and @sand.hauled_away == old @sand.hauled_away
+
+  // Each row is judged by the sand that the whole gust leaves, after it has slumped.
+  claim every edge in 0..edge_count {
+    @straw.rows[edge] == straw.weathered(old @straw.rows[edge], @sand.level_at(edge))
+  }
 
   var loose_rows = List<wind.LooseRow>()
   for edge in 0..edge_count {
@@ -70,6 +96,8 @@ pub fn Land.blow(edit self, storm: Storm, gust: Size) {
 }
 
 pub fn Land.clear_road(edit self) {
+  claim identical(@straw, old @straw)
+
   @sand.clear_road()
   @cells = find_cells(@sand, @straw)
 }

@@ -67,3 +67,12 @@ test "a row blows away when the sand goes from around it" {
   expect land.is_loose(row[0])
   expect blown(land, gale, 120).straw.rows[row[0]] == :blown_away
 }
+
+test "a buried row stays down when the sand moves on, until it's planted again" {
+  row = line(0, 8, 0, 9)
+  buried = blown(planted(sheet(0), row), Storm { strength: 20, supply: 20 }, 60)
+  expect buried.straw.rows[row[0]] == :buried
+  uncovered = blown(buried, Storm { strength: 40, supply: 0 }, 60)
+  expect uncovered.sand.level_at(row[0]) == 0 and uncovered.showing(row[0]) == 0
+  expect planted(uncovered, row).showing(row[0]) == 300
+}

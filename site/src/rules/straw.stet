@@ -13,7 +13,11 @@ pub type Row = bare | planted(top: Int) | buried | blown_away
 pub type Straw { pub readonly rows: List<Row> }
   claim @rows.size == edge_count
 
-pub fn Straw.new() -> Straw { Straw { rows: List.filled(edge_count, Row.bare) } }
+pub fn Straw.new() -> Straw {
+  claim every row in result.rows { row == :bare }
+
+  Straw { rows: List.filled(edge_count, Row.bare) }
+}
 
 // How many millimetres of a row show above the sand. That's 0 if it's buried, or if there's none.
 pub fn Straw.showing(self, sand: Sand, edge: Edge) -> Int {
@@ -29,6 +33,8 @@ pub fn Straw.is_standing(self, sand: Sand, edge: Edge) -> Bool {
 
 // Whether the crawler would plant here, which it does unless at least half a row is still showing.
 pub fn Straw.needs_row(self, sand: Sand, edge: Edge) -> Bool {
+  claim result == not (@rows[edge] is :planted(top) and top - sand.level_at(edge) >= 150)
+
   @showing(sand, edge) < fresh_height / 2
 }
 
@@ -39,8 +45,16 @@ pub fn Straw.plant(edit self, sand: Sand, edge: Edge) {
   @rows[edge] = :planted(sand.level_at(edge) + fresh_height)
 }
 
-// A row is lost once the sand has covered its top, or gone from around its roots.
+// A row is lost once the sand has covered its top, or gone from around its roots, which end a metre
+// below that.
+pub spec fn weathered(row: Row, level: Int) -> Row {
+  :planted(top) = row else return row
+  if level >= top { :buried } else if level < top - 1000 { :blown_away } else { row }
+}
+
 pub fn Straw.weather(edit self, sand: Sand) {
+  claim every edge in 0..edge_count { @rows[edge] == weathered(old @rows[edge], sand.level_at(edge)) }
+
   for edge in 0..edge_count {
     if @rows[edge] is not :planted(_) { continue }
     showing = @showing(sand, edge)
