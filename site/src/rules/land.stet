@@ -74,6 +74,7 @@ pub fn Land.is_loose(self, edge: Edge) -> Bool {
 pub fn Land.blow(edit self, storm: Storm, gust: Size) {
   // The wind can't balance the account by any entry but its own two.
   claim @sand.at_start == old @sand.at_start and @sand.hauled_away == old @sand.hauled_away
+  claim @sand.blown_in == old @sand.blown_in + wind.brought(storm, gust)
 
   // Each row is judged by the sand that the whole gust leaves, after it has slumped.
   claim every edge in 0..edge_count {

@@ -11,6 +11,7 @@ const diagonal_repose = 905
 pub fn slump(edit sand: Sand, cells: Cells) {
   claim sand.on_ground() == old sand.on_ground() and sand.airborne == old sand.airborne
   claim sand.at_start == old sand.at_start and sand.hauled_away == old sand.hauled_away
+  claim sand.blown_in == old sand.blown_in and sand.blown_out == old sand.blown_out
 
   for y in 0..lines {
     for x in 0..columns {

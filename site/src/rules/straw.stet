@@ -53,7 +53,9 @@ pub spec fn weathered(row: Row, level: Int) -> Row {
 }
 
 pub fn Straw.weather(edit self, sand: Sand) {
-  claim every edge in 0..edge_count { @rows[edge] == weathered(old @rows[edge], sand.level_at(edge)) }
+  claim every edge in 0..edge_count {
+    @rows[edge] == weathered(old @rows[edge], sand.level_at(edge))
+  }
 
   for edge in 0..edge_count {
     if @rows[edge] is not :planted(_) { continue }

@@ -5,6 +5,8 @@ import ./cells { Cells, Percent }
 import ./grid { Plot, columns, lines, outside, plot_count }
 import ./sand { Litres, Sand }
 
+part gust
+
 pub data Storm {
   // How many litres a lane can carry over bare, flat ground in one gust.
   strength: Litres,
@@ -57,6 +59,8 @@ fn dropped(air: Air, shelter: Percent, snag: Percent) -> Litres {
 
 // How much deeper a gust leaves a plot, which is negative if the plot loses sand.
 fn gain(air: Air, depth: Litres, shelter: Percent, snag: Snag) -> Int {
+  claim result == exact_gain(air.carried, air.capacity, air.rounding, depth, shelter, snag)
+
   dropped(air, shelter, snag.share) - if snag.has_drift { 0 } else { lifted(air, depth, shelter) }
 }
 
@@ -90,11 +94,23 @@ pub fn snags(loose_rows: [LooseRow]) -> List<Snag> {
   snags
 }
 
+// What a gust brings onto the map. One lane comes in at each line of the western rim, and one more
+// over the northern or southern rim for each metre that the wind drifts on its way across.
+pub spec fn brought(storm: Storm, gust: Int) -> Int {
+  storm.supply * (lines + drift(storm, gust, columns - 1).abs())
+}
+
 // One gust, which is number `gust` of its storm.
 pub fn blow(edit sand: Sand, storm: Storm, gust: Size, cells: Cells, snags: [Snag]) {
   require snags.size == plot_count and sand.airborne == 0
   claim sand.airborne == 0
   claim sand.at_start == old sand.at_start and sand.hauled_away == old sand.hauled_away
+  claim sand.blown_in == old sand.blown_in + brought(storm, gust)
+
+  // Each plot is crossed once, and gains or loses by its own depth, its own shelter and its own
+  // snag.
+  spec model = Gust { storm, number: gust, depths: old sand.depths, cells, snags }
+  claim every plot in 0..plot_count { sand.depths[plot] == model.leaves(plot) }
 
   // The wind takes nothing from a fully sheltered plot.
   claim every plot in 0..plot_count {
@@ -104,8 +120,23 @@ pub fn blow(edit sand: Sand, storm: Storm, gust: Size, cells: Cells, snags: [Sna
   // A slanting lane may begin or end beyond the map's northern or southern rim.
   reach = (storm.veer.abs() * columns).ceil_div(12)
   for lane in -reach..lines + reach {
+    invariant sand.blown_in == old sand.blown_in + storm.supply * lanes_before(storm, gust, lane)
+    invariant sand.airborne == 0 and model.has_reached(sand.depths, lane, 0)
+
     var lee = 0, upwind_depth: Int? = none
+    spec booked = sand.blown_in
     for x in 0..columns {
+      invariant (upwind_depth is not none)
+        == (x > 0 and has_entered(lane, drift(storm, gust, x - 1)))
+      invariant sand.blown_in == booked + if upwind_depth is none { 0 } else { storm.supply }
+      invariant model.has_reached(sand.depths, lane, x)
+
+      spec arriving = model.lane_at(lane, x)
+
+      invariant arriving.lee == lee and arriving.upwind_depth == upwind_depth
+      invariant arriving.carried
+        == sand.airborne + if upwind_depth is none { storm.supply } else { 0 }
+
       // A lane steps sideways at other columns in each gust, so that it leaves no stair pattern.
       plot = grid.place_at(x, lane + (x * storm.veer + gust * 5 % 12).floor_div(12))
       if plot == outside { continue }
@@ -131,6 +162,8 @@ pub fn blow(edit sand: Sand, storm: Storm, gust: Size, cells: Cells, snags: [Sna
 // How much the wind can carry over a plot that's `rise` higher than the last, and has `calm_above`
 // millimetres of calm air over it. Speeding up on a rise is what sharpens a heap into a dune.
 fn capacity(storm: Storm, depth: Litres, rise: Int, calm_above: Litres) -> Litres {
+  claim result == exact_capacity(storm, depth, rise, calm_above)
+
   in_the_open = storm.strength * max(doubling_depth + depth + 2 * rise, 0) / doubling_depth
   in_the_open * max(lee_slope - calm_above, 0) / lee_slope
 }

@@ -30,6 +30,22 @@ test "a west wind brings its supply down each of the 22 lines, and takes what is
   expect (sand.blown_in, sand.blown_out, sand.on_ground()) == (110, 110, 0)
 }
 
+// What one gust books as blown in, when each of its lanes brings 5 litres.
+fn booked(veer: Veer, gust: Size) -> Int {
+  var sand = Sand(List.filled(plot_count, 0))
+  storm = Storm { strength: 20, supply: 5, veer }
+  blow(edit sand, storm, gust, Cells(List.filled(edge_count, false)), snags([]))
+  sand.blown_in
+}
+
+// A slanting wind also comes in over the northern or southern rim.
+expect booked(3, 0) == 5 * (22 + 10)
+expect booked(3, 1) == 5 * (22 + 11)
+expect booked(-2, 0) == 5 * (22 + 8)
+expect booked(-2, 2) == 5 * (22 + 7)
+expect booked(6, 7) == 5 * (22 + 22)
+expect booked(-6, 0) == 5 * (22 + 22)
+
 test "a wind that veers south carries sand to the south-east" {
   var sand =
     Sand(List.filled_by(plot_count, plot => if plot == grid.place_at(2, 5) { 100 } else { 0 }))
