@@ -117,6 +117,13 @@ pub fn Cells.shelter(self, plot: Plot) -> Percent {
   protection(@area_at(plot) else return 0)
 }
 
+// Whether a plot's cell is no larger here than it is in the other layout. Open ground counts as the
+// largest of all.
+pub spec fn Cells.is_as_small_at(self, plot: Plot, other: Cells) -> Bool {
+  larger = other.area_at(plot) else return true
+  @area_at(plot) is some(area) and area <= larger
+}
+
 pub fn Cells.is_firm(self, plot: Plot) -> Bool {
   spec area = @labels.count(label => label == @labels[plot])
   claim result == (@labels[plot] != @labels[outside] and area <= 4)

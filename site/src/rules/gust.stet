@@ -18,6 +18,13 @@ spec fn Gust.lane_over(self, plot: Plot) -> Int {
   plot / columns - drift(@storm, @number, plot % columns)
 }
 
+// Whether a gust's lane crosses one plot on its way to another.
+spec fn is_upwind(storm: Storm, gust: Int, earlier: Plot, later: Plot) -> Bool {
+  (from_x, to_x) = (earlier % columns, later % columns)
+  southward = drift(storm, gust, to_x) - drift(storm, gust, from_x)
+  from_x < to_x and later / columns - earlier / columns == southward
+}
+
 // How deep the gust leaves a plot.
 spec fn Gust.leaves(self, plot: Plot) -> Int {
   @depths[plot] + @gain_at(plot, @lane_at(@lane_over(plot), plot % columns))
@@ -25,6 +32,8 @@ spec fn Gust.leaves(self, plot: Plot) -> Int {
 
 // A lane once it has crossed the columns west of `x`. It has lost whatever their plots have gained.
 spec fn Gust.lane_at(self, lane: Int, x: Int) -> Lane {
+  claim result.carried >= 0 and (result.upwind_depth else 0) >= 0
+
   if x <= 0 or x > columns {
     return Lane { carried: @storm.supply, lee: 0, upwind_depth: none }
   }
@@ -52,6 +61,9 @@ spec fn Gust.gain_at(self, plot: Plot, lane: Lane) -> Int {
 spec fn exact_capacity(storm: Storm, depth: Int, rise: Int, calm_above: Int) -> Int {
   opaque
 
+  claim result >= 0
+  claim if rise <= depth and depth >= 0 and calm_above >= 0 { result <= most_carried(storm, depth) }
+
   in_the_open = storm.strength * max(doubling_depth + depth + 2 * rise, 0) / doubling_depth
   in_the_open * max(lee_slope - calm_above, 0) / lee_slope
 }
@@ -66,10 +78,44 @@ spec fn exact_gain(
 ) -> Int {
   opaque
 
+  claim if depth >= 0 { result <= carried }
+
   too_much = (max(carried - can_carry, 0) + 1) / 2
   caught = (carried * (snag.share + shelter * best_cell_catch / 100) + rounding) / 100
   room = max(can_carry * (100 - shelter) / 100 - carried, 0)
   min(too_much + caught, carried) - if snag.has_drift { 0 } else { min(room / 2, depth) }
+}
+
+// A lane depends on the shelter of the plots that it has crossed, and on that of no others.
+proof fn lane_ignores_the_rest(gust: Gust, other: Cells, lane: Int, x: Int) {
+  require every plot in 0..plot_count {
+    if gust.lane_over(plot) == lane and plot % columns < x {
+      gust.cells.shelter(plot) == other.shelter(plot)
+    }
+  }
+
+  claim gust.lane_at(lane, x) == Gust { ..gust, cells: other }.lane_at(lane, x)
+
+  if x > 0 { lane_ignores_the_rest(gust, other, lane, x - 1) }
+}
+
+proof fn more_shelter_leaves_more(gust: Gust, other: Cells, plot: Plot) {
+  require gust.cells.shelter(plot) >= other.shelter(plot)
+  require every earlier in 0..plot_count {
+    if is_upwind(gust.storm, gust.number, earlier, plot) {
+      gust.cells.shelter(earlier) == other.shelter(earlier)
+    }
+  }
+
+  claim gust.leaves(plot) >= Gust { ..gust, cells: other }.leaves(plot)
+
+  lane_ignores_the_rest(gust, other, gust.lane_over(plot), plot % columns)
+}
+
+proof fn loses_its_share(gust: Gust, plot: Plot) {
+  spec depth = gust.depths[plot]
+  claim 100 * (depth - gust.leaves(plot))
+    <= (100 - gust.cells.shelter(plot)) * most_carried(gust.storm, depth) / 2
 }
 
 // Whether these are the depths when the gust has done the earlier lanes, and this one up to `x`.

@@ -35,6 +35,10 @@ pub data Snag { share: Percent = 0, has_drift: Bool = false }
 // A row that closes nothing. It has a drift once the sand is deeper than when it was planted.
 pub data LooseRow { edge: grid.Edge, has_drift: Bool }
 
+spec fn LooseRow.is_beside(self, plot: Plot) -> Bool {
+  grid.sides(@edge).0 == plot or grid.sides(@edge).1 == plot
+}
+
 // What the wind is like over one plot. `rounding` differs from gust to gust, so that a catch of
 // less than a litre is neither always lost nor always made up to a whole one.
 pub data Air { carried: Litres, capacity: Litres, rounding: Int where 0 <= it < 100 }
@@ -78,6 +82,16 @@ pub proof fn smaller_cells_keep_more(air: Air, depth: Litres, snag: Snag, small:
 pub fn snags(loose_rows: [LooseRow]) -> List<Snag> {
   claim result.size == plot_count
 
+  // Only the road and a loose row catch sand, and only the road and a drift keep it from the wind.
+  claim every plot in 0..plot_count {
+    (result[plot].share > 0) == (grid.is_road(plot) or loose_rows.any(row => row.is_beside(plot)))
+  }
+
+  claim every plot in 0..plot_count {
+    result[plot].has_drift
+      == (grid.is_road(plot) or loose_rows.any(row => row.has_drift and row.is_beside(plot)))
+  }
+
   rails = Snag { share: road_catch, has_drift: true }
   var snags = List.filled_by(plot_count, plot => if grid.is_road(plot) { rails } else { Snag {} })
   for row in loose_rows {
@@ -100,6 +114,12 @@ pub spec fn brought(storm: Storm, gust: Int) -> Int {
   storm.supply * (lines + drift(storm, gust, columns - 1).abs())
 }
 
+// The most that a lane can carry over sand this deep, which is when it has come off bare ground. It
+// takes at most half of that from one plot.
+spec fn most_carried(storm: Storm, depth: Int) -> Int {
+  storm.strength * (doubling_depth + 3 * depth) / doubling_depth
+}
+
 // One gust, which is number `gust` of its storm.
 pub fn blow(edit sand: Sand, storm: Storm, gust: Size, cells: Cells, snags: [Snag]) {
   require snags.size == plot_count and sand.airborne == 0
@@ -115,6 +135,15 @@ pub fn blow(edit sand: Sand, storm: Storm, gust: Size, cells: Cells, snags: [Sna
   // The wind takes nothing from a fully sheltered plot.
   claim every plot in 0..plot_count {
     if cells.shelter(plot) == 100 { sand.depths[plot] >= old sand.depths[plot] }
+  }
+
+  // Whatever lies upwind, a plot loses only the share of the wind that its own shelter lets by.
+  claim every plot in 0..plot_count {
+    depth = old sand.depths[plot]
+    100 * (depth - sand.depths[plot])
+      <= (100 - cells.shelter(plot)) * most_carried(storm, depth) / 2
+  } by {
+    loses_its_share(model, plot)
   }
 
   // A slanting lane may begin or end beyond the map's northern or southern rim.
@@ -157,6 +186,42 @@ pub fn blow(edit sand: Sand, storm: Storm, gust: Size, cells: Cells, snags: [Sna
 
     sand.blow_out()
   }
+}
+
+// The sand that `blow` leaves, for claims to name.
+pub fn blown(take sand: Sand, storm: Storm, gust: Size, cells: Cells, snags: [Snag]) -> Sand {
+  require snags.size == plot_count and sand.airborne == 0
+
+  blow(edit sand, storm, gust, cells, snags)
+  sand
+}
+
+// Blow the same gust over the same sand, with two layouts of cells. The one that has a plot in a
+// smaller cell leaves at least as much on it, if the wind has met the same shelter on its way
+// there.
+pub proof fn gust_spares_smaller_cells(
+  sand: Sand,
+  storm: Storm,
+  gust: Size,
+  snags: [Snag],
+  fine: Cells,
+  coarse: Cells,
+  plot: Plot,
+) {
+  require snags.size == plot_count and sand.airborne == 0
+  require fine.is_as_small_at(plot, coarse)
+  require every other in 0..plot_count {
+    if is_upwind(storm, gust, other, plot) { fine.shelter(other) == coarse.shelter(other) }
+  }
+
+  claim blown(sand, storm, gust, fine, snags).depths[plot]
+    >= blown(sand, storm, gust, coarse, snags).depths[plot]
+
+  more_shelter_leaves_more(
+    Gust { storm, number: gust, depths: sand.depths, cells: fine, snags },
+    coarse,
+    plot,
+  )
 }
 
 // How much the wind can carry over a plot that's `rise` higher than the last, and has `calm_above`
