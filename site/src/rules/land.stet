@@ -3,7 +3,7 @@
 import ./cells { Cells }
 import ./grid { Edge, Post, edge_count }
 import ./sand { Sand }
-import ./slump { slump }
+import ./slump { slump, slumped }
 import ./straw { Straw }
 import ./wind { Storm }
 
@@ -71,23 +71,38 @@ pub fn Land.is_loose(self, edge: Edge) -> Bool {
   @straw.is_standing(@sand, edge) and not @cells.is_border(edge)
 }
 
+fn Land.loose_rows(self) -> List<wind.LooseRow> {
+  // It lists each standing row that closes nothing once, with a drift if the sand has risen on it.
+  spec edges = range_list(0, edge_count)
+    .filter(edge => @straw.rows[edge] is :planted(_) and not @cells.is_border(edge))
+  claim result.map(row => Int(row.edge)) == edges
+  claim every row in result { row.has_drift == (@showing(row.edge) < straw.fresh_height) }
+
+  var rows = List<wind.LooseRow>()
+  for edge in 0..edge_count {
+    if not @is_loose(edge) { continue }
+    rows.push(wind.LooseRow { edge, has_drift: @showing(edge) < straw.fresh_height })
+  }
+
+  rows
+}
+
 pub fn Land.blow(edit self, storm: Storm, gust: Size) {
   // The wind can't balance the account by any entry but its own two.
   claim @sand.at_start == old @sand.at_start and @sand.hauled_away == old @sand.hauled_away
   claim @sand.blown_in == old @sand.blown_in + wind.brought(storm, gust)
+
+  // The wind blows and then the sand slumps, both under the cells that were closed as the gust
+  // began.
+  spec snags = wind.snags(old @loose_rows())
+  claim @sand == slumped(wind.blown(old @sand, storm, gust, old @cells, snags), old @cells)
 
   // Each row is judged by the sand that the whole gust leaves, after it has slumped.
   claim every edge in 0..edge_count {
     @straw.rows[edge] == straw.weathered(old @straw.rows[edge], @sand.level_at(edge))
   }
 
-  var loose_rows = List<wind.LooseRow>()
-  for edge in 0..edge_count {
-    if not @is_loose(edge) { continue }
-    loose_rows.push(wind.LooseRow { edge, has_drift: @showing(edge) < straw.fresh_height })
-  }
-
-  wind.blow(edit @sand, storm, gust, @cells, wind.snags(loose_rows))
+  wind.blow(edit @sand, storm, gust, @cells, wind.snags(@loose_rows()))
   slump(edit @sand, @cells)
   @straw.weather(@sand)
   @cells = find_cells(@sand, @straw)
