@@ -3,6 +3,7 @@
 import ./footing
 import ./grid { Heading, Post }
 import ./land { Land }
+import ./straw
 
 // This is just enough to add a two-metre square to the side of another, on steep sand.
 pub const full_grip = 5
@@ -13,15 +14,23 @@ pub type Crawler {
   pub readonly grip: Int where 0 <= it <= full_grip = full_grip,
   pub readonly is_sliding: Bool = false,
 }
+  claim if @is_sliding { @grip == 0 }
 
 pub fn Crawler.new(post: Post, rows: Int) -> Crawler {
   require rows >= 0
+  claim result.post == post and result.rows_left == rows and result.grip == 5
 
   Crawler { post, rows_left: rows }
 }
 
 // The next post that way, unless it's out of bounds or there's no straw for the row to it.
 pub fn Crawler.reach(self, land: Land, heading: Heading) -> Post? {
+  claim match @post.step(heading) {
+    some(next) if @rows_left > 0 or not land.needs_row(grid.edge_between(@post, next)) =>
+      result == next
+    else => result is none
+  }
+
   next = try @post.step(heading)
   if @rows_left == 0 and land.needs_row(grid.edge_between(@post, next)) { return none }
   next
@@ -45,8 +54,21 @@ pub fn Crawler.drive(edit self, edit land: Land, heading: Heading) -> Bool {
 pub fn Crawler.slide(edit self, edit land: Land) {
   claim @post == old @post or is_fair_move(old self, old land, self, land)
 
-  // Each post is lower than the last, so every slide ends.
-  claim not @is_sliding or footing.height(land, @post) < footing.height(land, old @post)
+  // Each post is lower than the last, even the one where it comes to rest, so every slide ends.
+  claim if @post == old @post {
+    identical(self, Crawler { ..old self, is_sliding: false }) and identical(land, old land)
+  } else {
+    old @is_sliding and footing.height(land, @post) < footing.height(land, old @post)
+  }
+
+  // It takes the steepest way down that it can reach, and doesn't stop short while there is one.
+  claim every heading: Heading {
+    if old @is_sliding and (old self).reach(old land, heading) is some(next) {
+      footing.height(land, @post) <= footing.height(land, next)
+    }
+  }
+
+  claim @post == old @post or @post.x <= grid.last_post_x
 
   if @is_sliding and @downhill(land) is some(next) {
     @move_to(edit land, next)
@@ -59,17 +81,38 @@ pub fn Crawler.slide(edit self, edit land: Land) {
 spec fn is_fair_move(before: Crawler, land_before: Land, after: Crawler, land: Land) -> Bool {
   if not before.post.is_beside(after.post) { return false }
   edge = grid.edge_between(before.post, after.post)
-  is_firm = footing.at(land, after.post) == :firm
   leaves_a_row = land.straw.is_standing(land.sand, edge)
   pays_for_it = after.rows_left
     == before.rows_left - if land_before.needs_row(edge) { 1 } else { 0 }
-  holds_on = if is_firm {
-    not after.is_sliding and after.grip == full_grip
+  plants_just_there = if land_before.needs_row(edge) {
+    land.showing(edge) == straw.fresh_height and every other in 0..grid.edge_count {
+      other == edge or land.straw.rows[other] == land_before.straw.rows[other]
+    }
   } else {
-    after.grip <= before.grip
+    identical(land, land_before)
   }
 
-  leaves_a_row and pays_for_it and holds_on and identical(land.sand, land_before.sand)
+  feels_the_ground = match footing.at(land, after.post) {
+    :firm => not after.is_sliding and after.grip == full_grip
+    :gentle => loses_grip(before, after, 0)
+    :steep => loses_grip(before, after, 1)
+    :sheer => loses_grip(before, after, 2)
+  }
+
+  leaves_a_row
+    and pays_for_it
+    and plants_just_there
+    and feels_the_ground
+    and identical(land.sand, land_before.sand)
+}
+
+// Whether the crawler has given up this much grip, or else slides because it had less.
+spec fn loses_grip(before: Crawler, after: Crawler, points: Int) -> Bool {
+  if before.grip < points {
+    after.is_sliding
+  } else {
+    not after.is_sliding and after.grip == before.grip - points
+  }
 }
 
 fn Crawler.move_to(edit self, edit land: Land, next: Post) {

@@ -40,6 +40,27 @@ test "it climbs five posts of a steep face, and from the sixth slides to the foo
   expect crawler.post == Post { x: 9, y: 5 } and crawler.grip == 0
 }
 
+test "sand is steep from 340 mm in a metre, and sheer from 560" {
+  expect [339, 340, 559, 560].map(slope => footing.at(ramp(slope), Post { x: 12, y: 5 }))
+    == [:gentle, :steep, :steep, :sheer]
+}
+
+test "a small cell stops a slide, and a large one doesn't" {
+  (side, stops_at, grip) = each((2, 14, full_grip), (3, 9, 0))
+  var land = ramp(600), crawler = Crawler(Post { x: 18, y: 5 }, 99)
+  for edge in shapes.box(12, 8, side, side) { land.plant(edge) }
+  steer(edit crawler, edit land, "sss")
+  while crawler.is_sliding { crawler.slide(edit land) }
+  expect crawler.post == Post { x: stops_at, y: 8 } and crawler.grip == grip
+}
+
+test "a slide stops where the straw runs out" {
+  var land = ramp(600), crawler = Crawler(Post { x: 18, y: 5 }, 5)
+  steer(edit crawler, edit land, "sss")
+  while crawler.is_sliding { crawler.slide(edit land) }
+  expect crawler.post == Post { x: 16, y: 8 } and crawler.rows_left == 0
+}
+
 test "a slide plants loose rows" {
   var land = ramp(600), crawler = Crawler(Post { x: 12, y: 5 }, 99)
   steer(edit crawler, edit land, "sss")

@@ -90,6 +90,10 @@ pub fn edge_between(a: Post, b: Post) -> Edge {
 pub fn Post.step(self, heading: Heading) -> Post? {
   claim if result is some(next) { @is_beside(next) and next.x <= last_post_x }
 
+  spec wanted = (@x + heading.dx, @y + heading.dy)
+  claim (result is not none) == (0 <= wanted.0 < road_start and 0 <= wanted.1 <= lines)
+  claim if result is some(next) { (next.x, next.y) == wanted }
+
   (x, y) = (@x + heading.dx, @y + heading.dy)
   if 0 <= x <= last_post_x and 0 <= y <= lines { Post { x, y } } else { none }
 }
@@ -97,6 +101,11 @@ pub fn Post.step(self, heading: Heading) -> Post? {
 // The plots that meet at a post: north-west, north-east, south-west and south-east. At the map's
 // rim, the nearest plots stand in for the missing ones.
 pub fn Post.plots(self) -> [Plot; 4] {
+  claim every corner, plot in result {
+    plot % columns == (@x - 1 + corner % 2).clamp(0, columns - 1)
+      and plot / columns == (@y - 1 + corner / 2).clamp(0, lines - 1)
+  }
+
   [
     nearest_plot(@x - 1, @y - 1),
     nearest_plot(@x, @y - 1),
