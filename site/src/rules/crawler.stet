@@ -78,7 +78,7 @@ pub fn Crawler.slide(edit self, edit land: Land) {
 }
 
 // What's true of every move, whether it's driven or slid.
-spec fn is_fair_move(before: Crawler, land_before: Land, after: Crawler, land: Land) -> Bool {
+pub spec fn is_fair_move(before: Crawler, land_before: Land, after: Crawler, land: Land) -> Bool {
   if not before.post.is_beside(after.post) { return false }
   edge = grid.edge_between(before.post, after.post)
   leaves_a_row = land.straw.is_standing(land.sand, edge)

@@ -111,8 +111,14 @@ pub fn Land.blow(edit self, storm: Storm, gust: Size) {
   }
 }
 
+// The land that `blow` leaves, for claims to name.
+pub fn Land.after_gust(take self, storm: Storm, gust: Size) -> Land {
+  @blow(storm, gust)
+  self
+}
+
 pub fn Land.clear_road(edit self) {
-  claim identical(@straw, old @straw)
+  claim @sand.is_cleared_from(old @sand) and identical(@straw, old @straw)
 
   @sand.clear_road()
   @cells = find_cells(@sand, @straw)

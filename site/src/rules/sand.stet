@@ -86,13 +86,18 @@ pub fn Sand.shift(edit self, from: Plot, to: Plot, amount: Litres) {
 }
 
 // The road crew takes away all the sand on the road, and touches no other.
-pub fn Sand.clear_road(edit self) {
-  claim every plot in 0..plot_count {
-    @depths[plot] == if grid.is_road(plot) { 0 } else { old @depths[plot] }
+pub spec fn Sand.is_cleared_from(self, before: Sand) -> Bool {
+  takes_the_road = every plot in 0..plot_count {
+    @depths[plot] == if grid.is_road(plot) { 0 } else { before.depths[plot] }
   }
 
-  claim @hauled_away == old @hauled_away + old @on_road()
-  claim identical(self, Sand { ..old self, depths: @depths, hauled_away: @hauled_away })
+  books_it = @hauled_away == before.hauled_away + before.on_road()
+  books_no_more = (@airborne, @at_start, @blown_in, @blown_out) == (before.airborne, before.at_start, before.blown_in, before.blown_out)
+  takes_the_road and books_it and books_no_more
+}
+
+pub fn Sand.clear_road(edit self) {
+  claim @is_cleared_from(old self)
 
   for plot in 0..plot_count {
     if grid.is_road(plot) {

@@ -1,9 +1,9 @@
 // A season at one site. Calms, in which the crawler works, take turns with storms. After each storm
 // the crew clears the road, and if there's more on it than they can haul, the season is lost.
-import ./crawler { Crawler }
+import ./crawler { Crawler, is_fair_move }
 import ./dunes
 import ./grid { Heading }
-import ./land { Land }
+import ./land { Land, gains_no_row }
 import ./site { Site }
 import ./wind { Storm }
 
@@ -35,6 +35,18 @@ pub type Season {
     :road_closed => @reports.size <= @site.storms().size
     else => @reports.size < @site.storms().size
   }
+  // No slide outlasts its calm.
+  claim @phase == :calm or not @crawler.is_sliding
+  // Only the crawler adds, raises or restores a row, and only in a calm.
+  claim every method { old @phase == :calm or gains_no_row(old @land, @land) }
+  // No sand moves in a calm, and the account is never begun again.
+  claim every method {
+    if old @phase == :calm { identical(@land.sand, old @land.sand) }
+  }
+  claim every method {
+    @land.sand.at_start == old @land.sand.at_start and @site == old @site
+  }
+  claim every method except [blow] { @reports == old @reports }
 
 pub fn Season.new(site: Site) -> Season {
   Season {
@@ -50,6 +62,16 @@ pub fn Season.storm(self) -> Storm? { @site.storms().get(@reports.size) }
 pub fn Season.is_over(self) -> Bool { @phase is :won | :road_closed }
 
 pub fn Season.drive(edit self, heading: Heading) -> Bool {
+  claim result
+    == (old @phase == :calm
+      and not old @crawler.is_sliding
+      and (old @crawler).reach(old @land, heading) is not none)
+  claim if result {
+    is_fair_move(old @crawler, old @land, @crawler, @land) and @phase == :calm
+  } else {
+    identical(self, old self)
+  }
+
   @phase == :calm and @crawler.drive(edit @land, heading)
 }
 
@@ -59,6 +81,8 @@ pub fn Season.slide(edit self) {
 
 // A slide that's under way runs to its end first, so a storm is no way out of one.
 pub fn Season.begin_storm(edit self) {
+  claim if old @phase == :calm { @phase == :storm(0) } else { identical(self, old self) }
+
   if @phase != :calm { return }
   while @crawler.is_sliding { @crawler.slide(edit @land) }
   @cells_before_storm = @land.cells.count()
@@ -68,6 +92,22 @@ pub fn Season.begin_storm(edit self) {
 // Blows one gust, if there's a storm.
 pub fn Season.blow(edit self) {
   claim @reports == old @reports or @reports.last()?.on_road == @land.sand.on_road()
+
+  // It's the next gust of the storm that was forecast, and the road is measured after the 120th.
+  claim if old @phase is :storm(gust) {
+    old @storm() is some(storm) and @land == (old @land).after_gust(storm, gust)
+  }
+
+  claim match old @phase {
+    :storm(gust) if gust < 119 =>
+      @phase is :storm(next) and next == gust + 1 and @reports == old @reports
+    :storm(_) => @phase is :road_open | :road_closed | :won
+      and @reports.map(report => report.on_road)
+        == (old @reports).map(report => report.on_road) + [@land.sand.on_road()]
+    else => identical(self, old self)
+  }
+
+  claim identical(@crawler, old @crawler)
 
   :storm(gust) = @phase else return
   @land.blow(@site.storms()[@reports.size], gust)
@@ -94,6 +134,16 @@ pub fn Season.blow(edit self) {
 
 // The crew clears the road and brings a load of straw, which is added to what's left.
 pub fn Season.begin_calm(edit self) {
+  claim if old @phase == :road_open {
+    @phase == :calm
+      and @land.sand.is_cleared_from(old @land.sand)
+      and @crawler.post == old @crawler.post
+      and @crawler.rows_left == old @crawler.rows_left + @site.rows_per_calm
+      and @crawler.grip == crawler.full_grip
+  } else {
+    identical(self, old self)
+  }
+
   if @phase != :road_open { return }
   @land.clear_road()
   @crawler = Crawler(@crawler.post, @crawler.rows_left + @site.rows_per_calm)
@@ -106,6 +156,11 @@ pub fn Season.total_on_road(self) -> Int { @reports.sum(report => report.on_road
 // One star for keeping the road open, and more for keeping it clean.
 pub fn Season.stars(self) -> Int {
   claim 0 <= result <= 3 and (result > 0) == (@phase == :won)
+
+  spec total = @reports.sum(report => report.on_road)
+  claim if @phase == :won {
+    (result == 3) == (total <= @site.par) and (result >= 2) == (total <= 2 * @site.par)
+  }
 
   if @phase != :won { return 0 }
   if @total_on_road() <= @site.par { return 3 }
