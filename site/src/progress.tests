@@ -1,5 +1,5 @@
-import test_tabs { open_blank_tab }
-import ./pilot { crawler_at, gauge, open_game, steer }
+import test_tabs { BrowserTab, css, open_blank_tab, wait }
+import ./pilot { crawler_at, gauge, open_game, sit_out_storm, steer }
 
 with test_tabs
 
@@ -13,6 +13,54 @@ test "a reload keeps the rows, and finishes a storm that it interrupts" {
   tab.click("Bring on the storm")
   tab.reload()
   expect tab.is_visible("Storm 1 has passed")
+}
+
+// Opens the game just over the dune's crest, and drives one post too far.
+fn open_in_a_slide() -> BrowserTab {
+  tab = open_game(log: "e".repeat(13))
+  tab.press("right")
+  wait(100ms)
+  expect gauge(tab, "grip") == "Sliding!"
+  tab
+}
+
+// Where the crawler is, and all that the panel says.
+fn standing(tab: BrowserTab) -> ((Int, Int), List<Text>) {
+  (crawler_at(tab), tab.texts(css(".panel")))
+}
+
+test "a reload in a slide leaves the crawler where the slide would have" {
+  watched = open_in_a_slide()
+  wait(2s)
+  at_the_foot = standing(watched)
+  watched.close()
+
+  tab = open_in_a_slide()
+  expect crawler_at(tab) != at_the_foot.0
+  tab.reload()
+  expect standing(tab) == at_the_foot
+}
+
+test "a storm that's called in a slide, the clearing and a redo each survive a reload" {
+  set_time_limit(120s)
+  tab = open_in_a_slide()
+  sit_out_storm(tab)
+  expect tab.is_visible("Storm 1 has passed")
+  reported = standing(tab)
+  tab.reload()
+  expect standing(tab) == reported
+
+  tab.click("Clear the road")
+  cleared = standing(tab)
+  tab.reload()
+  expect standing(tab) == cleared
+
+  steer(tab, "n")
+  expect standing(tab) != cleared
+  tab.click("Redo the calm")
+  tab.click("Go back")
+  tab.reload()
+  expect standing(tab) == cleared
 }
 
 test "a save that can't be read starts a new season" {

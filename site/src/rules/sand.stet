@@ -92,7 +92,8 @@ pub spec fn Sand.is_cleared_from(self, before: Sand) -> Bool {
   }
 
   books_it = @hauled_away == before.hauled_away + before.on_road()
-  books_no_more = (@airborne, @at_start, @blown_in, @blown_out) == (before.airborne, before.at_start, before.blown_in, before.blown_out)
+  books_no_more = (@airborne, @at_start, @blown_in, @blown_out)
+    == (before.airborne, before.at_start, before.blown_in, before.blown_out)
   takes_the_road and books_it and books_no_more
 }
 
