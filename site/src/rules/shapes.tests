@@ -23,3 +23,15 @@ pub fn box(x: Int, y: Int, width: Int, height: Int) -> List<Edge> {
     + line(x, y, x, south)
     + line(east, y, east, south)
 }
+
+// Squares with sides this long, which fill a rectangle. The last ones are cut short to fit.
+pub fn squares(x: Int, y: Int, width: Int, height: Int, side: Int) -> List<Edge> {
+  var edges = List<Edge>()
+  for down in 0..height by side {
+    for across in 0..width by side {
+      edges.extend(box(x + across, y + down, min(side, width - across), min(side, height - down)))
+    }
+  }
+
+  edges
+}

@@ -1,0 +1,76 @@
+// The proofs compare cells of different sizes over one gust. These compare them over the sites'
+// real storms, and show where the smaller ones stop being better.
+import ./dunes
+import ./grid { place_at }
+import ./land { Land }
+import ./season { gusts_per_storm }
+import ./shapes { squares }
+import ./site { Site }
+
+fn planted(site: Site, edges: [grid.Edge]) -> Land {
+  var land = Land(dunes.depths(site.dunes()))
+  for edge in edges { land.plant(edge) }
+  land
+}
+
+// The sand on the 4 by 4 patch whose north-west post is at x and y.
+fn on_patch(land: Land, x: Int, y: Int) -> Int {
+  List.filled_by(16, at => land.sand.depths[place_at(x + at % 4, y + at / 4)]).sum()
+}
+
+fn is_whole(land: Land) -> Bool { not land.straw.rows.any(row => row is :buried | :blown_away) }
+
+test "until a row is lost, a patch never loses more in smaller squares, after any gust" {
+  set_time_limit(120s)
+  (site, y) = (each(Site.crescent, Site.sisters, Site.wall), each(3, 9, 15))
+  var times_better = 0
+  for x in 8..32 by 4 {
+    var lands =
+      [1, 2, 4].map(side => planted(site, squares(x, y, 4, 4, side))) + [planted(site, [])]
+    at_start = on_patch(lands[0], x, y)
+    for storm in site.storms()[..2] {
+      for gust in 0..gusts_per_storm {
+        for edit land in lands { land.blow(storm, gust) }
+        lands.retain(is_whole)
+
+        // A patch in the lee gains sand, and which size gains most there is no matter of
+        // protection.
+        losses = lands.map(land => max(at_start - on_patch(land, x, y), 0))
+        expect losses == losses.sorted()
+        if losses.size == 4 and losses[0] < losses[1] < losses[2] < losses[3] { times_better += 1 }
+      }
+    }
+  }
+
+  expect times_better > 0
+}
+
+// What reaches the road in a whole season, if these rows are planted first and never mended.
+fn reaches_road(site: Site, edges: [grid.Edge]) -> Int {
+  var land = planted(site, edges)
+  for storm in site.storms() {
+    for gust in 0..gusts_per_storm { land.blow(storm, gust) }
+    land.clear_road()
+  }
+
+  land.sand.hauled_away
+}
+
+test "over a season, a site that's covered in smaller squares lets less reach the road" {
+  set_time_limit(120s)
+  site = each(Site.crescent, Site.sisters, Site.wall)
+  litres = [1, 2, 3, 4, 6].map(side => reaches_road(site, squares(0, 0, 36, 22, side)))
+  expect litres[0] < litres[1] < litres[2] < litres[3] < litres[4] < reaches_road(site, [])
+}
+
+// README.md quotes these figures, as the limit of the rule.
+test "once rows are lost, a patch can end up losing more in smaller squares" {
+  (side, lost) = each((1, 20_195), (2, 19_113))
+  var land = planted(:crescent, squares(20, 9, 4, 4, side))
+  at_start = on_patch(land, 20, 9)
+  for storm in Site.crescent.storms()[..2] {
+    for gust in 0..gusts_per_storm { land.blow(storm, gust) }
+  }
+
+  expect at_start - on_patch(land, 20, 9) == lost and land.cells.count() == 0
+}
