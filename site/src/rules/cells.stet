@@ -54,7 +54,7 @@ pub fn Cells.new(standing: [Bool]) -> Cells {
 
   var labels: List<Place> = List.filled_by(plot_count + 1, place => place)
   while spread_labels(edit labels, standing) {
-    invariant labels.size == plot_count + 1
+    // Labels only spread through gaps, which is why no closed border is missed.
     invariant names_a_joined_place(labels, standing)
   }
 

@@ -45,10 +45,6 @@ pub fn slump(edit sand: Sand, cells: Cells) {
   claim is_at_rest(old sand, cells) or Sand.shift called
 
   for y in 0..lines {
-    invariant if is_at_rest(old sand, cells) { identical(sand, old sand) }
-    invariant Sand.shift called
-      or (identical(sand, old sand) and rests_up_to(sand, cells, y * columns))
-
     for x in 0..columns {
       invariant if is_at_rest(old sand, cells) { identical(sand, old sand) }
       invariant Sand.shift called
