@@ -52,29 +52,34 @@ pub fn Crawler.drive(edit self, edit land: Land, heading: Heading) -> Bool {
 
 // Slides one post, if it's sliding.
 pub fn Crawler.slide(edit self, edit land: Land) {
-  claim @post == old @post or is_fair_move(old self, old land, self, land)
-
-  // Each post is lower than the last, even the one where it comes to rest, so every slide ends.
-  claim if @post == old @post {
-    identical(self, Crawler { ..old self, is_sliding: false }) and identical(land, old land)
-  } else {
-    old @is_sliding and footing.height(land, @post) < footing.height(land, old @post)
-  }
-
-  // It takes the steepest way down that it can reach, and doesn't stop short while there is one.
-  claim every heading: Heading {
-    if old @is_sliding and (old self).reach(old land, heading) is some(next) {
-      footing.height(land, @post) <= footing.height(land, next)
-    }
-  }
-
-  claim @post == old @post or @post.x <= grid.last_post_x
+  claim is_fair_slide(old self, old land, self, land)
 
   if @is_sliding and @downhill(land) is some(next) {
     @move_to(edit land, next)
   } else {
     @is_sliding = false
   }
+}
+
+// What's true of every step of a slide.
+pub spec fn is_fair_slide(before: Crawler, land_before: Land, after: Crawler, land: Land) -> Bool {
+  height = footing.height(land, after.post)
+
+  // Each post is lower than the last, even the one where it comes to rest, so every slide ends.
+  falls_or_stops = if after.post == before.post {
+    after == Crawler { ..before, is_sliding: false } and identical(land, land_before)
+  } else {
+    before.is_sliding and height < footing.height(land, before.post) and after.post.x <= grid.last_post_x and is_fair_move(before, land_before, after, land)
+  }
+
+  // It takes the steepest way down that it can reach, and doesn't stop short while there is one.
+  finds_the_lowest = every heading: Heading {
+    if before.is_sliding and before.reach(land_before, heading) is some(next) {
+      height <= footing.height(land, next)
+    }
+  }
+
+  falls_or_stops and finds_the_lowest
 }
 
 // What's true of every move, whether it's driven or slid.

@@ -1,6 +1,6 @@
 // A season at one site. Calms, in which the crawler works, take turns with storms. After each storm
 // the crew clears the road, and if there's more on it than they can haul, the season is lost.
-import ./crawler { Crawler, is_fair_move }
+import ./crawler { Crawler, is_fair_move, is_fair_slide }
 import ./dunes
 import ./grid { Heading }
 import ./land { Land, gains_no_row }
@@ -67,7 +67,9 @@ pub fn Season.drive(edit self, heading: Heading) -> Bool {
       and not old @crawler.is_sliding
       and (old @crawler).reach(old @land, heading) is not none)
   claim if result {
-    is_fair_move(old @crawler, old @land, @crawler, @land) and @phase == :calm
+    is_fair_move(old @crawler, old @land, @crawler, @land)
+      and (old @crawler.post).step(heading) == @crawler.post
+      and @phase == :calm
   } else {
     identical(self, old self)
   }
@@ -76,12 +78,18 @@ pub fn Season.drive(edit self, heading: Heading) -> Bool {
 }
 
 pub fn Season.slide(edit self) {
+  claim is_fair_slide(old @crawler, old @land, @crawler, @land) and @phase == old @phase
+
   if @phase == :calm { @crawler.slide(edit @land) }
 }
 
 // A slide that's under way runs to its end first, so a storm is no way out of one.
 pub fn Season.begin_storm(edit self) {
   claim if old @phase == :calm { @phase == :storm(0) } else { identical(self, old self) }
+
+  // Nothing but that slide moves the crawler or plants a row.
+  claim never uses Crawler.new
+  claim never uses Land.plant except [Crawler.slide]
 
   if @phase != :calm { return }
   while @crawler.is_sliding { @crawler.slide(edit @land) }
