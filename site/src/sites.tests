@@ -67,3 +67,12 @@ test "a later, worse season doesn't lower the best stars" {
   tab.click("Sites")
   expect best_stars(tab, "The Crescent") == "3 of 3 stars"
 }
+
+test "a later win with fewer stars doesn't lower them either" {
+  set_time_limit(120s)
+  open_game(log: winning.log + "!").close()
+  tab = open_game(log: winning.log.cut('!').0 + "!.!.!.!")
+  expect tab.is_visible(role(:img, "2 of 3 stars"))
+  tab.click("Sites")
+  expect best_stars(tab, "The Crescent") == "3 of 3 stars"
+}

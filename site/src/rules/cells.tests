@@ -19,6 +19,12 @@ test "a closed square shelters only the ground inside it" {
   expect cells.shelter(place_at(5, 5)) == 0 and cells.shelter(place_at(3, 3)) == 0
 }
 
+test "a cell's shelter falls by its area, at each of the table's steps" {
+  areas = [1, 2, 3, 4, 5, 6, 7, 9, 10, 16, 17, 36, 37]
+  expect areas.map(area => Cells(standing_on(box(0, 4, area, 1))).shelter(place_at(0, 4)))
+    == [100, 96, 90, 90, 75, 75, 60, 60, 35, 35, 12, 12, 4]
+}
+
 test "a gap anywhere in the border leaves the cell open" {
   var border = box(3, 4, 2, 2)
   _ = border.remove(each(0..8))

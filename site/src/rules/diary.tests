@@ -15,6 +15,16 @@ test "the film runs from the land before a storm to the land after it" {
   expect diary.frames[40].untouched == idle.land and idle.land.sand != diary.season.land.sand
 }
 
+test "the land that's left alone meets each storm in turn, with no road crew" {
+  var alone = Season(:crescent).land
+  for storm in Site.crescent.storms()[..3] {
+    for gust in 0..120 { alone.blow(storm, gust) }
+  }
+
+  last = replay(:crescent, "eswn!.!.!").frames[3 * 41 - 1]
+  expect last.storm_number == 3 and last.untouched == alone
+}
+
 type Step = drive(heading: Heading, posts: u8) | storm | calm
 
 test "a log replays to the very same season and film" (steps: List<Step>) {

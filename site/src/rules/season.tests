@@ -1,3 +1,4 @@
+import ./diary
 import ./players { go_to, play, weather_storm }
 
 test "left alone, the sand closes every road, though not in the first storm" {
@@ -14,6 +15,13 @@ test "after a storm the crew hauls what was reported, and unused straw is kept" 
   expect season.land.sand.hauled_away == season.reports[0].on_road
   expect season.land.sand.on_road() == 0
   expect season.crawler.rows_left == 2 * Site.crescent.rows_per_calm - 3
+}
+
+test "a report counts the cells before its storm, and those that are left" {
+  // The first square is behind the dune, and the second is at the foot of its lee face.
+  [report] = diary.replay(:crescent, "wnes" + "e".repeat(14) + "eswn!").season.reports
+    else panic("one storm has passed")
+  expect (report.cells_before, report.cells_after) == (2, 1)
 }
 
 test "nothing can be done out of turn" {
