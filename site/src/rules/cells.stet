@@ -133,6 +133,8 @@ pub fn Cells.is_firm(self, plot: Plot) -> Bool {
 
 // Whether an edge is part of some cell's border.
 pub fn Cells.is_border(self, edge: Edge) -> Bool {
+  claim result == (@labels[grid.sides(edge).0] != @labels[grid.sides(edge).1])
+
   (a, b) = grid.sides(edge)
   @labels[a] != @labels[b]
 }

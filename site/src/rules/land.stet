@@ -40,6 +40,13 @@ pub spec fn gains_no_row(before: Land, after: Land) -> Bool {
 }
 
 fn find_cells(sand: Sand, straw: Straw) -> Cells {
+  // Every row whose top is above the sand can close a cell, and no other can.
+  claim before Cells.new(standing) {
+    every edge in 0..edge_count {
+      standing.get(edge) == (straw.rows[edge] is :planted(top) and sand.level_at(edge) < top)
+    }
+  }
+
   Cells(List.filled_by(edge_count, edge => straw.is_standing(sand, edge)))
 }
 
