@@ -8,37 +8,68 @@ It's written in Stet, whose pages are experimental. It has only been tried in Ch
     stet test           # the page's tests need Chromium
     stet prove
 
+## An open question
+
+SPEC.md says that smaller cells *always* protect at least as well as larger ones. Is that meant of a whole storm? The game takes it to be about one plot in one gust, and over a storm it can be false. On The Crescent, the 4 by 4 patch whose north-west post is (20, 9) loses 20,195 L over the first two storms in 1 m squares, and 19,113 L in 2 m squares. Neither has a cell left by then. To make it hold there, the rules would have to change, and saved seasons would change with them.
+
 ## How to play
 
 - **Drive** with the arrow keys or WASD, or click where to go, or drag a route. Escape stops. A touch screen also gets a pad.
 - **Close cells.** A square of 1 m keeps off all of the wind, one of 2 m keeps off 90%, and one of 4 m only 35%. Any closed shape counts, by its area. The map's rim is no border.
-- **Loose rows** are red. They heap up the sand that blows past until it buries them. Any row can be buried, or blown away if the sand goes from around it, and neither kind stands again.
+- **Loose rows** are red. They heap up the sand that blows past until it buries them. Any row can be buried, or blown away if the sand goes from around it, and neither kind stands again until you replant it.
 - **Steep sand** wears your grip away, and then you slide. Within a calm, only a cell of 4 m² or less gives it back.
 - **There's no clock.** Each calm brings one load of straw, and what you don't use is kept. Driving over a row is free unless it's more than half buried, when it's planted afresh.
 - **After each storm** the crew clears the road. If there's more sand on it than they can haul, the season is lost. The less that reaches it in all, the more stars you get. You can always redo the latest calm.
 
-The season and your best stars are kept in the browser. A reload in a storm skips to the storm's end, and if two tabs are open, the one that was played last is kept.
+The season and your best stars are kept in the browser. A reload in a slide or a storm skips to its end, and if two tabs are open, the one that was played last is kept.
 
 ## The rules, and what's proved
 
 These are proved for every input, apart from those that would make the code panic, as by overflowing a 64-bit number. It's not proved that the code never panics or always ends.
 
-**Sand moves in whole litres, and is all accounted for.** What lies on the map is always what it began with, plus what blew in, less what blew out and what was hauled away. No depth is ever negative, and the crew takes only the sand on the road. The page shows this account as you play.
+**Sand moves in whole litres, and is all accounted for.**
 
-**A cell shelters its ground only while its border is closed and unburied.** After every row that's planted, every gust and every clearing of the road, each stretch of each cell's border has a row whose top is above the sand. No closed border is missed, a cell's area is the count of its plots, and open ground has no shelter. The wind takes nothing from a fully sheltered plot, though its sand can still slump down a steep enough edge. How deep the sand is along a row, and that the wind and the slumping use each plot's own shelter otherwise, are only tested.
+- What lies on the map is always what it began with, plus what blew in, less what blew out and what was hauled away. No depth is ever negative, and no sand moves in a calm. The page shows this account as you play.
+- However it slants, a gust books exactly the storm's supply for each lane of wind that crosses the map. Slumping books nothing.
+- The crew takes all the sand on the road and no other, and books just that.
 
-**Smaller cells always protect at least as well as larger ones.** A smaller cell's shelter is never less. With the same air over a plot, a gust leaves at least as much sand on it, and it can stand at least as steep. This is about one plot in one gust. Over a whole storm, a smaller cell also catches more sand, so where a lot is blowing it may be buried sooner.
+**A cell shelters its ground only while its border is closed and unburied.**
 
-**The crawler plants wherever it goes.** Each move, driven or slid, goes one post, leaves a standing row, and costs one row of straw if it had to plant and none otherwise. A move only gives grip back at a cell of 4 m² or less, where the crawler never slides. Each step of a slide goes downhill. Which slopes start a slide is only tested.
+- After every row that's planted, every gust and every clearing of the road, each stretch of each cell's border has a row whose top is above the sand. The sand along a row is the mean of the two plots beside it, rounded down, or on the rim that of the one plot.
+- No closed border is missed, a cell's area is the count of its plots, and open ground has no shelter. Without being shelter, the road and a loose row also catch sand, and the wind can't take it back from the road, or from beside a loose row on which the sand has risen.
+- A gust blows and then slumps the sand under the cells that were closed as it began. So a row that it buries still counts until that gust ends.
+- A gust buries a row exactly when it leaves the sand at the row's top or higher, and blows it away exactly when it leaves the sand more than a metre below that. Neither stands again unless it's replanted. No storm and no clearing adds a row or raises one.
 
-**The road closes exactly when a storm leaves more on it than the crew can haul,** and nobody wins without weathering every storm. Adding up the sand on the road is only tested.
+**Smaller cells protect at least as well as larger ones, for one plot in one gust.**
+
+- A smaller cell's shelter is never less.
+- The wind crosses each plot once, and takes or leaves sand by that plot's own shelter. Over the same sand and loose rows, it leaves at least as much on a plot that's in a smaller cell, if it has met the same shelter on its way there.
+- Whatever lies upwind, shelter cuts the most that the wind can take from a plot in proportion: to a tenth in a 2 m square, and to nothing in a 1 m square.
+- Sand slumps only off a plot that stands steeper than its own shelter holds, and a smaller cell holds at least as steep. If any plot is too steep, some sand slumps.
+
+It stops there. The wind and the slumping are each compared alone, and nothing is proved about which size keeps more on a whole patch or over a whole storm. See the open question above.
+
+**The crawler plants wherever it goes, and small cells are its only firm footing.**
+
+- Each move, driven or slid, goes one post and leaves a standing row. It plants there, for one row of straw, exactly when less than half a row was showing, and it touches no other row.
+- In a calm, a move is refused only in a slide, out of bounds, or when it needs straw and there's none.
+- A post is firm exactly when it touches a cell of 4 m² or less. There the crawler gets all 5 points of grip back, and doesn't slide.
+- Anywhere else only the slope counts. A move takes one point from 340 mm in a metre, and two from 560, and the crawler slides exactly when it hasn't that many. Only firm footing or a new calm gives grip back.
+- Each step of a slide, including the last, goes downhill, to the lowest post that the crawler can reach. A slide ends exactly when it gets to firm or gentle ground, or can reach no lower post. A slide needs straw as a drive does, so it also stops where that runs out. No slide outlasts its calm.
+
+**The road closes exactly when a storm leaves more on it than the crew can haul.** A storm is 120 gusts of the site's next wind, after which each plot of the road's three columns is counted once. Nobody wins without weathering every storm, and the stars follow from the total.
+
+The claims about a gust use a model of it, in site/src/rules/gust.stet, which shares the code's figures for the wind. Those figures, the angle of repose and the table of shelter by area are only tested.
 
 ## What's only tested
 
+- Over each site's first two storms, at 18 patches of 4 by 4, smaller squares never lose more sand than larger ones, for as long as neither has lost a row.
+- Over a whole season, a site that's covered in squares of 1, 2, 3, 4 or 6 m lets less reach the road the smaller they are.
 - Dunes walk and grow a steep lee face, and loose rows pile up ridges and are buried.
 - The cells match a plain flood fill.
 - Simple players that drive the real crawler earn three stars at every site, and doing nothing or planting loose lines loses at every site.
-- A saved log replays to the very same season.
+- A saved log replays to the very same season. One that's saved in a slide or a storm replays to the end of it, and a storm that's called in a slide comes out as if the slide had ended first.
+- The time lapse's untouched land meets the same storms as yours.
 - The page: keys, pointer and touch, the gauges, the reports, the time lapse, saving, and a few pixels of the ground, the straw, the crawler, the slope markers and the dashed outline.
 
 The scenery and the route's line have only been looked at. The sounds run in the tests, but nobody has listened to them.
@@ -49,6 +80,6 @@ The scenery and the route's line have only been looked at. The sounds run in the
 - site/src/picture/ draws on the canvases. The ground is painted pixel by pixel, as Wasm.
 - The rest of site/src/ is the state, the controls and the views.
 
-A save is a log of moves, so a change to the rules or to a site changes where a saved season stands. It also calls for new moves in site/src/winning.tests.
+A save is a log of moves, so a change to the rules or to a site changes where a saved season stands. It also calls for new moves in site/src/winning.tests, and new figures in the open question above and its test in site/src/rules/sizes.tests.
 
 The page uses Stet's look, dialogs and icons. It leaves out widgets/shortcuts, because driving needs keys that are held and let go, and extra/zoomable, because a drag here draws a route and can't also pan.
