@@ -69,7 +69,10 @@ pub spec fn is_fair_slide(before: Crawler, land_before: Land, after: Crawler, la
   falls_or_stops = if after.post == before.post {
     after == Crawler { ..before, is_sliding: false } and identical(land, land_before)
   } else {
-    before.is_sliding and height < footing.height(land, before.post) and after.post.x <= grid.last_post_x and is_fair_move(before, land_before, after, land)
+    before.is_sliding
+      and height < footing.height(land, before.post)
+      and after.post.x <= grid.last_post_x
+      and is_fair_move(before, land_before, after, land)
   }
 
   // It takes the steepest way down that it can reach, and doesn't stop short while there is one.
