@@ -1,4 +1,4 @@
-import test_tabs { BrowserTab, css, open_blank_tab, wait }
+import test_tabs { BrowserTab, css, open_blank_tab, open_tab, wait }
 import ./pilot { crawler_at, gauge, open_game, sit_out_storm, steer }
 
 with test_tabs
@@ -75,4 +75,20 @@ test "the game goes on when nothing can be saved" {
   tab.set_storage_full(true)
   steer(tab, "eswn")
   expect gauge(tab, "shelter") == "1 m² in 1 cell"
+}
+
+fn open_another_tab() -> BrowserTab {
+  tab = open_tab("/")
+  tab.set_frame_rate(10)
+  wait(200ms)
+  tab
+}
+
+test "a key in a tab that was left open doesn't erase what was played in another" {
+  forgotten = open_game()
+  played = open_another_tab()
+  steer(played, "eswnwnes")
+  steer(forgotten, "n")
+  played.reload()
+  expect gauge(played, "shelter") == "2 m² in 2 cells"
 }
