@@ -11,6 +11,12 @@ pub fn open_game(log: Str = "") -> BrowserTab {
   tab
 }
 
+// The moves of the season that the browser has saved.
+pub fn saved_log(tab: BrowserTab) -> Text {
+  text = tab.stored(:local, "dune-season") else panic("a season is saved")
+  text.cut_text(`"log":"`).1?.strip_suffix(`"}`) else panic("a save ends with its log")
+}
+
 // Taps an arrow key for each of the letters n, e, s and w, and waits for the crawler to stop.
 pub fn steer(tab: BrowserTab, letters: Str) {
   for letter in letters.bytes {

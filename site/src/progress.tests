@@ -1,5 +1,5 @@
 import test_tabs { BrowserTab, css, open_blank_tab, open_tab, wait }
-import ./pilot { crawler_at, gauge, open_game, sit_out_storm, steer }
+import ./pilot { crawler_at, gauge, open_game, saved_log, sit_out_storm, steer }
 
 with test_tabs
 
@@ -85,10 +85,45 @@ fn open_another_tab() -> BrowserTab {
 }
 
 test "a key in a tab that was left open doesn't erase what was played in another" {
+  set_time_limit(120s)
   forgotten = open_game()
   played = open_another_tab()
   steer(played, "eswnwnes")
   steer(forgotten, "n")
   played.reload()
   expect gauge(played, "shelter") == "2 m² in 2 cells"
+}
+
+// Each thing that a player can do which saves.
+type Act = drive | storm | clear | redo | change_site
+
+fn perform(tab: BrowserTab, act: Act) {
+  match act {
+    :drive => steer(tab, "nnn")
+    :storm => tab.click("Bring on the storm")
+    :clear => tab.click("Clear the road")
+    :redo => {
+      tab.click("Redo the calm")
+      tab.click("Go back")
+    }
+    :change_site => {
+      tab.click("Sites")
+      tab.click("Start Three Sisters")
+    }
+  }
+}
+
+test "nothing that a tab does saves over a season that it hasn't shown" {
+  set_time_limit(120s)
+  act = each(Act.drive, Act.storm, Act.clear, Act.redo, Act.change_site)
+  tab = open_game(log: if act == :clear { "w!" } else { "w" })
+
+  // A tab that's frozen, or in the back and forward cache, doesn't hear of another's save.
+  tab.store(:local, "dune-season", `{"site":"wall","log":"wnes"}`, is_heard: each(true, false))
+  perform(tab, act)
+  expect saved_log(tab) == "wnes" and gauge(tab, "straw-left") == "226 rows"
+
+  // It has caught up now, and can play on from there.
+  steer(tab, "s")
+  expect saved_log(tab) == "wness"
 }
