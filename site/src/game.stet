@@ -17,36 +17,46 @@ pub live has_driven = @diary.has_driven_this_calm()
 // The part of a gust that's due, but hasn't blown yet.
 var gust_due = 0.0
 
-pub fn drive(heading: Heading) -> Bool {
-  if not @diary.drive(heading) { return false }
-  progress.save(@diary)
-  true
+// Returns false if another tab has played since, whose season then takes the place of this one.
+fn save() -> Bool {
+  @diary = progress.save(@diary) else return true
+  false
 }
+
+pub fn drive(heading: Heading) -> Bool { @diary.drive(heading) and save() }
 
 pub fn slide() { @diary.slide() }
 
 pub fn begin_storm() {
   @diary.begin_storm()
-  progress.save(@diary)
+  _ = save()
 }
 
 pub fn begin_calm() {
   @diary.begin_calm()
-  progress.save(@diary)
+  _ = save()
 }
 
 pub fn redo_calm() {
   @diary = @diary.rewound()
-  progress.save(@diary)
+  _ = save()
 }
 
 pub fn begin_season(site: Site) {
   @diary = Diary(site)
-  progress.save(@diary)
+  _ = save()
+}
+
+// A replay is slow, so a tab only catches up with the others when the player comes back to it.
+task follow_other_tabs {
+  loop {
+    await Window.wait_for(["focus", "visibilitychange"])
+    if progress.take_newer() is some(newer) { @diary = newer }
+  }
 }
 
 task keep_records {
-  restart on @season.stars()
+  restart on @season.site, @season.stars()
 
   progress.record_stars(@season.site, @season.stars())
 }

@@ -23,7 +23,7 @@ pub live shows_present = @frame is none or (@position == @last_frame and not @sh
 
 // Each report opens on the present, and a season's last one then plays the whole film.
 task open_report {
-  restart on game.is_after_storm
+  restart on game.is_after_storm, game.diary.log
 
   (@wound_to, @shows_untouched, @is_playing) = (none, false, false)
   if not game.season.is_over() { return }

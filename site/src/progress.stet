@@ -9,11 +9,25 @@ Saved is Json
 
 live saved = storage.slot("dune-season", Saved {})
 
+// What the browser held when this tab last loaded or saved.
+var known = @saved.found
+
 pub fn resume() -> Diary { diary.replay(@saved.value.site, @saved.value.log) }
 
-// If two tabs are open, the one that was played last is kept.
-pub fn save(latest: Diary) {
+// The season that another tab has saved since this one last looked, if there is one.
+pub fn take_newer() -> Diary? {
+  @saved.read_again()
+  if @saved.found is none or @saved.found == @known { return none }
+  @known = @saved.found
+  resume()
+}
+
+// This never saves over another tab's work, and returns that instead.
+pub fn save(latest: Diary) -> Diary? {
+  if take_newer() is some(newer) { return newer }
   @saved.set(Saved { site: latest.season.site, log: latest.log })
+  @known = @saved.found
+  none
 }
 
 // The most stars that each site has earned, by the site's name.

@@ -1,5 +1,5 @@
 import test_tabs { BrowserTab, css, open_blank_tab, open_tab, wait }
-import ./pilot { crawler_at, gauge, open_game, saved_log, sit_out_storm, steer }
+import ./pilot { crawler_at, gauge, open_game, pixel_of, saved_log, sit_out_storm, steer }
 
 with test_tabs
 
@@ -77,6 +77,40 @@ test "the game goes on when nothing can be saved" {
   expect gauge(tab, "shelter") == "1 m² in 1 cell"
 }
 
+test "moves that couldn't be saved aren't taken back, and are saved once there's room" {
+  tab = open_game(log: "w")
+  tab.set_storage_full(true)
+  steer(tab, "nn")
+  come_back_to(tab)
+  steer(tab, "w")
+  expect saved_log(tab) == "w" and gauge(tab, "straw-left") == "176 rows"
+  tab.set_storage_full(false)
+  steer(tab, "s")
+  expect saved_log(tab) == "wnnws"
+}
+
+test "a save that's removed doesn't take the open season with it" {
+  tab = open_game(log: "w")
+  tab.store(:local, "dune-season", none)
+  come_back_to(tab)
+  steer(tab, "n")
+  expect saved_log(tab) == "wn"
+}
+
+fn come_back_to(tab: BrowserTab) {
+  tab.hide()
+  tab.show()
+  wait(200ms)
+}
+
+test "a tab that the player comes back to opens on the present of the latest season" {
+  tab = open_game(log: "w!")
+  tab.type("Moment", "3")
+  tab.store(:local, "dune-season", `{"site":"crescent","log":"w!.nesw!"}`)
+  come_back_to(tab)
+  expect tab.is_visible("Storm 2 has passed") and tab.value("Moment") == "81"
+}
+
 fn open_another_tab() -> BrowserTab {
   tab = open_tab("/")
   tab.set_frame_rate(10)
@@ -95,11 +129,18 @@ test "a key in a tab that was left open doesn't erase what was played in another
 }
 
 // Each thing that a player can do which saves.
-type Act = drive | storm | clear | redo | change_site
+type Act = drive | send | storm | clear | redo | change_site
 
 fn perform(tab: BrowserTab, act: Act) {
   match act {
-    :drive => steer(tab, "nnn")
+    :drive => steer(tab, "n")
+    :send => {
+      (x, y) = pixel_of(2.0, 2.0)
+      tab.point_at(css("#action"), x, y)
+      tab.pointer_down()
+      tab.pointer_up()
+      wait(1s)
+    }
     :storm => tab.click("Bring on the storm")
     :clear => tab.click("Clear the road")
     :redo => {
@@ -115,7 +156,7 @@ fn perform(tab: BrowserTab, act: Act) {
 
 test "nothing that a tab does saves over a season that it hasn't shown" {
   set_time_limit(120s)
-  act = each(Act.drive, Act.storm, Act.clear, Act.redo, Act.change_site)
+  act = each(Act.drive, Act.send, Act.storm, Act.clear, Act.redo, Act.change_site)
   tab = open_game(log: if act == :clear { "w!" } else { "w" })
 
   // A tab that's frozen, or in the back and forward cache, doesn't hear of another's save.
