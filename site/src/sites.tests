@@ -1,5 +1,5 @@
 import test_tabs { BrowserTab, css, in_row, role, wait }
-import ./pilot { advice, gauge, open_game, sit_out_storm, steer }
+import ./pilot { advice, gauge, open_game, saved_log, sit_out_storm, steer }
 import ./rules/diary
 import ./winning
 
@@ -75,4 +75,10 @@ test "a later win with fewer stars doesn't lower them either" {
   expect tab.is_visible(role(:img, "2 of 3 stars"))
   tab.click("Sites")
   expect best_stars(tab, "The Crescent") == "3 of 3 stars"
+}
+
+test "a season whose road has closed can still be redone, so one key doesn't erase it" {
+  tab = open_game(log: "eswn!.!.!")
+  tab.press("space")
+  expect saved_log(tab) == "eswn!.!.!"
 }
