@@ -82,3 +82,18 @@ test "a season whose road has closed can still be redone, so one key doesn't era
   tab.press("space")
   expect saved_log(tab) == "eswn!.!.!"
 }
+
+test "until a season is won, no single press on the panel or the picker loses a move" {
+  set_time_limit(120s)
+  log = each("w", "w!", "w!.", "w!.!.!")
+  tab = open_game(log: log)
+  labels = tab.texts(css(".panel button:enabled"))
+  tab.close()
+  for label in labels + ["Start Three Sisters"] {
+    pressed = open_game(log: log)
+    if not pressed.is_visible(label) { pressed.click("Sites") }
+    pressed.click(label)
+    expect saved_log(pressed).starts_with(log)
+    pressed.close()
+  }
+}
