@@ -19,7 +19,7 @@ SPEC.md says that smaller cells *always* protect at least as well as larger ones
 - **Loose rows** are red. They heap up the sand that blows past until it buries them. Any row can be buried, or blown away if the sand goes from around it, and neither kind stands again until you replant it.
 - **Steep sand** wears your grip away, and then you slide. Within a calm, only a cell of 4 m² or less gives it back.
 - **There's no clock.** Each calm brings one load of straw, and what you don't use is kept. Driving over a row is free unless it's more than half buried, when it's planted afresh.
-- **After each storm** the crew clears the road. If there's more sand on it than they can haul, the season is lost. The less that reaches it in all, the more stars you get. You can always redo the latest calm.
+- **After each storm** the crew clears the road. If there's more sand on it than they can haul, the season is lost. The less that reaches it in all, the more stars you get. You can always redo the latest calm, and the page asks before it gives up a season that you haven't won.
 
 The season and your best stars are kept in the browser. A reload in a slide or a storm skips to its end. All tabs share the one season: each catches up with the others when you come back to it, or else in place of its next move.
 
@@ -69,7 +69,7 @@ The claims about a gust use a model of it, in site/src/rules/gust.stet, which sh
 - The cells match a plain flood fill.
 - Simple players that drive the real crawler earn three stars at every site, and doing nothing or planting loose lines loses at every site.
 - A saved log replays to the very same season. One that's saved in a slide or a storm replays to the end of it, and a storm that's called in a slide comes out as if the slide had ended first.
-- No tab saves over a season that it hasn't shown.
+- No tab saves over a season that it hasn't shown, and no single press loses a move of a season that isn't won.
 - The time lapse's untouched land meets the same storms as yours.
 - The page: keys, pointer and touch, the gauges, the reports, the time lapse, saving, and a few pixels of the ground, the straw, the crawler, the slope markers and the dashed outline.
 

@@ -1,4 +1,5 @@
 // The season that's being played.
+import widgets/dialog
 import ./progress
 import ./rules/diary { Diary }
 import ./rules/grid { Heading }
@@ -42,9 +43,23 @@ pub fn redo_calm() {
   _ = save()
 }
 
-pub fn begin_season(site: Site) {
+// Returns false if the player would rather keep this season. A win has been paid in stars, so it
+// needs no question, but a closed road may yet be saved by redoing its calm.
+pub fn begin_season(site: Site) -> Bool {
+  is_at_stake = not @diary.log.is_empty() and @season.phase != :won
+  if is_at_stake and not await confirm_giving_up() { return false }
   @diary = Diary(site)
   _ = save()
+  true
+}
+
+fn confirm_giving_up() -> Bool {
+  await dialog.confirm(
+    "Give up this season?",
+    detail: "All that you've planted in it will be lost.",
+    accept: "Give it up",
+    is_destructive: true,
+  )
 }
 
 // A replay is slow, so a tab only catches up with the others when the player comes back to it.

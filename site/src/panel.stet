@@ -76,12 +76,12 @@ view Actions() {
       "Clear the road"
     </button>
     :won if game.season.site.next() is some(next) => {
-      <button class="primary" autofocus on.click={game.begin_season(next)}>
+      <button class="primary" autofocus on.click={_ = await game.begin_season(next)}>
         "On to {next.title}"
       </button>
     }
     :road_closed | :won => {
-      <button class="primary" autofocus on.click={game.begin_season(game.season.site)}>
+      <button class="primary" autofocus on.click={_ = await game.begin_season(game.season.site)}>
         "Start again"
       </button>
     }

@@ -150,6 +150,7 @@ fn perform(tab: BrowserTab, act: Act) {
     :change_site => {
       tab.click("Sites")
       tab.click("Start Three Sisters")
+      tab.click("Give it up")
     }
   }
 }

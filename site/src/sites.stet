@@ -11,16 +11,12 @@ pub view Stars(count: Int) {
 }
 
 pub view SitePicker(on.close) {
-  live is_under_way = not game.diary.log.is_empty() and not game.season.is_over()
-
   fn choose(chosen: Site) {
-    game.begin_season(chosen)
-    on.close()
+    if await game.begin_season(chosen) { await on.close() }
   }
 
   <dialog.Dialog aria-label="Choose a site" on.close={on.close()}>
     <h2>"Choose a site"</h2>
-    if @is_under_way { <p>"Starting one gives up the season that you're in."</p> }
     <ul class="list">
       for choice in Site.all {
         <li>
@@ -29,7 +25,7 @@ pub view SitePicker(on.close) {
             <small>"{site.description(choice)} {choice.storms().size} storms."</small>
           </div>
           <Stars count={progress.best_stars(choice)}/>
-          <button aria-label="Start {choice.title}" on.click={choose(choice)}>"Start"</button>
+          <button aria-label="Start {choice.title}" on.click={await choose(choice)}>"Start"</button>
         </li>
       }
     </ul>

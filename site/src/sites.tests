@@ -39,22 +39,28 @@ test "a closed road earns nothing, and its last calm or the whole season can be 
   tab.click("Face it")
   tab.reload()
   tab.click("Start again")
+  tab.click("Give it up")
   expect gauge(tab, "straw-left") == "180 rows"
   tab.click("Sites")
   expect best_stars(tab, "The Crescent") == "0 of 3 stars"
 }
 
-test "the picker warns before it gives up a season, even in a storm" {
-  warning = "Starting one gives up the season that you're in."
+test "the picker asks before it gives up a season, even in a storm" {
+  question = "Give up this season?"
   tab = open_game()
   tab.click("Sites")
-  expect not tab.is_visible(warning)
-  tab.click("Close")
+  tab.click("Start Three Sisters")
+  expect not tab.is_visible(question) and not tab.is_visible("Choose a site")
   steer(tab, "w")
   tab.click("Bring on the storm")
   tab.click("Sites")
-  expect tab.is_visible(warning)
   tab.click("Start The Long Wall")
+  expect tab.is_visible(question)
+  tab.click("Cancel")
+  expect saved_log(tab) == "w!"
+  tab.click("Start The Long Wall")
+  tab.click("Give it up")
+  expect not tab.is_visible("Choose a site")
   wait(1s)
   expect gauge(tab, "straw-left") == "230 rows" and tab.has_text(css("#account"), "+ 0 blown in")
 }
@@ -81,6 +87,11 @@ test "a season whose road has closed can still be redone, so one key doesn't era
   tab = open_game(log: "eswn!.!.!")
   tab.press("space")
   expect saved_log(tab) == "eswn!.!.!"
+
+  // Nor does the same key again, which answers no.
+  wait(1s)
+  tab.press("space")
+  expect saved_log(tab) == "eswn!.!.!" and tab.is_focused("Start again")
 }
 
 test "until a season is won, no single press on the panel or the picker loses a move" {
