@@ -90,13 +90,17 @@ test "a second finger doesn't steer, and an interrupted touch doesn't block the 
   expect crawler_at(tab) == (8, 15)
 }
 
-// If a context menu swallows the button's release, this is the only event that the page gets.
-test "a mouse whose release was never heard doesn't lead the crawler about" {
+// If a context menu swallows the button's release, a lost capture is all that the page hears.
+test "however the browser ends a press, its route is finished, and only a new press adds to it" {
   tab = open_game()
   point_to(tab, 8.0, 11.0)
   tab.pointer_down()
-  tab.fire_event(css("#action"), "lostpointercapture")
+  tab.fire_event(css("#action"), each("pointerup", "pointercancel", "lostpointercapture"))
   point_to(tab, 2.0, 3.0)
   wait(3s)
   expect crawler_at(tab) == (8, 11) and gauge(tab, "straw-left") == "178 rows"
+  tab.pointer_up()
+  click_on(tab, 8.0, 9.0)
+  wait(1s)
+  expect crawler_at(tab) == (8, 9)
 }
