@@ -30,6 +30,7 @@ pub fn move(event: PointerEvent) {
   if 2.0 * from_post < from_end { driving.send_to(post) }
 }
 
+// A browser that has missed a release says so at the next move, by ending its capture.
 pub fn release(event: PointerEvent) {
   if @drawing == event.id { @drawing = none }
 }

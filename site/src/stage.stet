@@ -52,6 +52,7 @@ pub view Stage() {
         on.pointermove={pointer.move(event)}
         on.pointerup={pointer.release(event)}
         on.pointercancel={pointer.release(event)}
+        on.lostpointercapture={pointer.release(event)}
         on.pointerleave={pointer.leave()}
       ></canvas>
     </div>
