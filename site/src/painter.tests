@@ -74,3 +74,26 @@ test "the dashed line stays where the dune's foot was at first" {
   wait(200ms)
   expect has_outline_near(tab, 11.0, 11.0)
 }
+
+fn color_of_post(tab: BrowserTab, land: Land, post: Post) -> TestColor {
+  point = scene.project(land.sand, scene.spot_of(post)) * (1280.0 / scene.width)
+  tab.color_at(css("#action"), point.x, point.y)
+}
+
+test "the keyboard can find out that a far post is sheer, as a mouse can by pointing past it" {
+  (land, lee) = (diary.replay(:crescent, "").season.land, Post { x: 24, y: 11 })
+  tab = open_game()
+  tab.set_reduced_motion(true)
+  (across, down) = pixel_of(31.0, 11.0)
+  tab.point_at(css("#action"), across, down)
+  wait(200ms)
+  sheer = color_of_post(tab, land, lee)
+  expect sheer.r > 160 and sheer.g < 50
+
+  tab.hover("How to play")
+  wait(200ms)
+  expect color_of_post(tab, land, lee).a == 0
+  tab.press("m")
+  wait(200ms)
+  expect color_of_post(tab, land, lee) == sheer
+}
