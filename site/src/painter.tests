@@ -1,6 +1,7 @@
 import test_tabs { BrowserTab, TestColor, css, wait }
 import ./pilot { open_game, pixel_of, steer }
 import ./rules/diary
+import ./rules/footing { Footing }
 import ./rules/grid { Post }
 
 with test_tabs
@@ -49,15 +50,12 @@ test "the time lapse draws the straw of the moment, and none on the dune that's 
 
 test "the markers tell steep posts from sheer ones" {
   log = "eeeeees"
-  sand = diary.replay(:crescent, log).season.land.sand
+  land = diary.replay(:crescent, log).season.land
   tab = open_game(log: log)
   tab.set_reduced_motion(true)
   wait(200ms)
-  [steep, sheer] = [Post { x: 18, y: 13 }, Post { x: 18, y: 15 }].map(post => {
-    point = scene.project(sand, scene.spot_of(post)) * (1280.0 / scene.width)
-    tab.color_at(css("#action"), point.x, point.y)
-  }) else panic("two posts")
-
+  steep = color_of_post(tab, land, Post { x: 18, y: 13 })
+  sheer = color_of_post(tab, land, Post { x: 18, y: 15 })
   expect steep.r > 200 and 100 < steep.g < 130 and sheer.r > 160 and sheer.g < 50
 }
 
@@ -96,4 +94,28 @@ test "the keyboard can find out that a far post is sheer, as a mouse can by poin
   tab.press("m")
   wait(200ms)
   expect color_of_post(tab, land, lee) == sheer
+}
+
+test "M marks posts all over the map by their footing, until it's pressed again" {
+  set_time_limit(120s)
+  land = diary.replay(:crescent, "").season.land
+  posts = List.filled_by(10 * 6, at => Post { x: 1 + at % 10 * 4, y: 1 + at / 10 * 4 })
+  tab = open_game()
+  tab.set_reduced_motion(true)
+  tab.press("m")
+  wait(200ms)
+  for post in posts {
+    color = color_of_post(tab, land, post)
+    expect match footing.at(land, post) {
+      :firm => false
+      :gentle => color.a > 100 and color.r < 120
+      :steep => color.r > 200 and 100 < color.g < 130
+      :sheer => color.r > 160 and color.g < 50
+    }
+  }
+
+  expect [Footing.steep, Footing.sheer].all(kind => posts.any(it => footing.at(land, it) == kind))
+  tab.press("m")
+  wait(200ms)
+  expect color_of_post(tab, land, Post { x: 24, y: 11 }).a == 0
 }
