@@ -17,7 +17,7 @@ SPEC.md says that smaller cells *always* protect at least as well as larger ones
 - **Drive** with the arrow keys or WASD, or click where to go, or drag a route. Escape stops. A touch screen also gets a pad.
 - **Close cells.** A square of 1 m keeps off all of the wind, one of 2 m keeps off 90%, and one of 4 m only 35%. Any closed shape counts, by its area. The map's rim is no border.
 - **Loose rows** are red. They heap up the sand that blows past until it buries them. Any row can be buried, or blown away if the sand goes from around it, and neither kind stands again until you replant it.
-- **Steep sand** wears your grip away, and then you slide. Within a calm, only a cell of 4 m² or less gives it back.
+- **Steep sand** wears your grip away, and then you slide. Within a calm, only a cell of 4 m² or less gives it back. The slopes are marked near the crawler and on the way to the mouse, and M marks them everywhere.
 - **There's no clock.** Each calm brings one load of straw, and what you don't use is kept. Driving over a row is free unless it's more than half buried, when it's planted afresh.
 - **After each storm** the crew clears the road. If there's more sand on it than they can haul, the season is lost. The less that reaches it in all, the more stars you get. You can always redo the latest calm, and the page asks before it gives up a season that you haven't won.
 

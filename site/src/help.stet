@@ -35,7 +35,8 @@ pub view Help(on.close) {
       <span class="steep">"▲"</span>
       " steep post takes one, and a "
       <span class="sheer">"▲"</span> " sheer one takes two. Without enough, you slide downhill. "
-      "Within a calm, only a cell of {cells.largest_firm_cell} m² or less gives it back, so climb by closing one square after another."
+      "Within a calm, only a cell of {cells.largest_firm_cell} m² or less gives it back, so climb by closing one square after another. "
+      "Press M to mark the slopes of the whole map."
     </p>
     <h3>"See what the dune did"</h3>
     <p>"After a storm, play the time lapse. The dashed line is where the sand lay at first."</p>

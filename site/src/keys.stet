@@ -12,10 +12,17 @@ table heading_of(code: Str) -> Heading? {
   else                   => none
 }
 
+// The keyboard's way to see the slopes that a mouse finds by pointing.
+pub var marks_every_post = false
+
 pub fn press(event: KeyEvent) {
   // After a storm, the arrows belong to the time lapse's slider.
   if event.ctrl or event.alt or event.meta or game.is_after_storm { return }
   if event.key == "Escape" { driving.stop() }
+  if event.key.lower_ascii() == "m" and not event.repeat {
+    @marks_every_post = not @marks_every_post
+  }
+
   heading = heading_of(event.code) else return
   event.prevent_default()
   if not event.repeat { driving.press(heading) }

@@ -3,6 +3,7 @@
 import browser
 import ./driving
 import ./game
+import ./keys
 import ./lapse
 import ./picture/dust
 import ./picture/life
@@ -103,7 +104,7 @@ fn draw_surroundings(pen: CanvasRenderingContext2D, land: Land, seconds: F64) {
 
 // The route that's been ordered, and more faintly the one that a click would add.
 fn draw_plans(pen: CanvasRenderingContext2D, land: Land) {
-  machine.mark_posts(pen, land, driving.pose.spot)
+  machine.mark_posts(pen, land, if keys.marks_every_post { none } else { driving.pose.spot })
   machine.draw_route(pen, land, game.season.crawler.post, driving.orders, 0.95)
   hovered = pointer.hovered else return
   preview = route.between(driving.destination, hovered)

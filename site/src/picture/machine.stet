@@ -89,11 +89,13 @@ pub fn draw_grip(pen: CanvasRenderingContext2D, land: Land, crawler: Crawler, po
   }
 }
 
-// Gentle posts get a dot, steep ones a small triangle and sheer ones a large one.
-pub fn mark_posts(pen: CanvasRenderingContext2D, land: Land, around: Point) {
+// Gentle posts get a dot, steep ones a small triangle and sheer ones a large one. They fade away
+// from the spot that they're `around`, and with none they cover the map.
+pub fn mark_posts(pen: CanvasRenderingContext2D, land: Land, around: Point?) {
   for y in 0..=grid.lines {
     for x in 0..=grid.last_post_x {
-      nearness = 1.0 - (scene.spot_of(Post { x, y }) - around).length() / F64(marked_range)
+      spot = scene.spot_of(Post { x, y })
+      nearness = 1.0 - (spot - (around else spot)).length() / F64(marked_range)
       if nearness <= 0.0 { continue }
       pen.global_alpha = min(nearness * 2.5, 1.0)
       mark_post(pen, land, Post { x, y })
