@@ -58,8 +58,17 @@ pub fn Land.new(take depths: List<sand.Litres>) -> Land {
   Land { cells: find_cells(sand, straw), sand, straw }
 }
 
-pub fn Land.showing(self, edge: Edge) -> Int { @straw.showing(@sand, edge) }
-pub fn Land.needs_row(self, edge: Edge) -> Bool { @straw.needs_row(@sand, edge) }
+pub fn Land.showing(self, edge: Edge) -> Int {
+  claim result == if @straw.rows[edge] is :planted(top) { top - @sand.level_at(edge) } else { 0 }
+
+  @straw.showing(@sand, edge)
+}
+
+pub fn Land.needs_row(self, edge: Edge) -> Bool {
+  claim result == (2 * @showing(edge) < straw.fresh_height)
+
+  @straw.needs_row(@sand, edge)
+}
 
 pub fn Land.plant(edit self, edge: Edge) {
   claim @showing(edge) == straw.fresh_height

@@ -80,6 +80,10 @@ pub fn Sand.settle(edit self, plot: Plot, amount: Int) {
 
 pub fn Sand.shift(edit self, from: Plot, to: Plot, amount: Litres) {
   require amount <= @depths[from]
+  claim every plot in 0..plot_count {
+    (gained, lost) = (if plot == to { amount } else { 0 }, if plot == from { amount } else { 0 })
+    @depths[plot] == old @depths[plot] + gained - lost
+  }
 
   @depths[from] -= amount
   @depths[to] += amount

@@ -49,6 +49,10 @@ pub type Season {
   claim every method except [blow] { @reports == old @reports }
 
 pub fn Season.new(site: Site) -> Season {
+  claim result.site == site and result.phase == :calm and result.reports.is_empty()
+  claim result.crawler.rows_left == site.rows_per_calm and result.crawler.grip == crawler.full_grip
+  claim every row in result.land.straw.rows { row == :bare }
+
   Season {
     site,
     land: Land(dunes.depths(site.dunes())),
