@@ -8,9 +8,14 @@ It's written in Stet, whose pages are experimental. It has only been tried in Ch
     stet test           # the page's tests need Chromium
     stet prove
 
-## An open question
+## Open questions
 
-SPEC.md says that smaller cells *always* protect at least as well as larger ones. Is that meant of a whole storm? The game takes it to be about one plot in one gust, and over a storm it can be false. On The Crescent, the 4 by 4 patch whose north-west post is (20, 9) loses 20,195 L over the first two storms in 1 m squares, and 19,113 L in 2 m squares. Neither has a cell left by then. To make it hold there, the rules would have to change, and saved seasons would change with them.
+Another answer to any of these would change the rules, and saved seasons would change with them. The figures are from The Crescent, and a square is named by its north-west post.
+
+1. **Do smaller cells have to protect as well over a whole storm?** SPEC.md says *always*. The game takes that to be about one plot in one gust, and once rows are lost it can be false. The 4 by 4 patch at (20, 9) loses 20,195 L over the first two storms in 1 m squares, and 19,113 L in 2 m squares. Neither has a cell left by then.
+2. **May a broken cell keep more sand than a closed one?** SPEC.md gives shelter only to a closed border, but also has loose lines pile up sand. Here a loose row catches much more than a cell does, and the wind can't take its drift. In the first storm, the 2 m square at (21, 6) loses 2,540 L if it's bare and 520 L if it's closed, but gains 397 L with one row left out. The alternative is to let the wind take drifts, or to pile them only downwind of a row.
+3. **Should driving over an undermined row renew it?** Only a half-buried row is replanted. After the first storm, the 2 m square at (17, 10) has a row with 7 mm of root left. It has a sound row's color, can't be mended, and blows away in the next gust. The alternative is to count a row as worn once half of its root is bare.
+4. **Should a crawler with no straw still slide?** SPEC.md has it both slide on steep faces and plant wherever it goes. Here planting wins, so it can stop halfway down a sheer face, and have all its grip there in the next calm. The alternative is a slide that plants nothing.
 
 ## How to play
 
@@ -21,7 +26,7 @@ SPEC.md says that smaller cells *always* protect at least as well as larger ones
 - **There's no clock.** Each calm brings one load of straw, and what you don't use is kept. Driving over a row is free unless it's more than half buried, when it's planted afresh.
 - **After each storm** the crew clears the road. If there's more sand on it than they can haul, the season is lost. The less that reaches it in all, the more stars you get. You can always redo the latest calm, and the page asks before it gives up a season that you haven't won.
 
-The season and your best stars are kept in the browser. A reload in a slide or a storm skips to its end. All tabs share the one season: each catches up with the others when you come back to it, or else in place of its next move.
+The season and your best stars are kept in the browser, which can lose the last minute of them if it's killed. A reload in a slide or a storm skips to its end. All tabs share the one season: each catches up with the others when you come back to it, or else in place of its next move.
 
 ## The rules, and what's proved
 
@@ -29,7 +34,7 @@ These are proved for every input, apart from those that would make the code pani
 
 **Sand moves in whole litres, and is all accounted for.**
 
-- What lies on the map is always what it began with, plus what blew in, less what blew out and what was hauled away. No depth is ever negative, and no sand moves in a calm. The page shows this account as you play.
+- What lies on the map is always what it began with, plus what blew in, less what blew out and what was hauled away. No depth is ever negative, and no sand moves in a calm.
 - However it slants, a gust books exactly the storm's supply for each lane of wind that crosses the map. Slumping books nothing.
 - The crew takes all the sand on the road and no other, and books just that.
 
@@ -40,14 +45,14 @@ These are proved for every input, apart from those that would make the code pani
 - A gust blows and then slumps the sand under the cells that were closed as it began. So a row that it buries still counts until that gust ends.
 - A gust buries a row exactly when it leaves the sand at the row's top or higher, and blows it away exactly when it leaves the sand more than a metre below that. Neither stands again unless it's replanted. No storm and no clearing adds a row or raises one.
 
-**Smaller cells protect at least as well as larger ones, for one plot in one gust.**
+**Smaller cells protect at least as well as larger ones, for one plot in one gust, if all else is equal.**
 
 - A smaller cell's shelter is never less.
-- The wind crosses each plot once, and takes or leaves sand by that plot's own shelter. Over the same sand and loose rows, it leaves at least as much on a plot that's in a smaller cell, if it has met the same shelter on its way there.
+- The wind crosses each plot once, and takes or leaves sand by that plot's own shelter. Over the same sand and loose rows, it leaves at least as much on a plot that's in a smaller cell, if it has met the same shelter on its way there. That leaves out most of a cell's plots, since the wind crosses others of the same cell first.
 - Whatever lies upwind, shelter cuts the most that the wind can take from a plot in proportion: to a tenth in a 2 m square, and to nothing in a 1 m square.
 - Sand slumps only off a plot that stands steeper than its own shelter holds, and a smaller cell holds at least as steep. If any plot is too steep, some sand slumps.
 
-It stops there. The wind and the slumping are each compared alone, and nothing is proved about which size keeps more on a whole patch or over a whole storm. See the open question above.
+It stops there. The wind and the slumping are each compared alone, and nothing is proved about which size keeps more on a whole patch or over a whole storm. See the first open question.
 
 **The crawler plants wherever it goes, and small cells are its only firm footing.**
 
@@ -63,7 +68,7 @@ The claims about a gust use a model of it, in site/src/rules/gust.stet, which sh
 
 ## What's only tested
 
-- Over each site's first two storms, at 18 patches of 4 by 4, smaller squares never lose more sand than larger ones, for as long as neither has lost a row.
+- Over each site's first two storms, at 18 patches of 4 by 4, smaller squares never lose more sand than larger ones, for as long as neither has lost a row. In one gust on the fresh dune, nor does any one of their plots.
 - Over a whole season, a site that's covered in squares of 1, 2, 3, 4 or 6 m lets less reach the road the smaller they are.
 - Dunes walk and grow a steep lee face, and loose rows pile up ridges and are buried.
 - The cells match a plain flood fill.
@@ -71,7 +76,7 @@ The claims about a gust use a model of it, in site/src/rules/gust.stet, which sh
 - A saved log replays to the very same season. One that's saved in a slide or a storm replays to the end of it, and a storm that's called in a slide comes out as if the slide had ended first.
 - No tab saves over a season that it hasn't shown, and no single press loses a move of a season that isn't won.
 - The time lapse's untouched land meets the same storms as yours.
-- The page: keys, pointer and touch, the gauges, the reports, the time lapse, saving, and a few pixels of the ground, the straw, the crawler, the slope markers and the dashed outline.
+- The page: keys, pointer and touch, the gauges and the sand's account, the reports, the time lapse, saving, and a few pixels of the ground, the straw, the crawler, the slope markers and the dashed outline.
 
 The scenery and the route's line have only been looked at. The sounds run in the tests, but nobody has listened to them.
 
@@ -81,6 +86,6 @@ The scenery and the route's line have only been looked at. The sounds run in the
 - site/src/picture/ draws on the canvases. The ground is painted pixel by pixel, as Wasm.
 - The rest of site/src/ is the state, the controls and the views.
 
-A save is a log of moves, so a change to the rules or to a site changes where a saved season stands. It also calls for new moves in site/src/winning.tests, and new figures in the open question above and its test in site/src/rules/sizes.tests.
+A save is a log of moves, so a change to the rules or to a site changes where a saved season stands. It also calls for new moves in site/src/winning.tests, and new figures in the open questions and their tests in site/src/rules/sizes.tests.
 
 The page uses Stet's look, dialogs and icons. It leaves out widgets/shortcuts, because driving needs keys that are held and let go, and extra/zoomable, because a drag here draws a route and can't also pan.

@@ -4,7 +4,7 @@ import ./dunes
 import ./grid { place_at }
 import ./land { Land }
 import ./season { gusts_per_storm }
-import ./shapes { squares }
+import ./shapes { box, squares }
 import ./site { Site }
 
 fn planted(site: Site, edges: [grid.Edge]) -> Land {
@@ -45,6 +45,23 @@ test "until a row is lost, a patch never loses more in smaller squares, after an
   expect times_better > 0
 }
 
+// The proof needs the same shelter upwind, which a cell's own plots seldom have.
+test "in a gust, no plot of a patch loses more in smaller squares, by wind and slumping together" {
+  set_time_limit(120s)
+  (site, y) = (each(Site.crescent, Site.sisters, Site.wall), each(3, 9, 15))
+  for x in 8..32 by 4 {
+    fresh = [1, 2, 4].map(side => planted(site, squares(x, y, 4, 4, side)))
+    for storm in site.storms() {
+      lands = fresh.map(land => land.after_gust(storm, 0))
+      for at in 0..16 {
+        plot = place_at(x + at % 4, y + at / 4)
+        losses = lands.map(land => max(fresh[0].sand.depths[plot] - land.sand.depths[plot], 0))
+        expect losses == losses.sorted()
+      }
+    }
+  }
+}
+
 // What reaches the road in a whole season, if these rows are planted first and never mended.
 fn reaches_road(site: Site, edges: [grid.Edge]) -> Int {
   var land = planted(site, edges)
@@ -73,4 +90,34 @@ test "once rows are lost, a patch can end up losing more in smaller squares" {
   }
 
   expect at_start - on_patch(land, 20, 9) == lost and land.cells.count() == 0
+}
+
+// The Crescent after its first storm, if these rows are planted first.
+fn after_a_storm(edges: [grid.Edge]) -> Land {
+  var land = planted(:crescent, edges)
+  for gust in 0..gusts_per_storm { land.blow(Site.crescent.storms()[0], gust) }
+  land
+}
+
+// README.md quotes the figures of these two as well.
+test "a square with a gap can keep more sand than one that stays closed" {
+  border = box(21, 6, 2, 2)
+  plots = [place_at(21, 6), place_at(22, 6), place_at(21, 7), place_at(22, 7)]
+  lands = [
+    planted(:crescent, []),
+    after_a_storm([]),
+    after_a_storm(border),
+    after_a_storm(border[1..]),
+  ]
+  sand = lands.map(land => plots.sum(plot => land.sand.depths[plot]))
+  expect sand[1..].map(litres => litres - sand[0]) == [-2540, -520, 397]
+  expect lands[2].cells.count() == 1 and lands[3].cells.count() == 0
+}
+
+test "a row that's about to blow away can't be renewed" {
+  border = box(17, 10, 2, 2)
+  land = after_a_storm(border)
+  worst = border.max_by(edge => land.showing(edge)) else panic("a square has rows")
+  expect land.cells.count() == 1 and land.showing(worst) == 993 and not land.needs_row(worst)
+  expect land.after_gust(Site.crescent.storms()[1], 0).straw.rows[worst] == :blown_away
 }
