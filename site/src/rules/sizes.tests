@@ -1,24 +1,10 @@
 // The proofs compare cells of different sizes over one gust. These compare them over the sites'
 // real storms, and show where the smaller ones stop being better.
-import ./dunes
 import ./grid { place_at }
-import ./land { Land }
 import ./season { gusts_per_storm }
 import ./shapes { box, squares }
 import ./site { Site }
-
-fn planted(site: Site, edges: [grid.Edge]) -> Land {
-  var land = Land(dunes.depths(site.dunes()))
-  for edge in edges { land.plant(edge) }
-  land
-}
-
-// The sand on the 4 by 4 patch whose north-west post is at x and y.
-fn on_patch(land: Land, x: Int, y: Int) -> Int {
-  List.filled_by(16, at => land.sand.depths[place_at(x + at % 4, y + at / 4)]).sum()
-}
-
-fn is_whole(land: Land) -> Bool { not land.straw.rows.any(row => row is :buried | :blown_away) }
+import ./trials { after_a_storm, is_whole, on_square, planted }
 
 test "until a row is lost, a patch never loses more in smaller squares, after any gust" {
   set_time_limit(120s)
@@ -27,7 +13,7 @@ test "until a row is lost, a patch never loses more in smaller squares, after an
   for x in 8..32 by 4 {
     var lands =
       [1, 2, 4].map(side => planted(site, squares(x, y, 4, 4, side))) + [planted(site, [])]
-    at_start = on_patch(lands[0], x, y)
+    at_start = on_square(lands[0], x, y, 4)
     for storm in site.storms()[..2] {
       for gust in 0..gusts_per_storm {
         for edit land in lands { land.blow(storm, gust) }
@@ -35,7 +21,7 @@ test "until a row is lost, a patch never loses more in smaller squares, after an
 
         // A patch in the lee gains sand, and which size gains most there is no matter of
         // protection.
-        losses = lands.map(land => max(at_start - on_patch(land, x, y), 0))
+        losses = lands.map(land => max(at_start - on_square(land, x, y, 4), 0))
         expect losses == losses.sorted()
         if losses.size == 4 and losses[0] < losses[1] < losses[2] < losses[3] { times_better += 1 }
       }
@@ -84,39 +70,18 @@ test "over a season, a site that's covered in smaller squares lets less reach th
 test "once rows are lost, a patch can end up losing more in smaller squares" {
   (side, lost) = each((1, 20_195), (2, 19_113))
   var land = planted(:crescent, squares(20, 9, 4, 4, side))
-  at_start = on_patch(land, 20, 9)
+  at_start = on_square(land, 20, 9, 4)
   for storm in Site.crescent.storms()[..2] {
     for gust in 0..gusts_per_storm { land.blow(storm, gust) }
   }
 
-  expect at_start - on_patch(land, 20, 9) == lost and land.cells.count() == 0
+  expect at_start - on_square(land, 20, 9, 4) == lost and land.cells.count() == 0
 }
 
-// The Crescent after its first storm, if these rows are planted first.
-fn after_a_storm(edges: [grid.Edge]) -> Land {
-  var land = planted(:crescent, edges)
-  for gust in 0..gusts_per_storm { land.blow(Site.crescent.storms()[0], gust) }
-  land
-}
-
-// README.md quotes the figures of these two as well.
-test "a square with a gap can keep more sand than one that stays closed" {
-  border = box(21, 6, 2, 2)
-  plots = [place_at(21, 6), place_at(22, 6), place_at(21, 7), place_at(22, 7)]
-  lands = [
-    planted(:crescent, []),
-    after_a_storm([]),
-    after_a_storm(border),
-    after_a_storm(border[1..]),
-  ]
-  sand = lands.map(land => plots.sum(plot => land.sand.depths[plot]))
-  expect sand[1..].map(litres => litres - sand[0]) == [-2540, -520, 397]
-  expect lands[2].cells.count() == 1 and lands[3].cells.count() == 0
-}
-
+// README.md quotes this figure as well.
 test "a row that's about to blow away can't be renewed" {
   border = box(17, 10, 2, 2)
-  land = after_a_storm(border)
+  land = after_a_storm(:crescent, border)
   worst = border.max_by(edge => land.showing(edge)) else panic("a square has rows")
   expect land.cells.count() == 1 and land.showing(worst) == 993 and not land.needs_row(worst)
   expect land.after_gust(Site.crescent.storms()[1], 0).straw.rows[worst] == :blown_away

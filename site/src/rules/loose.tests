@@ -1,0 +1,51 @@
+// Loose rows catch sand, but they must never do the work of a closed cell.
+import ./grid { lines, place_at }
+import ./season { gusts_per_storm }
+import ./shapes { box, line }
+import ./site { Site }
+import ./trials { after_a_storm, on_square, planted }
+
+// A square's border, with each of its rows left out in turn.
+fn with_a_gap(border: [grid.Edge]) -> List<List<grid.Edge>> {
+  border.map(gap => border.filter(edge => edge != gap))
+}
+
+test "a square loses more with any one row left out than it does closed" {
+  (x, y, side, bare, closed) = each((21, 6, 2, 2540, 520), (21, 16, 1, 772, 86))
+  border = box(x, y, side, side)
+  at_start = on_square(planted(:crescent, []), x, y, side)
+  losses = ([[], border] + with_a_gap(border)).map(
+    rows => at_start - on_square(after_a_storm(:crescent, rows), x, y, side)
+  )
+  expect losses[..2] == [bare, closed]
+  expect losses[2..].all(lost => lost > closed)
+}
+
+test "loose lines a metre apart beside the road don't keep it open, even if they're mended" {
+  set_time_limit(120s)
+  site = each(Site.crescent, Site.sisters, Site.wall)
+  var land = planted(site, []), rows_left = 0, worst = 0
+  for storm in site.storms() {
+    rows_left += site.rows_per_calm
+    for x in reverse 0..=grid.last_post_x {
+      for edge in line(x, 0, x, lines) {
+        if rows_left == 0 or not land.needs_row(edge) { continue }
+        land.plant(edge)
+        rows_left -= 1
+      }
+    }
+
+    for gust in 0..gusts_per_storm { land.blow(storm, gust) }
+    worst = max(worst, land.sand.on_road())
+    land.clear_road()
+  }
+
+  expect worst > site.crew_limit
+}
+
+test "a loose line across the dune piles up a ridge, and some of it is buried" {
+  fence = line(24, 0, 24, lines)
+  (fenced, untouched) = (after_a_storm(:crescent, fence), after_a_storm(:crescent, []))
+  expect fence.any(edge => fenced.straw.rows[edge] == :buried)
+  expect fence.any(edge => fenced.sand.level_at(edge) >= untouched.sand.level_at(edge) + 300)
+}
