@@ -3,7 +3,7 @@ import ./grid { lines, place_at }
 import ./season { gusts_per_storm }
 import ./shapes { box, line }
 import ./site { Site }
-import ./trials { after_a_storm, on_square, planted }
+import ./trials { after_a_storm, is_whole, on_square, planted }
 
 // A square's border, with each of its rows left out in turn.
 fn with_a_gap(border: [grid.Edge]) -> List<List<grid.Edge>> {
@@ -19,6 +19,23 @@ test "a square loses more with any one row left out than it does closed" {
   )
   expect losses[..2] == [bare, closed]
   expect losses[2..].all(lost => lost > closed)
+}
+
+// Loose rows still catch passing sand, so this leaves out ground where sand settles anyway, and
+// squares that the storm breaks, whose rows are then loose too.
+test "wherever the wind takes sand, a small square that stays closed keeps more than with a gap" {
+  set_time_limit(120s)
+  (site, side, y) = (each(Site.crescent, Site.sisters, Site.wall), each(1, 2), 3 * each(0..7))
+  (fresh, bare) = (planted(site, []), after_a_storm(site, []))
+  for x in 0..=grid.last_post_x - side {
+    if on_square(bare, x, y, side) >= on_square(fresh, x, y, side) { continue }
+    border = box(x, y, side, side)
+    closed = after_a_storm(site, border)
+    if not is_whole(closed) { continue }
+    for rows in with_a_gap(border) {
+      expect on_square(after_a_storm(site, rows), x, y, side) < on_square(closed, x, y, side)
+    }
+  }
 }
 
 test "loose lines a metre apart beside the road don't keep it open, even if they're mended" {

@@ -78,6 +78,23 @@ pub proof fn smaller_cells_keep_more(air: Air, depth: Litres, snag: Snag, small:
   claim in_small >= in_large >= gain(air, depth, 0, snag)
 }
 
+// Off the road, only a cell weakens the wind. Whatever loose rows stand around a plot, the wind
+// lifts as much from it as if there were none, so they can add only sand that was already in the air.
+pub proof fn loose_rows_hold_nothing(
+  air: Air,
+  depth: Litres,
+  shelter: Percent,
+  loose_rows: [LooseRow],
+  plot: Plot,
+) {
+  require not grid.is_road(plot)
+
+  spec snag = snags(loose_rows)[plot]
+  spec gained = gain(air, depth, shelter, snag)
+  claim gained == dropped(air, shelter, snag.share) - lifted(air, depth, shelter)
+  claim 0 <= gained - gain(air, depth, shelter, Snag {}) <= air.carried
+}
+
 // What stands on each plot: the road's rails, and the loose rows around it.
 pub fn snags(loose_rows: [LooseRow]) -> List<Snag> {
   claim result.size == plot_count
