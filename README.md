@@ -12,16 +12,15 @@ It's written in Stet, whose pages are experimental. It has only been tried in Ch
 
 Another answer to any of these would change the rules, and saved seasons would change with them. The figures are from The Crescent, and a square is named by its north-west post.
 
-1. **Do smaller cells have to protect as well over a whole storm?** SPEC.md says *always*. The game takes that to be about one plot in one gust, and once rows are lost it can be false. The 4 by 4 patch at (20, 9) loses 20,195 L over the first two storms in 1 m squares, and 19,113 L in 2 m squares. Neither has a cell left by then.
-2. **May a broken cell keep more sand than a closed one?** SPEC.md gives shelter only to a closed border, but also has loose lines pile up sand. Here a loose row catches much more than a cell does, and the wind can't take its drift. In the first storm, the 2 m square at (21, 6) loses 2,540 L if it's bare and 520 L if it's closed, but gains 397 L with one row left out. The alternative is to let the wind take drifts, or to pile them only downwind of a row.
-3. **Should driving over an undermined row renew it?** Only a half-buried row is replanted. After the first storm, the 2 m square at (17, 10) has a row with 7 mm of root left. It has a sound row's color, can't be mended, and blows away in the next gust. The alternative is to count a row as worn once half of its root is bare.
-4. **Should a crawler with no straw still slide?** SPEC.md has it both slide on steep faces and plant wherever it goes. Here planting wins, so it can stop halfway down a sheer face, and have all its grip there in the next calm. The alternative is a slide that plants nothing.
+1. **Do smaller cells have to protect as well over a whole storm?** SPEC.md says *always*. The game takes that to be about one plot in one gust, and once rows are lost it can be false. The 4 by 4 patch at (22, 7) loses 268 L over the first two storms in 1 m squares, and 90 L in 2 m squares. Neither has a cell left by then.
+2. **Should driving over an undermined row renew it?** Only a half-buried row is replanted. After the first storm, the 2 m square at (17, 10) has a row with 7 mm of root left. It has a sound row's color, can't be mended, and blows away in the next gust. The alternative is to count a row as worn once half of its root is bare.
+3. **Should a crawler with no straw still slide?** SPEC.md has it both slide on steep faces and plant wherever it goes. Here planting wins, so it can stop halfway down a sheer face, and have all its grip there in the next calm. The alternative is a slide that plants nothing.
 
 ## How to play
 
 - **Drive** with the arrow keys or WASD, or click where to go, or drag a route. Escape stops. A touch screen also gets a pad.
 - **Close cells.** A square of 1 m keeps off all of the wind, one of 2 m keeps off 90%, and one of 4 m only 35%. Any closed shape counts, by its area. The map's rim is no border.
-- **Loose rows** are red. They heap up the sand that blows past until it buries them. Any row can be buried, or blown away if the sand goes from around it, and neither kind stands again until you replant it.
+- **Loose rows** are red. They heap up sand that blows past, which can bury them, but the wind takes sand from beside them as it does from open ground. One that runs north to south drops 33% of the passing sand in its lee, and one that runs along the wind drops 2% on each side. Any row can be buried, or blown away if the sand goes from around it, and neither kind stands again until you replant it.
 - **Steep sand** wears your grip away, and then you slide. Within a calm, only a cell of 4 m² or less gives it back. The slopes are marked near the crawler and on the way to the mouse, and M marks them everywhere.
 - **There's no clock.** Each calm brings one load of straw, and what you don't use is kept. Driving over a row is free unless it's more than half buried, when it's planted afresh.
 - **After each storm** the crew clears the road. If there's more sand on it than they can haul, the season is lost. The less that reaches it in all, the more stars you get. You can always redo the latest calm, and the page asks before it gives up a season that you haven't won.
@@ -41,7 +40,9 @@ These are proved for every input, apart from those that would make the code pani
 **A cell shelters its ground only while its border is closed and unburied.**
 
 - After every row that's planted, every gust and every clearing of the road, each stretch of each cell's border has a row whose top is above the sand. The sand along a row is the mean of the two plots beside it, rounded down, or on the rim that of the one plot.
-- No closed border is missed, a cell's area is the count of its plots, and open ground has no shelter. Without being shelter, the road and a loose row also catch sand, and the wind can't take it back from the road, or from beside a loose row on which the sand has risen.
+- No closed border is missed, a cell's area is the count of its plots, and open ground has no shelter.
+- Off the road, no row lessens the wind's power to lift sand except by closing a cell. The same air lifts as much from a plot with loose rows around it as with none, drift and all, so they can add only sand that was already blowing past. A drift is part of the ground, and has a lee as any dune does.
+- Without being shelter, the road and a loose row also catch sand. Only from the road can the wind not take it back.
 - A gust blows and then slumps the sand under the cells that were closed as it began. So a row that it buries still counts until that gust ends.
 - A gust buries a row exactly when it leaves the sand at the row's top or higher, and blows it away exactly when it leaves the sand more than a metre below that. Neither stands again unless it's replanted. No storm and no clearing adds a row or raises one.
 
@@ -70,9 +71,10 @@ The claims about a gust use a model of it, in site/src/rules/gust.stet, which sh
 
 - Over each site's first two storms, at 18 patches of 4 by 4, smaller squares never lose more sand than larger ones, for as long as neither has lost a row. In one gust on the fresh dune, nor does any one of their plots.
 - Over a whole season, a site that's covered in squares of 1, 2, 3, 4 or 6 m lets less reach the road the smaller they are.
+- In each site's first storm, a square of 1 or 2 m that stays closed keeps more sand than it would with any one row left out, on ground that would lose sand if it were bare. That's tried along every third line of the map. A gap can still catch more where sand settles anyway, where the storm breaks the square, or in a larger square.
 - Dunes walk and grow a steep lee face, and loose rows pile up ridges and are buried.
 - The cells match a plain flood fill.
-- Simple players that drive the real crawler earn three stars at every site, and doing nothing or planting loose lines loses at every site.
+- Simple players that drive the real crawler earn three stars at every site, and doing nothing or planting loose lines loses at every site. So do lines a metre apart that are laid beside the road and mended in every calm.
 - A saved log replays to the very same season. One that's saved in a slide or a storm replays to the end of it, and a storm that's called in a slide comes out as if the slide had ended first.
 - No tab saves over a season that it hasn't shown, and no single press loses a move of a season that isn't won.
 - The time lapse's untouched land meets the same storms as yours.

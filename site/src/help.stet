@@ -27,7 +27,7 @@ pub view Help(on.close) {
     <p>
       "That's how much of the wind a cell keeps off its ground, until one row of its border is buried or blown away. "
       "Dull rows are more than half buried, and driving over them renews them. "
-      "Red rows close nothing, and heap up the sand that blows past until it covers them."
+      "Red rows close nothing. They heap up sand that blows past, and can be buried in it, but they don't stop the wind from taking any."
     </p>
     <h3>"Keep your grip"</h3>
     <p>

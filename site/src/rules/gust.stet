@@ -83,7 +83,7 @@ spec fn exact_gain(
   too_much = (max(carried - can_carry, 0) + 1) / 2
   caught = (carried * (snag.share + shelter * best_cell_catch / 100) + rounding) / 100
   room = max(can_carry * (100 - shelter) / 100 - carried, 0)
-  min(too_much + caught, carried) - if snag.has_drift { 0 } else { min(room / 2, depth) }
+  min(too_much + caught, carried) - if snag.is_road { 0 } else { min(room / 2, depth) }
 }
 
 // A lane depends on the shelter of the plots that it has crossed, and on that of no others.

@@ -87,17 +87,15 @@ pub fn Land.is_loose(self, edge: Edge) -> Bool {
   @straw.is_standing(@sand, edge) and not @cells.is_border(edge)
 }
 
-fn Land.loose_rows(self) -> List<wind.LooseRow> {
-  // It lists each standing row that closes nothing once, with a drift if the sand has risen on it.
+fn Land.loose_rows(self) -> List<Edge> {
+  // It lists each standing row that closes nothing, once.
   spec edges = range_list(0, edge_count)
     .filter(edge => @straw.rows[edge] is :planted(_) and not @cells.is_border(edge))
-  claim result.map(row => Int(row.edge)) == edges
-  claim every row in result { row.has_drift == (@showing(row.edge) < straw.fresh_height) }
+  claim result.map(row => Int(row)) == edges
 
-  var rows = List<wind.LooseRow>()
+  var rows = List<Edge>()
   for edge in 0..edge_count {
-    if not @is_loose(edge) { continue }
-    rows.push(wind.LooseRow { edge, has_drift: @showing(edge) < straw.fresh_height })
+    if @is_loose(edge) { rows.push(edge) }
   }
 
   rows

@@ -33,17 +33,29 @@ test "the wind strips open ground, and smaller cells keep more" {
 }
 
 test "a loose line piles up a ridge and is buried in it, in a wind that cells outlast" {
-  (fence, square) = (line(20, 5, 20, 15), box(20, 18, 1, 1))
+  (fence, square) = (line(0, 5, 0, 15), box(0, 18, 1, 1))
   var land = planted(sheet(0), fence + square), gust = 0
   while land.is_loose(fence[5]) {
-    land.blow(Storm { strength: 20, supply: 10 }, gust)
+    land.blow(Storm { strength: 20, supply: 20 }, gust)
     gust += 1
     expect gust < 120
   }
 
   expect land.straw.rows[fence[5]] == :buried
-  expect land.sand.level_at(fence[5]) >= 300 and land.sand.depths[place_at(20, 2)] == 0
-  expect land.cells.shelter(place_at(20, 18)) == 100
+  expect land.sand.level_at(fence[5]) >= 300 and land.sand.depths[place_at(0, 2)] == 0
+  expect land.cells.shelter(place_at(0, 18)) == 100
+}
+
+test "a loose row catches sand whichever way it runs, and a clean wind takes that like any other" {
+  row = each(line(0, 8, 0, 9), line(0, 8, 1, 8))
+  drifted = blown(planted(sheet(0), row), Storm { strength: 20, supply: 20 }, 30)
+  expect drifted.is_loose(row[0]) and drifted.showing(row[0]) < 300
+
+  (clean, open_ground) = (Storm { strength: 20, supply: 0 }, Land(drifted.sand.depths))
+  depths = [drifted, blown(drifted, clean, 1), blown(open_ground, clean, 1)].map(
+    land => land.sand.depths[place_at(0, 8)]
+  )
+  expect depths[0] > depths[1] == depths[2]
 }
 
 test "a cell stops sheltering once its border is buried, and planting again mends it" {
@@ -70,7 +82,7 @@ test "a row blows away when the sand goes from around it" {
 
 test "a buried row stays down when the sand moves on, until it's planted again" {
   row = line(0, 8, 0, 9)
-  buried = blown(planted(sheet(0), row), Storm { strength: 20, supply: 20 }, 60)
+  buried = blown(planted(sheet(0), row), Storm { strength: 20, supply: 20 }, 80)
   expect buried.straw.rows[row[0]] == :buried
   uncovered = blown(buried, Storm { strength: 40, supply: 0 }, 60)
   expect uncovered.sand.level_at(row[0]) == 0 and uncovered.showing(row[0]) == 0

@@ -68,14 +68,14 @@ test "over a season, a site that's covered in smaller squares lets less reach th
 
 // README.md quotes these figures, as the limit of the rule.
 test "once rows are lost, a patch can end up losing more in smaller squares" {
-  (side, lost) = each((1, 20_195), (2, 19_113))
-  var land = planted(:crescent, squares(20, 9, 4, 4, side))
-  at_start = on_square(land, 20, 9, 4)
+  (side, lost) = each((1, 268), (2, 90))
+  var land = planted(:crescent, squares(22, 7, 4, 4, side))
+  at_start = on_square(land, 22, 7, 4)
   for storm in Site.crescent.storms()[..2] {
     for gust in 0..gusts_per_storm { land.blow(storm, gust) }
   }
 
-  expect at_start - on_square(land, 20, 9, 4) == lost and land.cells.count() == 0
+  expect at_start - on_square(land, 22, 7, 4) == lost and land.cells.count() == 0
 }
 
 // README.md quotes this figure as well.

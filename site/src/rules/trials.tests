@@ -20,7 +20,9 @@ pub fn after_a_storm(site: Site, edges: [Edge]) -> Land {
 
 // The sand on the square whose north-west post is at x and y.
 pub fn on_square(land: Land, x: Int, y: Int, side: Int) -> Int {
-  List.filled_by(side * side, at => land.sand.depths[grid.place_at(x + at % side, y + at / side)]).sum()
+  List
+    .filled_by(side * side, at => land.sand.depths[grid.place_at(x + at % side, y + at / side)])
+    .sum()
 }
 
 pub fn is_whole(land: Land) -> Bool { not land.straw.rows.any(row => row is :buried | :blown_away) }

@@ -2,7 +2,7 @@
 // could carry more, as it speeds up over a dune's back, and drops it in the lee. That's all it
 // takes to make a dune walk.
 import ./cells { Cells, Percent }
-import ./grid { Plot, columns, lines, outside, plot_count }
+import ./grid { Edge, Plot, columns, lines, outside, plot_count }
 import ./sand { Litres, Sand }
 
 part gust
@@ -22,21 +22,20 @@ const doubling_depth = 700
 // The calm air behind a crest reaches down by this many millimetres for each metre.
 const lee_slope = 170
 
-// What a plot catches of the sand that blows over it, in percent.
+// What a plot catches of the sand that blows over it, in percent. Loose rows catch enough to pile
+// up a ridge. With much more, a small square on a crest would do better with a gap than closed.
 const road_catch = 4
-const facing_row_catch = 35
-const lengthwise_row_catch = 15
+const facing_row_catch = 33
+const lengthwise_row_catch = 2
 const best_cell_catch = 4
 
-// What stands on a plot besides a cell. It catches a share of the passing sand, and if it has a
-// drift, the wind can't take that back.
-pub data Snag { share: Percent = 0, has_drift: Bool = false }
+// What stands on a plot besides a cell. It catches a share of the passing sand, and if it's the
+// road, the wind can't take that back.
+pub data Snag { share: Percent = 0, is_road: Bool = false }
 
-// A row that closes nothing. It has a drift once the sand is deeper than when it was planted.
-pub data LooseRow { edge: grid.Edge, has_drift: Bool }
-
-spec fn LooseRow.is_beside(self, plot: Plot) -> Bool {
-  grid.sides(@edge).0 == plot or grid.sides(@edge).1 == plot
+// A loose row that faces the wind drops sand in its lee, and one that runs along it, on both sides.
+spec fn catches_on(row: Edge, plot: Plot) -> Bool {
+  grid.sides(row).1 == plot or (grid.sides(row).0 == plot and not grid.runs_north_south(row))
 }
 
 // What the wind is like over one plot. `rounding` differs from gust to gust, so that a catch of
@@ -65,7 +64,7 @@ fn dropped(air: Air, shelter: Percent, snag: Percent) -> Litres {
 fn gain(air: Air, depth: Litres, shelter: Percent, snag: Snag) -> Int {
   claim result == exact_gain(air.carried, air.capacity, air.rounding, depth, shelter, snag)
 
-  dropped(air, shelter, snag.share) - if snag.has_drift { 0 } else { lifted(air, depth, shelter) }
+  dropped(air, shelter, snag.share) - if snag.is_road { 0 } else { lifted(air, depth, shelter) }
 }
 
 // All else being equal, a gust leaves at least as much sand on a plot in a smaller cell as it would
@@ -79,12 +78,13 @@ pub proof fn smaller_cells_keep_more(air: Air, depth: Litres, snag: Snag, small:
 }
 
 // Off the road, only a cell weakens the wind. Whatever loose rows stand around a plot, the wind
-// lifts as much from it as if there were none, so they can add only sand that was already in the air.
+// lifts as much from it as if there were none, so they can add only sand that was already in the
+// air.
 pub proof fn loose_rows_hold_nothing(
   air: Air,
   depth: Litres,
   shelter: Percent,
-  loose_rows: [LooseRow],
+  loose_rows: [Edge],
   plot: Plot,
 ) {
   require not grid.is_road(plot)
@@ -96,29 +96,29 @@ pub proof fn loose_rows_hold_nothing(
 }
 
 // What stands on each plot: the road's rails, and the loose rows around it.
-pub fn snags(loose_rows: [LooseRow]) -> List<Snag> {
+pub fn snags(loose_rows: [Edge]) -> List<Snag> {
   claim result.size == plot_count
 
-  // Only the road and a loose row catch sand, and only the road and a drift keep it from the wind.
+  // Only the road and a loose row catch sand, and only the road keeps it from the wind.
   claim every plot in 0..plot_count {
-    (result[plot].share > 0) == (grid.is_road(plot) or loose_rows.any(row => row.is_beside(plot)))
+    (result[plot].share > 0) == (grid.is_road(plot) or loose_rows.any(row => catches_on(row, plot)))
   }
 
-  claim every plot in 0..plot_count {
-    result[plot].has_drift
-      == (grid.is_road(plot) or loose_rows.any(row => row.has_drift and row.is_beside(plot)))
-  }
+  claim every plot in 0..plot_count { result[plot].is_road == grid.is_road(plot) }
 
-  rails = Snag { share: road_catch, has_drift: true }
+  rails = Snag { share: road_catch, is_road: true }
   var snags = List.filled_by(plot_count, plot => if grid.is_road(plot) { rails } else { Snag {} })
   for row in loose_rows {
-    share = if grid.runs_north_south(row.edge) { facing_row_catch } else { lengthwise_row_catch }
-    (a, b) = grid.sides(row.edge)
-    for place in [a, b] {
+    (a, b) = grid.sides(row)
+    shares = if grid.runs_north_south(row) {
+      [(a, 0), (b, facing_row_catch)]
+    } else {
+      [(a, lengthwise_row_catch), (b, lengthwise_row_catch)]
+    }
+
+    for (place, share) in shares {
       if place == outside { continue }
-      edit snag = snags[place]
-      snag.share = min(snag.share + share, 100)
-      snag.has_drift = snag.has_drift or row.has_drift
+      snags[place].share = min(snags[place].share + share, 100)
     }
   }
 
