@@ -1,4 +1,5 @@
 import ../rules/shapes
+import ../rules/trials
 import ../rules/wind { Storm }
 
 test "a cell's row looks sound, then worn, and then isn't drawn as the sand covers it" {
@@ -13,4 +14,11 @@ test "a cell's row looks sound, then worn, and then isn't drawn as the sand cove
   }
 
   expect looks == [Look.border, Look.worn, none]
+}
+
+test "a cell's row looks worn once more than half of its root is bare" {
+  border = shapes.box(17, 10, 2, 2)
+  land = trials.after_a_storm(:crescent, border)
+  looks = border.sorted_by(edge => -land.showing(edge)).map(edge => look_of(land, edge))
+  expect looks == [Look.worn, :worn, :worn, :worn, :worn, :worn, :border, :border]
 }

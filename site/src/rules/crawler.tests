@@ -1,5 +1,7 @@
 import ./grid { place_at, plot_count }
 import ./shapes
+import ./site { Site }
+import ./trials
 import ./wind
 
 // Flat ground, which east of the tenth column rises by this many millimetres for each metre.
@@ -96,4 +98,18 @@ test "a row that's more than half buried is planted afresh, and a sounder one is
   }
 
   expect land.showing(row) == 0
+}
+
+test "driving round an undermined square renews its worn rows, and it outlasts the next gust" {
+  border = shapes.box(17, 10, 2, 2)
+  stormed = trials.after_a_storm(:crescent, border)
+  rows = border.sorted_by(edge => -stormed.showing(edge))
+  expect rows.map(edge => stormed.showing(edge)) == [993, 990, 975, 972, 787, 785, 611, 607]
+
+  var land = copy stormed, crawler = Crawler(Post { x: 17, y: 10 }, 10)
+  steer(edit crawler, edit land, "eesswwnn")
+  expect crawler.rows_left == 4
+  expect rows.map(edge => land.showing(edge)) == [300, 300, 300, 300, 300, 300, 611, 607]
+  land.blow(Site.crescent.storms()[1], 0)
+  expect land.cells.area_at(place_at(17, 10)) == 4
 }

@@ -2,9 +2,9 @@
 // real storms, and show where the smaller ones stop being better.
 import ./grid { place_at }
 import ./season { gusts_per_storm }
-import ./shapes { box, squares }
+import ./shapes { squares }
 import ./site { Site }
-import ./trials { after_a_storm, is_whole, on_square, planted }
+import ./trials { is_whole, on_square, planted }
 
 test "until a row is lost, a patch never loses more in smaller squares, after any gust" {
   set_time_limit(120s)
@@ -76,13 +76,4 @@ test "once rows are lost, a patch can end up losing more in smaller squares" {
   }
 
   expect at_start - on_square(land, 22, 7, 4) == lost and land.cells.count() == 0
-}
-
-// README.md quotes this figure as well.
-test "a row that's about to blow away can't be renewed" {
-  border = box(17, 10, 2, 2)
-  land = after_a_storm(:crescent, border)
-  worst = border.max_by(edge => land.showing(edge)) else panic("a square has rows")
-  expect land.cells.count() == 1 and land.showing(worst) == 993 and not land.needs_row(worst)
-  expect land.after_gust(Site.crescent.storms()[1], 0).straw.rows[worst] == :blown_away
 }
