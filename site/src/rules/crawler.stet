@@ -89,15 +89,14 @@ pub spec fn is_fair_slide(before: Crawler, land_before: Land, after: Crawler, la
 pub spec fn is_fair_move(before: Crawler, land_before: Land, after: Crawler, land: Land) -> Bool {
   if not before.post.is_beside(after.post) { return false }
   edge = grid.edge_between(before.post, after.post)
-  leaves_a_row = land.straw.is_standing(land.sand, edge)
-  pays_for_it = after.rows_left
-    == before.rows_left - if land_before.needs_row(edge) { 1 } else { 0 }
-  plants_just_there = if land_before.needs_row(edge) {
+  leaves_a_sound_row = is_sound(land, edge)
+  pays_for_it = after.rows_left == before.rows_left - if is_sound(land_before, edge) { 0 } else { 1 }
+  plants_just_there = if is_sound(land_before, edge) {
+    identical(land, land_before)
+  } else {
     land.showing(edge) == straw.fresh_height and every other in 0..grid.edge_count {
       other == edge or land.straw.rows[other] == land_before.straw.rows[other]
     }
-  } else {
-    identical(land, land_before)
   }
 
   feels_the_ground = match footing.at(land, after.post) {
@@ -107,11 +106,16 @@ pub spec fn is_fair_move(before: Crawler, land_before: Land, after: Crawler, lan
     :sheer => loses_grip(before, after, 2)
   }
 
-  leaves_a_row
+  leaves_a_sound_row
     and pays_for_it
     and plants_just_there
     and feels_the_ground
     and identical(land.sand, land_before.sand)
+}
+
+// Whether there's a row here that's neither half buried nor half uprooted.
+spec fn is_sound(land: Land, edge: grid.Edge) -> Bool {
+  land.straw.rows[edge] is :planted(top) and 150 <= top - land.sand.level_at(edge) <= 650
 }
 
 // Whether the crawler has given up this much grip, or else slides because it had less.

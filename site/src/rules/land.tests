@@ -1,3 +1,4 @@
+import ./crawler { Crawler }
 import ./grid { place_at, plot_count }
 import ./shapes { box, line }
 
@@ -87,4 +88,24 @@ test "a buried row stays down when the sand moves on, until it's planted again" 
   uncovered = blown(buried, Storm { strength: 40, supply: 0 }, 60)
   expect uncovered.sand.level_at(row[0]) == 0 and uncovered.showing(row[0]) == 0
   expect planted(uncovered, row).showing(row[0]) == 300
+}
+
+// Flat ground with one row on it, which shows this many millimetres.
+fn with_row_showing(row: Edge, showing: Int) -> Land {
+  Land { ..planted(sheet(1000), [row]), sand: sheet(1300 - showing).sand }
+}
+
+test "crossing a row takes straw just when it's worn either way, and is refused with none" {
+  (showing, is_worn) =
+    each((1, true), (149, true), (150, false), (650, false), (651, true), (1000, true))
+  (row, rows_left) = (line(5, 5, 6, 5)[0], each(0, 1))
+  before = with_row_showing(row, showing)
+  var land = copy before, driven = Crawler(Post { x: 5, y: 5 }, rows_left)
+  has_moved = driven.drive(edit land, :east)
+  expect has_moved == (rows_left > 0 or not is_worn)
+  if has_moved and is_worn {
+    expect driven.rows_left == 0 and land.showing(row) == 300
+  } else {
+    expect driven.rows_left == rows_left and land == before
+  }
 }

@@ -35,6 +35,11 @@ pub fn Straw.is_standing(self, sand: Sand, edge: Edge) -> Bool {
 pub fn Straw.needs_row(self, sand: Sand, edge: Edge) -> Bool {
   claim result == not (@rows[edge] is :planted(top) and top - sand.level_at(edge) >= 150)
 
+  // A row that can't be mended isn't about to be lost, whichever way the sand goes.
+  claim result or every change in -100..=100 {
+    weathered(@rows[edge], sand.level_at(edge) + change) is :planted(_)
+  }
+
   @showing(sand, edge) < fresh_height / 2
 }
 
