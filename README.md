@@ -13,16 +13,16 @@ It's written in Stet, whose pages are experimental. It has only been tried in Ch
 Another answer to any of these would change the rules, and saved seasons would change with them. The figures are from The Crescent, and a square is named by its north-west post.
 
 1. **Do smaller cells have to protect as well over a whole storm?** SPEC.md says *always*. The game takes that to be about one plot in one gust, and once rows are lost it can be false. The 4 by 4 patch at (22, 7) loses 268 L over the first two storms in 1 m squares, and 90 L in 2 m squares. Neither has a cell left by then.
-2. **Should driving over an undermined row renew it?** Only a half-buried row is replanted. After the first storm, the 2 m square at (17, 10) has a row with 7 mm of root left. It has a sound row's color, can't be mended, and blows away in the next gust. The alternative is to count a row as worn once half of its root is bare.
-3. **Should a crawler with no straw still slide?** SPEC.md has it both slide on steep faces and plant wherever it goes. Here planting wins, so it can stop halfway down a sheer face, and have all its grip there in the next calm. The alternative is a slide that plants nothing.
+2. **Should a crawler with no straw still slide?** SPEC.md has it both slide on steep faces and plant wherever it goes. Here planting wins, so it can stop halfway down a sheer face, and have all its grip there in the next calm. The alternative is a slide that plants nothing.
 
 ## How to play
 
 - **Drive** with the arrow keys or WASD, or click where to go, or drag a route. Escape stops. A touch screen also gets a pad.
 - **Close cells.** A square of 1 m keeps off all of the wind, one of 2 m keeps off 90%, and one of 4 m only 35%. Any closed shape counts, by its area. The map's rim is no border.
 - **Loose rows** are red. They heap up sand that blows past, which can bury them, but the wind takes sand from beside them as it does from open ground. One that runs north to south drops 33% of the passing sand in its lee, and one that runs along the wind drops 2% on each side. Any row can be buried, or blown away if the sand goes from around it, and neither kind stands again until you replant it.
+- **Worn rows** look dull in a cell's border. A fresh row shows 300 mm, and it's worn once it's more than half buried (under 150 mm shows) or more than half of its root is bare (over 650 mm shows). It closes its cell until it's lost. Driving or sliding over it plants it afresh for one row of straw, while a sound row is free.
 - **Steep sand** wears your grip away, and then you slide. Within a calm, only a cell of 4 m² or less gives it back. The slopes are marked near the crawler and on the way to the mouse, and M marks them everywhere.
-- **There's no clock.** Each calm brings one load of straw, and what you don't use is kept. Driving over a row is free unless it's more than half buried, when it's planted afresh.
+- **There's no clock.** Each calm brings one load of straw, and what you don't use is kept.
 - **After each storm** the crew clears the road. If there's more sand on it than they can haul, the season is lost. The less that reaches it in all, the more stars you get. You can always redo the latest calm, and the page asks before it gives up a season that you haven't won.
 
 The season and your best stars are kept in the browser, which can lose the last minute of them if it's killed. A reload in a slide or a storm skips to its end. All tabs share the one season: each catches up with the others when you come back to it, or else in place of its next move.
@@ -57,7 +57,8 @@ It stops there. The wind and the slumping are each compared alone, and nothing i
 
 **The crawler plants wherever it goes, and small cells are its only firm footing.**
 
-- Each move, driven or slid, goes one post and leaves a standing row. It plants there, for one row of straw, exactly when less than half a row was showing, and it touches no other row.
+- Each move, driven or slid, goes one post and leaves a sound row, which shows from 150 to 650 mm. It plants there, for one row of straw, exactly when the row was missing or worn, and it touches no other row.
+- A row that can't be renewed would still stand if the sand along it rose or fell by 100 mm.
 - In a calm, a move is refused only in a slide, out of bounds, or when it needs straw and there's none.
 - A post is firm exactly when it touches a cell of 4 m² or less. There the crawler gets all 5 points of grip back, and doesn't slide.
 - Anywhere else only the slope counts. A move takes one point from 340 mm in a metre, and two from 560, and the crawler slides exactly when it hasn't that many. Only firm footing or a new calm gives grip back.

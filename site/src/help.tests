@@ -13,3 +13,13 @@ test "the help gives each square's shelter, and keeps the keys from the crawler"
   steer(tab, "n")
   expect crawler_at(tab) == (parked.0, parked.1 - 1)
 }
+
+test "the help gives both ways that a row wears, and how to mend it" {
+  tab = open_game()
+  tab.click("How to play")
+  expect tab.has_text(
+    css(".help"),
+    "more than half buried, or with more than half of their root bare",
+  )
+  expect tab.has_text(css(".help"), "driving over one renews it")
+}

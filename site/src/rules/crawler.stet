@@ -90,7 +90,8 @@ pub spec fn is_fair_move(before: Crawler, land_before: Land, after: Crawler, lan
   if not before.post.is_beside(after.post) { return false }
   edge = grid.edge_between(before.post, after.post)
   leaves_a_sound_row = is_sound(land, edge)
-  pays_for_it = after.rows_left == before.rows_left - if is_sound(land_before, edge) { 0 } else { 1 }
+  pays_for_it = after.rows_left
+    == before.rows_left - if is_sound(land_before, edge) { 0 } else { 1 }
   plants_just_there = if is_sound(land_before, edge) {
     identical(land, land_before)
   } else {

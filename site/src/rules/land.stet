@@ -65,7 +65,7 @@ pub fn Land.showing(self, edge: Edge) -> Int {
 }
 
 pub fn Land.needs_row(self, edge: Edge) -> Bool {
-  claim result == (2 * @showing(edge) < straw.fresh_height)
+  claim result == not (150 <= @showing(edge) <= 650)
 
   @straw.needs_row(@sand, edge)
 }

@@ -31,16 +31,17 @@ pub fn Straw.is_standing(self, sand: Sand, edge: Edge) -> Bool {
   @showing(sand, edge) > 0
 }
 
-// Whether the crawler would plant here, which it does unless at least half a row is still showing.
+// Whether the crawler would plant here, which it does if the row is missing or worn. A row is worn
+// once it's more than half buried, or more than half of its root is bare.
 pub fn Straw.needs_row(self, sand: Sand, edge: Edge) -> Bool {
-  claim result == not (@rows[edge] is :planted(top) and top - sand.level_at(edge) >= 150)
+  claim result == not (@rows[edge] is :planted(top) and 150 <= top - sand.level_at(edge) <= 650)
 
   // A row that can't be mended isn't about to be lost, whichever way the sand goes.
   claim result or every change in -100..=100 {
     weathered(@rows[edge], sand.level_at(edge) + change) is :planted(_)
   }
 
-  @showing(sand, edge) < fresh_height / 2
+  not (fresh_height / 2 <= @showing(sand, edge) <= fresh_height + root_depth / 2)
 }
 
 pub fn Straw.plant(edit self, sand: Sand, edge: Edge) {
