@@ -1,5 +1,5 @@
 import test_tabs { wait }
-import ./pilot { crawler_at, open_game, steer }
+import ./pilot { crawler_at, gauge, open_game, steer }
 
 with test_tabs
 
@@ -34,4 +34,17 @@ test "the crawler stops at the map's rim, and the browser keeps its own shortcut
   tab.press("ctrl+s")
   wait(500ms)
   expect crawler_at(tab) == (x, 0)
+}
+
+// A Mac's browser never reports a key that's let go while Command is down.
+test "Command lets go of a key whose release is never heard, and the key still works afterward" {
+  tab = open_game()
+  tab.key_down("up")
+  wait(100ms)
+  tab.press("meta")
+  wait(3s)
+  expect crawler_at(tab) == (10, 10) and gauge(tab, "straw-left") == "179 rows"
+  tab.key_up("up")
+  steer(tab, "n")
+  expect crawler_at(tab) == (10, 9)
 }
