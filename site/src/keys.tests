@@ -1,5 +1,5 @@
-import test_tabs { wait }
-import ./pilot { crawler_at, gauge, open_game, steer }
+import test_tabs { BrowserTab, wait }
+import ./pilot { crawler_at, gauge, open_game, saved_log, steer }
 
 with test_tabs
 
@@ -47,4 +47,27 @@ test "Command lets go of a key whose release is never heard, and the key still w
   tab.key_up("up")
   steer(tab, "n")
   expect crawler_at(tab) == (10, 9)
+}
+
+// The moves that are made if some taps are still waiting, and these keys are held, at `let_go`.
+fn moves_after(keys: [Str], held_for: Duration, let_go: fn(BrowserTab)) -> Text {
+  tab = open_game()
+  for _ in 0..3 { tab.press("left") }
+  for key in keys { tab.key_down(key) }
+  wait(held_for)
+  let_go(tab)
+  wait(2s)
+  moves = saved_log(tab)
+  tab.close()
+  moves
+}
+
+test "Command does just what letting go of every held key would" {
+  set_time_limit(120s)
+  keys: List<Str> = each(["w"], ["up", "left"], ["right", "s", "a"])
+  held_for = each(100ms, 1s)
+  expect moves_after(keys, held_for, tab => tab.key_down("meta"))
+    == moves_after(keys, held_for, tab => {
+      for key in keys { tab.key_up(key) }
+    })
 }
