@@ -15,7 +15,8 @@ const sliding_speed = 10.0
 // A key has to be down for this many seconds before it counts as held, so a tap is one post.
 const hold_delay = 0.2
 
-data Held { heading: Heading, seconds: F64 = 0.0 }
+// A key, or one of the pad's buttons.
+data Held { heading: Heading, is_key: Bool, seconds: F64 = 0.0 }
 
 // The moves that have been asked for and not yet made.
 pub var orders: List<Heading> = []
@@ -33,15 +34,17 @@ var held: List<Held> = []
 pub var pose = Pose { spot: scene.spot_of(game.season.crawler.post) }
 var facing = Heading.east
 
-pub fn press(heading: Heading) {
+pub fn press(heading: Heading, is_key: Bool = false) {
   if not game.is_calm { return }
   if @is_following_pointer { stop() }
   release(heading)
-  @held.push(Held { heading })
+  @held.push(Held { heading, is_key })
   @orders.push(heading)
 }
 
 pub fn release(heading: Heading) { @held.retain(key => key.heading != heading) }
+
+pub fn release_keys() { @held.retain(held => not held.is_key) }
 
 pub fn send_to(post: Post) {
   if not game.is_calm { return }

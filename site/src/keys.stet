@@ -16,6 +16,9 @@ table heading_of(code: Str) -> Heading? {
 pub var marks_every_post = false
 
 pub fn press(event: KeyEvent) {
+  // On a Mac, a key that's let go while Command is down is never reported.
+  if event.key == "Meta" { driving.release_keys() }
+
   // After a storm, the arrows belong to the time lapse's slider.
   if event.ctrl or event.alt or event.meta or game.is_after_storm { return }
   if event.key == "Escape" { driving.stop() }
@@ -25,7 +28,7 @@ pub fn press(event: KeyEvent) {
 
   heading = heading_of(event.code) else return
   event.prevent_default()
-  if not event.repeat { driving.press(heading) }
+  if not event.repeat { driving.press(heading, is_key: true) }
 }
 
 pub fn release(event: KeyEvent) {

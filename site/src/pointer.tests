@@ -64,6 +64,15 @@ test "Escape or an arrow key calls off a route" {
   expect turned_at < y and crawler_at(tab) == (x, turned_at + 1)
 }
 
+test "Command doesn't call off a route" {
+  tab = open_game()
+  click_on(tab, 2.0, 11.0)
+  wait(300ms)
+  tab.press("meta")
+  wait(2s)
+  expect crawler_at(tab) == (2, 11)
+}
+
 test "a slide ends a drag" {
   tab = open_game()
   point_to(tab, 30.0, 11.0)
