@@ -1,5 +1,5 @@
-import test_tabs { css, open_blank_tab, wait }
-import ./pilot { crawler_at, open_game }
+import test_tabs { css, wait }
+import ./pilot { crawler_at, open_game, open_on_a_phone }
 
 with test_tabs
 
@@ -13,11 +13,7 @@ test "the ground shows a sunlit dune, its shadow and a dark road, under a clear 
 }
 
 test "a phone fits the page, follows the crawler, and drives it by the pad" {
-  tab = open_blank_tab()
-  tab.add_touch_screen()
-  tab.resize(390, 800)
-  tab.visit("/")
-  tab.set_frame_rate(10)
+  tab = open_on_a_phone()
   (x, y) = crawler_at(tab)
   before = tab.bounding_box(css("#action"))
   for _ in 0..3 { tab.tap("Drive east") }

@@ -11,6 +11,16 @@ pub fn open_game(log: Str = "") -> BrowserTab {
   tab
 }
 
+// Opens a fresh season on a phone, which has the pad.
+pub fn open_on_a_phone() -> BrowserTab {
+  tab = open_blank_tab()
+  tab.add_touch_screen()
+  tab.resize(390, 800)
+  tab.visit("/")
+  tab.set_frame_rate(10)
+  tab
+}
+
 // The moves of the season that the browser has saved.
 pub fn saved_log(tab: BrowserTab) -> Text {
   text = tab.stored(:local, "dune-season") else panic("a season is saved")
