@@ -17,7 +17,7 @@ Another answer to any of these would change the rules, and saved seasons would c
 
 ## How to play
 
-- **Drive** with the arrow keys or WASD, or click where to go, or drag a route. Escape stops, and Command lets go of every held key. A touch screen also gets a pad.
+- **Drive** with the arrow keys or WASD, or click where to go, or drag a route. Escape stops, and Command lets go of every held key. A touch screen also gets a pad, whose buttons move one post for a tap, a key or a screen reader, and drive on under a finger.
 - **Close cells.** A square of 1 m keeps off all of the wind, one of 2 m keeps off 90%, and one of 4 m only 35%. Any closed shape counts, by its area. The map's rim is no border.
 - **Loose rows** are red. They heap up sand that blows past, which can bury them, but the wind takes sand from beside them as it does from open ground. One that runs north to south drops 33% of the passing sand in its lee, and one that runs along the wind drops 2% on each side. Any row can be buried, or blown away if the sand goes from around it, and neither kind stands again until you replant it.
 - **Worn rows** look dull in a cell's border. A fresh row shows 300 mm, and it's worn once it's more than half buried (under 150 mm shows) or more than half of its root is bare (over 650 mm shows). It closes its cell until it's lost. Driving or sliding over it plants it afresh for one row of straw, while a sound row is free.

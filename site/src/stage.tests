@@ -14,6 +14,11 @@ test "a tap on the pad moves the crawler one post, and so does Enter" {
   expect crawler_at(tab) == (12, 11)
 }
 
+// A screen reader's click can have a count, as a tap's does.
+const counted_click = PointerEvent { click_count: 1, time_stamp: 9000.0 }
+
+expect [none, 2000.0, 8990.0].map(time => ends_a_press(counted_click, time)) == [false, false, true]
+
 // Each way to work a button once.
 type Activation = tap | mouse | enter | space | bare_click
 
