@@ -76,7 +76,7 @@ The claims about a gust use a model of it, in site/src/rules/gust.stet, which sh
 - Dunes walk and grow a steep lee face, and loose rows pile up ridges and are buried.
 - The cells match a plain flood fill.
 - Simple players that drive the real crawler earn three stars at every site, and doing nothing or planting loose lines loses at every site. So do lines a metre apart that are laid beside the road and mended in every calm.
-- A saved log replays to the very same season. One that's saved in a slide or a storm replays to the end of it, and a storm that's called in a slide comes out as if the slide had ended first.
+- A saved log replays to the very same season. One that's saved in a slide or a storm replays to the end of it, and a storm that's called in a slide comes out as if the slide had ended first. One from older rules still opens, and costs no stars.
 - No tab saves over a season that it hasn't shown, and no single press loses a move of a season that isn't won.
 - The time lapse's untouched land meets the same storms as yours.
 - The page: keys, pointer and touch, the gauges and the sand's account, the reports, the time lapse, saving, and a few pixels of the ground, the straw, the crawler, the slope markers and the dashed outline.
@@ -89,6 +89,6 @@ The scenery and the route's line have only been looked at. The sounds run in the
 - site/src/picture/ draws on the canvases. The ground is painted pixel by pixel, as Wasm.
 - The rest of site/src/ is the state, the controls and the views.
 
-A save is a log of moves, so a change to the rules or to a site changes where a saved season stands. It also calls for new moves in site/src/winning.tests, and new figures in the open questions and their tests in site/src/rules/sizes.tests.
+A save is a log of moves, so a change to the rules or to a site changes where a saved season stands. It still opens, without any moves that can't be made now, and the best stars are kept. Such a change may also call for new moves in site/src/winning.tests.
 
 The page uses Stet's look, dialogs and icons. It leaves out widgets/shortcuts, because driving needs keys that are held and let go, and extra/zoomable, because a drag here draws a route and can't also pan.

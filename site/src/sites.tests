@@ -83,6 +83,22 @@ test "a later win with fewer stars doesn't lower them either" {
   expect best_stars(tab, "The Crescent") == "3 of 3 stars"
 }
 
+test "a season from older rules opens without the moves that can't be made, and stars are kept" {
+  set_time_limit(120s)
+  (log, headline) =
+    each((winning.log + "!", "The road stayed open"), ("!.!.!.eswn!", "Storm 3 closed the road"))
+  expect diary.replay(:crescent, log).log != log.replace("\n", "")
+
+  earlier = open_game()
+  earlier.store(:local, "dune-records", `{"stars":{"crescent":3,"wall":2}}`)
+  earlier.close()
+  tab = open_game(log: log)
+  expect tab.has_text(css("h2"), headline)
+  tab.click("Sites")
+  expect best_stars(tab, "The Crescent") == "3 of 3 stars"
+  expect best_stars(tab, "The Long Wall") == "2 of 3 stars"
+}
+
 test "a season whose road has closed can still be redone, so one key doesn't erase it" {
   tab = open_game(log: "eswn!.!.!")
   tab.press("space")

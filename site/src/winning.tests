@@ -1,5 +1,5 @@
-// The moves with which one of the simple players earns three stars at The Crescent, up to the call
-// for the last storm.
+// Moves that earn three stars at The Crescent, up to the call for the last storm. One of the simple
+// players made them under older rules, so a few are now refused, as an old save's may be.
 pub const log = """
   neesswwnneeeesswwnneeeesswwnneennwwsseeeennwwsseesswwnneeeennwwsseesswwnneeeennwwsssswwsse
   enneesswwnnwwwwsseennwwwwsseennsseesswwnnwwsseennwwwwnneesseeeesseesswwnneennwwsseeeennwws
