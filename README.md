@@ -8,18 +8,11 @@ It's written in Stet, whose pages are experimental. It has only been tried in Ch
     stet test           # the page's tests need Chromium
     stet prove
 
-## Open questions
-
-Another answer to any of these would change the rules, and saved seasons would change with them. The figures are from The Crescent, and a square is named by its north-west post.
-
-1. **Do smaller cells have to protect as well over a whole storm?** SPEC.md says *always*. The game takes that to be about one plot in one gust, and once rows are lost it can be false. The 4 by 4 patch at (22, 7) loses 268 L over the first two storms in 1 m squares, and 90 L in 2 m squares. Neither has a cell left by then.
-2. **Should a crawler with no straw still slide?** SPEC.md has it both slide on steep faces and plant wherever it goes. Here planting wins, so it can stop halfway down a sheer face, and have all its grip there in the next calm. The alternative is a slide that plants nothing.
-
 ## How to play
 
 - **Drive** with the arrow keys or WASD, or click where to go, or drag a route. Escape stops, and Command lets go of every held key. A touch screen also gets a pad, whose buttons move one post for a tap, a key or a screen reader, and drive on under a finger.
 - **Close cells.** A square of 1 m keeps off all of the wind, one of 2 m keeps off 90%, and one of 4 m only 35%. Any closed shape counts, by its area. The map's rim is no border.
-- **Loose rows** are red. They heap up sand that blows past, which can bury them, but the wind takes sand from beside them as it does from open ground. One that runs north to south drops 33% of the passing sand in its lee, and one that runs along the wind drops 2% on each side. Any row can be buried, or blown away if the sand goes from around it, and neither kind stands again until you replant it.
+- **Loose rows** are red. They heap up sand that blows past, which can bury them, but the wind takes sand from beside them, drift and all, as it does from open ground. One that runs north to south drops 33% of the passing sand in its lee, and one that runs along the wind drops 2% on each side. Any row can be buried, or blown away if the sand goes from around it, and neither kind stands again until you replant it.
 - **Worn rows** look dull in a cell's border. A fresh row shows 300 mm, and it's worn once it's more than half buried (under 150 mm shows) or more than half of its root is bare (over 650 mm shows). It closes its cell until it's lost. Driving or sliding over it plants it afresh for one row of straw, while a sound row is free.
 - **Steep sand** wears your grip away, and then you slide. Within a calm, only a cell of 4 m² or less gives it back. The slopes are marked near the crawler and on the way to the mouse, and M marks them everywhere.
 - **There's no clock.** Each calm brings one load of straw, and what you don't use is kept.
@@ -43,17 +36,17 @@ These are proved for every input, apart from those that would make the code pani
 - No closed border is missed, a cell's area is the count of its plots, and open ground has no shelter.
 - Off the road, no row lessens the wind's power to lift sand except by closing a cell. The same air lifts as much from a plot with loose rows around it as with none, drift and all, so they can add only sand that was already blowing past. A drift is part of the ground, and has a lee as any dune does.
 - Without being shelter, the road and a loose row also catch sand. Only from the road can the wind not take it back.
-- A gust blows and then slumps the sand under the cells that were closed as it began. So a row that it buries still counts until that gust ends.
+- A gust blows and then slumps the sand under the cells that were closed as it began. So a row that a gust buries counts until that gust ends.
 - A gust buries a row exactly when it leaves the sand at the row's top or higher, and blows it away exactly when it leaves the sand more than a metre below that. Neither stands again unless it's replanted. No storm and no clearing adds a row or raises one.
 
-**Smaller cells protect at least as well as larger ones, for one plot in one gust, if all else is equal.**
+**Smaller cells protect at least as well as larger ones, while their borders stand.** That promises nothing once a row is lost. It's proved for one plot in one gust, if all else is equal:
 
 - A smaller cell's shelter is never less.
 - The wind crosses each plot once, and takes or leaves sand by that plot's own shelter. Over the same sand and loose rows, it leaves at least as much on a plot that's in a smaller cell, if it has met the same shelter on its way there. That leaves out most of a cell's plots, since the wind crosses others of the same cell first.
 - Whatever lies upwind, shelter cuts the most that the wind can take from a plot in proportion: to a tenth in a 2 m square, and to nothing in a 1 m square.
 - Sand slumps only off a plot that stands steeper than its own shelter holds, and a smaller cell holds at least as steep. If any plot is too steep, some sand slumps.
 
-It stops there. The wind and the slumping are each compared alone, and nothing is proved about which size keeps more on a whole patch or over a whole storm. See the first open question.
+The proof stops there. The wind and the slumping are each compared alone, and nothing is proved about which size keeps more on a whole patch or over a whole storm.
 
 **The crawler plants wherever it goes, and small cells are its only firm footing.**
 
@@ -62,7 +55,7 @@ It stops there. The wind and the slumping are each compared alone, and nothing i
 - In a calm, a move is refused only in a slide, out of bounds, or when it needs straw and there's none.
 - A post is firm exactly when it touches a cell of 4 m² or less. There the crawler gets all 5 points of grip back, and doesn't slide.
 - Anywhere else only the slope counts. A move takes one point from 340 mm in a metre, and two from 560, and the crawler slides exactly when it hasn't that many. Only firm footing or a new calm gives grip back.
-- Each step of a slide, including the last, goes downhill, to the lowest post that the crawler can reach. A slide ends exactly when it gets to firm or gentle ground, or can reach no lower post. A slide needs straw as a drive does, so it also stops where that runs out. No slide outlasts its calm.
+- Each step of a slide, including the last, goes downhill, to the lowest post that the crawler can reach. A slide ends exactly when it gets to firm or gentle ground, or can reach no lower post. A slide needs straw as a drive does, so a crawler with none stops sliding where it would have to plant, even on a sheer face. No slide outlasts its calm.
 
 **The road closes exactly when a storm leaves more on it than the crew can haul.** A storm is 120 gusts of the site's next wind, after which each plot of the road's three columns is counted once. Nobody wins without weathering every storm, and the stars follow from the total.
 
@@ -70,12 +63,12 @@ The claims about a gust use a model of it, in site/src/rules/gust.stet, which sh
 
 ## What's only tested
 
-- Over each site's first two storms, at 18 patches of 4 by 4, smaller squares never lose more sand than larger ones, for as long as neither has lost a row. In one gust on the fresh dune, nor does any one of their plots.
+- Over each site's first two storms, at 18 patches of 4 by 4, smaller squares never lose more sand than larger ones, for as long as neither has lost a row. In one gust on the fresh dune, nor does any one of their plots. Once rows are lost it can go the other way, as it does at one patch of The Crescent.
 - Over a whole season, a site that's covered in squares of 1, 2, 3, 4 or 6 m lets less reach the road the smaller they are.
 - In each site's first storm, a square of 1 or 2 m that stays closed keeps more sand than it would with any one row left out, on ground that would lose sand if it were bare. That's tried along every third line of the map. A gap can still catch more where sand settles anyway, where the storm breaks the square, or in a larger square.
 - Dunes walk and grow a steep lee face, and loose rows pile up ridges and are buried.
 - The cells match a plain flood fill.
-- Simple players that drive the real crawler earn three stars at every site, and doing nothing or planting loose lines loses at every site. So do lines a metre apart that are laid beside the road and mended in every calm.
+- Simple players that drive the real crawler earn three stars at every site, and doing nothing or planting loose lines loses at every site. Lines a metre apart that are laid beside the road, and mended in every calm, lose too.
 - A saved log replays to the very same season. One that's saved in a slide or a storm replays to the end of it, and a storm that's called in a slide comes out as if the slide had ended first. One from older rules still opens, and costs no stars.
 - No tab saves over a season that it hasn't shown, and no single press loses a move of a season that isn't won.
 - The time lapse's untouched land meets the same storms as yours.

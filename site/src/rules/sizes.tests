@@ -66,7 +66,7 @@ test "over a season, a site that's covered in smaller squares lets less reach th
   expect litres[0] < litres[1] < litres[2] < litres[3] < litres[4] < reaches_road(site, [])
 }
 
-// README.md quotes these figures, as the limit of the rule.
+// The rule is about cells while their borders stand, and this is why.
 test "once rows are lost, a patch can end up losing more in smaller squares" {
   (side, lost) = each((1, 268), (2, 90))
   var land = planted(:crescent, squares(22, 7, 4, 4, side))
