@@ -20,6 +20,22 @@ It's written in Stet, whose pages are experimental. It has only been tried in Ch
 
 The season and your best stars are kept in the browser, which can lose the last minute of them if it's killed. A reload in a slide or a storm skips to its end. All tabs share the one season: each catches up with the others when you come back to it, or else in place of its next move.
 
+## Stitching a patch
+
+In a calm, and not in a slide, "Stitch a patch" or P stops the crawler and starts marking, which moves, spends and saves nothing. Escape or "Cancel" leaves.
+
+- **Corners.** Pick two opposite posts by a drag, by two clicks or taps, or by the arrow keys and Enter. The arrows and the pad nudge the latest corner, and a third click or Enter begins another patch. While you mark, the whole map shows, with every slope.
+- **Squares** are 1, 2, 3 or 4 m, and each marking begins at 2. They're ruled from the north-west post, and the narrower pieces at the east and south count too. One is done when every row of its border is sound, so marking old work mends it.
+- **The job** is ordinary moves, and never slides. It takes the way to the patch that needs least straw, and beyond that plants only the borders of squares that it finishes. It ends when no other square can be finished by driving over sound rows to its border and once round it. The same season and patch always give the same job.
+- **The preview** shows the way, the squares to be finished and those left out, and gives the straw and the shelter. A square is left out for want of straw if the job would go on to finish it with more, and otherwise for want of grip.
+- **While it runs,** "Finish now" jumps to its end. Escape, "Stop", steering or a press on the map stops it at its post, and that tap or press makes no move of its own. A reload keeps the moves that were made, and drops the rest. Unlike a route, it goes on behind How to play or Sites, and when the window loses the focus.
+- Calling the storm, redoing the calm, beginning a season or catching up with another tab drops a preview or a job.
+
+The ticket left two things open about getting there, which were settled like this:
+
+- The way ends where it first touches the border of any square, so a crawler that's on one already spends nothing on it. If no square could be finished after the cheapest way, the job takes the cheapest after which one can. If there's none, it stays where it is.
+- The way gets grip from any cell that its rows happen to close, but it doesn't set out to build footholds. To cross a face that's too steep for that, mark a patch over it.
+
 ## The rules, and what's proved
 
 These are proved for every input, apart from those that would make the code panic, as by overflowing a 64-bit number. It's not proved that the code never panics or always ends.
