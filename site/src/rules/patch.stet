@@ -1,0 +1,57 @@
+// A patch that the player has marked, and the squares that it's ruled into.
+import ./grid { Edge, Heading, Post }
+import ./land { Land }
+
+// The side of a whole square, in metres.
+pub type Side = Int where 1 <= it <= 4
+
+// The corners are opposite ones, in either order.
+pub data Patch { from: Post, to: Post, side: Side }
+
+// A narrower piece at a patch's east or south counts as a square too.
+pub data Square { west: Int, north: Int, east: Int, south: Int }
+  where 0 <= west < east <= grid.columns and 0 <= north < south <= grid.lines
+
+// The squares in reading order, ruled from the north-west post.
+pub fn Patch.squares(self) -> List<Square> {
+  (left, right) = (min(@from.x, @to.x), max(@from.x, @to.x))
+  (top, bottom) = (min(@from.y, @to.y), max(@from.y, @to.y))
+  var squares = List<Square>()
+  for north in top..bottom by @side {
+    for west in left..right by @side {
+      (east, south) = (min(west + @side, right), min(north + @side, bottom))
+      squares.push(Square { west, north, east, south })
+    }
+  }
+
+  squares
+}
+
+// The posts of the border, clockwise from the north-west one.
+pub fn Square.posts(self) -> List<Post> {
+  var posts = List<Post>()
+  for x in @west..@east { posts.push(Post { x, y: @north }) }
+  for y in @north..@south { posts.push(Post { x: @east, y }) }
+  for x in reverse @west + 1..=@east { posts.push(Post { x, y: @south }) }
+  for y in reverse @north + 1..=@south { posts.push(Post { x: @west, y }) }
+  posts
+}
+
+pub fn Square.border(self) -> List<Edge> {
+  var edges = List<Edge>()
+  for x in @west..@east {
+    for y in [@north, @south] {
+      edges.push(grid.edge_between(Post { x, y }, Post { x: x + 1, y }))
+    }
+  }
+
+  for y in @north..@south {
+    for x in [@west, @east] {
+      edges.push(grid.edge_between(Post { x, y }, Post { x, y: y + 1 }))
+    }
+  }
+
+  edges
+}
+
+pub fn Square.is_done(self, land: Land) -> Bool { @border().all(edge => not land.needs_row(edge)) }
