@@ -26,6 +26,18 @@ pub type Edge = Int where 0 <= it < edge_count
 
 pub data Post { x: Int, y: Int } where 0 <= x <= columns and 0 <= y <= lines
 
+// Posts are numbered in reading order, as plots are.
+pub const post_count = (columns + 1) * (lines + 1)
+
+pub fn Post.number(self) -> Int { @y * (columns + 1) + @x }
+
+pub fn post_numbered(number: Int) -> Post {
+  require 0 <= number < post_count
+  claim result.number() == number
+
+  Post { x: number % (columns + 1), y: number / (columns + 1) }
+}
+
 pub table Heading | dx: Int | dy: Int {
   north           | 0       | -1
   east            | 1       | 0
@@ -70,6 +82,20 @@ pub fn sides(edge: Edge) -> (Place, Place) {
 
   (x, y) = ((edge - west_east_count) % (columns + 1), (edge - west_east_count) / (columns + 1))
   (place_at(x - 1, y), place_at(x, y))
+}
+
+// The edges on a plot's four sides, each with the place that's beyond it.
+pub fn ways_out(plot: Plot) -> [(Edge, Place); 4] {
+  claim every way in result { sides(way.0) == (plot, way.1) or sides(way.0) == (way.1, plot) }
+
+  (x, y) = (plot % columns, plot / columns)
+  western = west_east_count + y * (columns + 1) + x
+  [
+    (plot, place_at(x, y - 1)),
+    (western + 1, place_at(x + 1, y)),
+    (plot + columns, place_at(x, y + 1)),
+    (western, place_at(x - 1, y)),
+  ]
 }
 
 pub fn runs_north_south(edge: Edge) -> Bool { edge >= west_east_count }
