@@ -82,3 +82,5 @@ pub fn Draft.keep(edit self, trip: Trip) {
   @rows_left -= trip.planted.size
   @start = Trip { post: trip.post, grip: trip.grip }
 }
+
+pub fn Draft.add_straw(edit self, rows: Int) { @rows_left += rows }

@@ -86,7 +86,9 @@ pub fn sides(edge: Edge) -> (Place, Place) {
 
 // The edges on a plot's four sides, each with the place that's beyond it.
 pub fn ways_out(plot: Plot) -> [(Edge, Place); 4] {
-  claim every way in result { sides(way.0) == (plot, way.1) or sides(way.0) == (way.1, plot) }
+  claim every way in result {
+    sides(way.0) == (plot, way.1) or sides(way.0) == (way.1, plot)
+  }
 
   (x, y) = (plot % columns, plot / columns)
   western = west_east_count + y * (columns + 1) + x

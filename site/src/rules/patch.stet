@@ -55,3 +55,16 @@ pub fn Square.border(self) -> List<Edge> {
 }
 
 pub fn Square.is_done(self, land: Land) -> Bool { @border().all(edge => not land.needs_row(edge)) }
+
+// The heading that keeps to the border, from a post that's on it.
+pub fn Square.way_round(self, post: Post, is_clockwise: Bool) -> Heading {
+  if is_clockwise {
+    if post.y == @north and post.x < @east { return :east }
+    if post.x == @east and post.y < @south { return :south }
+    if post.x > @west { :west } else { :north }
+  } else {
+    if post.x == @west and post.y < @south { return :south }
+    if post.y == @south and post.x < @east { return :east }
+    if post.y > @north { :north } else { :west }
+  }
+}

@@ -1,9 +1,5 @@
-import ./shapes
+import ./shapes { patch_of }
 import ./trials
-
-fn patch_of(x: Int, y: Int, to_x: Int, to_y: Int, side: Side) -> Patch {
-  Patch { from: Post { x, y }, to: Post { x: to_x, y: to_y }, side }
-}
 
 test "a patch is ruled from its north-west post, whichever corners were picked" {
   (x, y, to_x, to_y) = each((5, 8, 10, 11), (10, 11, 5, 8), (5, 11, 10, 8), (10, 8, 5, 11))

@@ -1,6 +1,8 @@
 // Simple players, which drive the real crawler through whole seasons.
 import ./footing
 import ./grid { Heading, Post }
+import ./job { Job }
+import ./patch { Patch }
 import ./route
 import ./season { Season }
 import ./site { Site }
@@ -16,6 +18,18 @@ pub fn go_to(edit season: Season, x: Int, y: Int) -> Bool {
   }
 
   true
+}
+
+// Drives a patch's job by hand, and holds it to what its preview said.
+pub fn run_job(edit season: Season, patch: Patch) -> Job {
+  (job, rows) = (Job(season, patch), season.crawler.rows_left)
+  for heading in job.moves {
+    expect season.drive(heading) and not season.crawler.is_sliding
+  }
+
+  expect (job.rows_left, job.rows_needed) == (season.crawler.rows_left, rows - job.rows_left)
+  expect job.sheltered == season.land.cells.closed_area()
+  job
 }
 
 pub fn weather_storm(edit season: Season) {

@@ -1,5 +1,6 @@
 // Shapes to plant in tests.
 import ./grid { Edge, Post }
+import ./patch { Patch, Side }
 
 // The edges along a straight line between two posts.
 pub fn line(x: Int, y: Int, to_x: Int, to_y: Int) -> List<Edge> {
@@ -34,4 +35,8 @@ pub fn squares(x: Int, y: Int, width: Int, height: Int, side: Int) -> List<Edge>
   }
 
   edges
+}
+
+pub fn patch_of(x: Int, y: Int, to_x: Int, to_y: Int, side: Side) -> Patch {
+  Patch { from: Post { x, y }, to: Post { x: to_x, y: to_y }, side }
 }
