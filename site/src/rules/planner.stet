@@ -106,7 +106,7 @@ fn Planner.best_lap(self, trip: Trip) -> Trip? {
   for number in @squares_at[trip.post.number()] {
     if @is_done_after(trip, number) { continue }
     for is_clockwise in [true, false] {
-      if @lap(trip, number, is_clockwise) is some(lap) { laps.push(lap) }
+      if @lap(copy trip, number, is_clockwise) is some(lap) { laps.push(lap) }
     }
   }
 
