@@ -1,5 +1,9 @@
 // Each site has to be winnable, and only by the kind of work that the game is about.
-import ./players { build_fences, by_the_road, on_dune_backs, on_the_nearest_sand, play, stitch }
+import ./patch { Patch }
+import ./players {
+  build_fences, by_the_road, on_dune_backs, on_the_nearest_sand, play, run_job, stitch,
+}
+import ./shapes { patch_of }
 
 test "The Crescent earns three stars with two-metre squares up its back" {
   set_time_limit(120s)
@@ -21,6 +25,27 @@ test "The Long Wall earns three stars with one-metre squares" {
   season = play(:wall, (edit season) => {
     stitch(edit season, 1, on_dune_backs)
     stitch(edit season, 2, by_the_road)
+  })
+
+  expect season.stars() == 3
+}
+
+// The patches that a player marks in every calm, most urgent first.
+fn winning_patches(site: Site) -> List<Patch> {
+  on_the_dunes: List<Patch> = match site {
+    :crescent => [patch_of(12, 5, 22, 17, 2), patch_of(12, 3, 30, 19, 2)]
+    :sisters => [patch_of(16, 0, 26, 22, 2)]
+    :wall => [patch_of(12, 4, 22, 18, 2), patch_of(12, 0, 26, 22, 2)]
+  }
+
+  on_the_dunes + [patch_of(30, 0, 37, 22, 2)]
+}
+
+test "patches alone earn three stars at every site" {
+  set_time_limit(120s)
+  site = each(Site.crescent, Site.sisters, Site.wall)
+  season = play(site, (edit season) => {
+    for patch in winning_patches(site) { _ = run_job(edit season, patch) }
   })
 
   expect season.stars() == 3
