@@ -15,13 +15,21 @@ pub live is_storming = @season.phase is :storm(_)
 pub live is_after_storm = not @is_calm and not @is_storming
 pub live has_driven = @diary.has_driven_this_calm()
 
+// How often the season has changed other than by a move, after which no plan for it holds.
+pub var upheavals = 0
+
 // The part of a gust that's due, but hasn't blown yet.
 var gust_due = 0.0
 
 // Returns false if another tab has played since, whose season then takes the place of this one.
 fn save() -> Bool {
-  @diary = progress.save(@diary) else return true
+  switch_to(progress.save(@diary) else return true)
   false
+}
+
+fn switch_to(take other: Diary) {
+  @diary = other
+  @upheavals += 1
 }
 
 pub fn drive(heading: Heading) -> Bool { @diary.drive(heading) and save() }
@@ -30,6 +38,7 @@ pub fn slide() { @diary.slide() }
 
 pub fn begin_storm() {
   @diary.begin_storm()
+  @upheavals += 1
   _ = save()
 }
 
@@ -39,7 +48,7 @@ pub fn begin_calm() {
 }
 
 pub fn redo_calm() {
-  @diary = @diary.rewound()
+  switch_to(@diary.rewound())
   _ = save()
 }
 
@@ -48,7 +57,7 @@ pub fn redo_calm() {
 pub fn begin_season(site: Site) -> Bool {
   is_at_stake = not @diary.log.is_empty() and @season.phase != :won
   if is_at_stake and not await confirm_giving_up() { return false }
-  @diary = Diary(site)
+  switch_to(Diary(site))
   _ = save()
   true
 }
@@ -66,7 +75,7 @@ fn confirm_giving_up() -> Bool {
 task follow_other_tabs {
   loop {
     await Window.wait_for(["focus", "visibilitychange"])
-    if progress.take_newer() is some(newer) { @diary = newer }
+    if progress.take_newer() is some(newer) { switch_to(newer) }
   }
 }
 

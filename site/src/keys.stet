@@ -1,6 +1,7 @@
 // The keyboard.
 import ./driving
 import ./game
+import ./marking
 import ./rules/grid { Heading }
 
 // These are the keys' places, so that WASD is the same shape on every layout.
@@ -21,14 +22,29 @@ pub fn press(event: KeyEvent) {
 
   // After a storm, the arrows belong to the time lapse's slider.
   if event.ctrl or event.alt or event.meta or game.is_after_storm { return }
-  if event.key == "Escape" { driving.stop() }
+  if event.key == "Escape" {
+    driving.stop()
+    marking.leave()
+  }
+
+  if event.key.lower_ascii() == "p" and not event.repeat { marking.begin() }
+  if event.key == "Enter" and not event.repeat { place_corner() }
   if event.key.lower_ascii() == "m" and not event.repeat {
     @marks_every_post = not @marks_every_post
   }
 
   heading = heading_of(event.code) else return
   event.prevent_default()
-  if not event.repeat { driving.press(heading, is_key: true) }
+  if marking.is_on {
+    marking.carry(heading)
+  } else if not event.repeat {
+    driving.press(heading, is_key: true)
+  }
+}
+
+fn place_corner() {
+  corners = marking.picked else return
+  if Window.find("button:focus", "id").is_empty() { marking.place(corners.latest) }
 }
 
 pub fn release(event: KeyEvent) {

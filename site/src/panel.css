@@ -7,7 +7,7 @@
 }
 
 .advice { margin: 0; font-size: 1rem; line-height: 1.25; }
-.actions { display: flex; justify-content: end; gap: 0.5rem; }
+.actions { display: flex; flex-wrap: wrap; justify-content: end; gap: 0.5rem; }
 .gauges, footer { grid-column: 1 / -1; }
 
 .gauges {

@@ -5,6 +5,8 @@ import ./driving
 import ./game
 import ./gauges
 import ./lapse
+import ./marking
+import ./patching
 import ./words
 
 // Asking first also keeps a double click on the last button from skipping a whole calm.
@@ -33,10 +35,19 @@ action redo_calm() {
   }
 }
 
+fn current_advice() -> Text {
+  corners = marking.picked else return words.advice(game.season)
+  words.marking_advice(corners, marking.preview)
+}
+
 pub view Panel() {
-  <section class="panel" aria-label="Controls">
-    <p class="advice" role="status">{words.advice(game.season)}</p>
-    <div class="actions"><Actions/></div>
+  <section class="panel" class.marking={marking.is_on} aria-label="Controls">
+    if marking.is_on { <patching.Preview/> }
+    <p class="advice" role="status">{current_advice()}</p>
+    <div class="actions">
+      if not game.is_after_storm { <patching.Buttons/> }
+      <Actions/>
+    </div>
     <div class="gauges" class.report={game.is_after_storm}>
       if game.is_after_storm {
         <lapse.Controls/>

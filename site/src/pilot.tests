@@ -65,3 +65,30 @@ pub fn pixel_of(x: F64, y: F64) -> (F64, F64) {
   metre = 1280.0 / 44.0
   (x * metre, (3.2 + 0.72 * y) * metre)
 }
+
+// Marks a patch by the keys alone.
+pub fn mark(tab: BrowserTab, from: (Int, Int), to: (Int, Int)) {
+  tab.press("p")
+  var here = crawler_at(tab)
+  for (x, y) in [from, to] {
+    for _ in 0..(x - here.0).abs() {
+      tab.press(if x < here.0 { "left" } else { "right" })
+    }
+
+    for _ in 0..(y - here.1).abs() {
+      tab.press(if y < here.1 { "up" } else { "down" })
+    }
+
+    tab.press("enter")
+    here = (x, y)
+  }
+}
+
+// What the preview says about the squares, and about the cost.
+pub fn preview(tab: BrowserTab) -> List<Text> { tab.texts(css("#preview p")) }
+
+// The preview of a fresh season's patch from (10, 11) to (4, 7).
+pub const six_squares: List<Text> = [
+  "6 squares to finish, 0 done already, 0 left out.",
+  "34 rows needed, 0 for getting there, 146 left. 24 m² sheltered afterwards.",
+]

@@ -2,6 +2,7 @@
 import icons { Icon }
 import ./driving
 import ./game
+import ./marking
 import ./painter
 import ./picture/scene { Point }
 import ./pointer
@@ -40,7 +41,12 @@ pub view Stage() {
     }
   }
 
-  <div class="stage" class.storming={game.is_storming}>
+  <div
+    id="stage"
+    class="stage"
+    class.storming={game.is_storming}
+    tabindex={if marking.is_on { 0 } else { none }}
+  >
     <div class="scene" class.close={game.is_calm} style.--focus={F64(@followed_x) / F64(columns)}>
       <Horizon/>
       <canvas id="ground" aria-hidden="true"></canvas>

@@ -1,4 +1,7 @@
 // What the page says about a season.
+import ./corners { Corners }
+import ./rules/grid { Post }
+import ./rules/job { Job }
 import ./rules/season { Report, Season }
 import ./rules/wind { Storm }
 
@@ -58,6 +61,47 @@ fn driving_advice(season: Season) -> Str {
   }
 
   "Green ground is sheltered. Stitch squares of 2 by 2 or smaller up the sunny slope, each one off the last."
+}
+
+fn position(post: Post) -> Text { "({post.x}, {post.y})" }
+
+pub fn marking_advice(corners: Corners, preview: Job?) -> Text {
+  latest = position(corners.latest)
+  (some(other), some(job)) = (corners.other, preview) else {
+    if corners.is_placed {
+      return "One corner is at {latest}. Now pick the opposite one."
+    }
+
+    return "Drag out a patch, or pick two opposite corners. Or use the arrow keys and Enter, from {latest}."
+  }
+
+  "{position(other)} to {latest}. {verdict(job)}"
+}
+
+fn verdict(job: Job) -> Str {
+  if not job.moves.is_empty() { return "Press Go, or change the corners or the size." }
+  if job.squares.is_empty() { return "Nothing to drive: this patch has no area." }
+  match (job.count(:short_of_straw), job.count(:short_of_grip)) {
+    (0, 0) => "Nothing to drive: every square is done already."
+    (_, 0) => "Nothing to drive: there's too little straw to finish a square."
+    (0, _) => "Nothing to drive: there's too little grip to finish a square."
+    else => "Nothing to drive: each square that's left needs more straw or more grip."
+  }
+}
+
+pub fn squares(job: Job) -> Text {
+  left_out = match (job.count(:short_of_straw), job.count(:short_of_grip)) {
+    (0, 0) => "0 left out"
+    (straw, 0) => "{straw} left out for want of straw"
+    (0, grip) => "{grip} left out for want of grip"
+    (straw, grip) => "{straw + grip} left out: {straw} for want of straw and {grip} of grip"
+  }
+
+  "{job.count(:to_finish).with_noun("square", "squares")} to finish, {job.count(:done_already)} done already, {left_out}."
+}
+
+pub fn cost(job: Job) -> Text {
+  "{job.rows_needed.with_noun("row", "rows")} needed, {job.rows_for_the_way} for getting there, {job.rows_left} left. {job.sheltered} m² sheltered afterwards."
 }
 
 // What's written across the sky after a storm.

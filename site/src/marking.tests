@@ -1,0 +1,82 @@
+import test_tabs { css, wait }
+import ./pilot { advice, crawler_at, gauge, mark, open_game, preview, saved_log, six_squares }
+
+with test_tabs
+
+test "the keys mark a patch, its size can be changed, and leaving it costs nothing" {
+  tab = open_game()
+  for key in ["p", "enter"] + List.filled(6, "left") + List.filled(4, "up") + ["enter"] {
+    tab.press(key)
+  }
+
+  expect preview(tab) == six_squares and advice(tab).starts_with("(10, 11) to (4, 7). Press Go")
+  tab.click("1 m")
+  expect preview(tab) == [
+    "24 squares to finish, 0 done already, 0 left out.",
+    "58 rows needed, 0 for getting there, 122 left. 24 m² sheltered afterwards.",
+  ]
+
+  if each(true, false) { tab.click("Cancel") } else { tab.press("escape") }
+  wait(1s)
+  expect preview(tab).is_empty() and tab.is_disabled("Redo the calm") and saved_log(tab) == ""
+  expect crawler_at(tab) == (10, 11) and gauge(tab, "straw-left") == "180 rows"
+
+  mark(tab, (4, 11), (10, 7))
+  expect preview(tab) == six_squares
+}
+
+test "the arrows nudge the latest corner within bounds, and a third Enter begins another patch" {
+  tab = open_game()
+  mark(tab, (10, 11), (10, 1))
+  for key in ["up", "up", "a", "enter"] { tab.press(key) }
+  expect advice(tab).starts_with("(10, 11) to (9, 0).")
+  tab.press("enter")
+  expect advice(tab).starts_with("One corner is at (9, 0).") and preview(tab).is_empty()
+}
+
+test "Enter works a button that has the focus, and otherwise places a corner" {
+  tab = open_game()
+  tab.press_in("Stitch a patch", "enter")
+  expect advice(tab).starts_with("Drag out a patch")
+  tab.click("3 m")
+  for key in ["enter", "left", "up", "enter"] { tab.press(key) }
+  tab.press_in("4 m", "enter")
+  expect advice(tab).starts_with("(10, 11) to (9, 10).")
+  expect tab.texts(css(".patching [aria-pressed=true]")) == ["4 m"]
+}
+
+test "marking stops the crawler, and can't begin in a slide or a storm" {
+  tab = open_game(log: "e".repeat(13))
+  tab.press("right")
+  wait(100ms)
+  expect gauge(tab, "grip") == "Sliding!" and tab.is_disabled("Stitch a patch")
+  tab.press("p")
+  wait(2s)
+  expect not tab.is_visible("Cancel")
+
+  for _ in 0..8 { tab.press("right") }
+  wait(200ms)
+  tab.press("p")
+  stopped = crawler_at(tab)
+  wait(2s)
+  expect tab.is_visible("Cancel") and crawler_at(tab) == stopped and 27 < stopped.0 < 31
+
+  tab.click("Bring on the storm")
+  tab.press("p")
+  expect not tab.is_visible("Cancel") and tab.is_disabled("Stitch a patch")
+}
+
+test "the preview says what's for getting there, and why squares are left out" {
+  set_time_limit(120s)
+  tab = open_game()
+  mark(tab, (2, 9), (6, 13))
+  expect preview(tab) == [
+    "4 squares to finish, 0 done already, 0 left out.",
+    "28 rows needed, 4 for getting there, 152 left. 16 m² sheltered afterwards.",
+  ]
+
+  tab.click("Cancel")
+  mark(tab, (10, 7), (22, 15))
+  tab.click("4 m")
+  expect preview(tab)[0] == "1 square to finish, 0 done already, 5 left out for want of grip."
+}

@@ -1,0 +1,26 @@
+.patching { display: flex; gap: 0.5rem; }
+
+#preview {
+  grid-column: 1 / -1;
+  display: flex;
+  flex-wrap: wrap;
+  align-content: start;
+  column-gap: 0.6rem;
+  min-height: 1.3em;
+  font-weight: 600;
+  font-variant-numeric: tabular-nums;
+  line-height: 1.3;
+  color: var(--gold);
+}
+
+#preview p { margin: 0; }
+
+@media (max-width: 1240px) {
+  #preview { min-height: 2.6em; font-size: 0.9rem; }
+}
+
+@media (max-width: 640px) {
+  .patching { flex: 1 0 100%; }
+  .patching > * { flex: auto; }
+  #preview { min-height: 5.2em; font-size: 0.85rem; }
+}
