@@ -19,7 +19,7 @@ view Page() {
   var sheet: Sheet? = none
 
   fn open(chosen: Sheet) {
-    driving.stop()
+    driving.stop_steering()
     @sheet = chosen
   }
 

@@ -5,6 +5,7 @@ import ./game
 import ./picture/machine { Pose }
 import ./picture/scene { Point }
 import ./rules/grid { Heading, Post }
+import ./rules/job { Job }
 import ./rules/route
 import ./sound
 
@@ -17,6 +18,16 @@ const hold_delay = 0.2
 
 // A key, or one of the pad's buttons.
 data Held { heading: Heading, is_key: Bool, seconds: F64 = 0.0 }
+
+// A job that has been started, and what `game.upheavals` was then.
+data Run { job: Job, upheavals: Int }
+
+var run: Run? = none
+var moves_made = 0
+
+// The job that's running. It's gone the moment that the season is no longer the one it was for.
+pub live job = if @run?.upheavals == game.upheavals { @run?.job } else { none }
+pub live is_on_a_job = @job is not none
 
 // The moves that have been asked for and not yet made.
 pub var orders: List<Heading> = []
@@ -36,10 +47,11 @@ var facing = Heading.east
 
 pub fn press(heading: Heading, is_key: Bool = false) {
   if not game.is_calm { return }
-  if @is_following_pointer { stop() }
+  ends_a_job = @is_on_a_job
+  if ends_a_job or @is_following_pointer { stop() }
   release(heading)
   @held.push(Held { heading, is_key })
-  @orders.push(heading)
+  if not ends_a_job { @orders.push(heading) }
 }
 
 pub fn release(heading: Heading) { @held.retain(key => key.heading != heading) }
@@ -48,12 +60,33 @@ pub fn release_keys() { @held.retain(held => not held.is_key) }
 
 pub fn send_to(post: Post) {
   if not game.is_calm { return }
+  if @is_on_a_job { return stop() }
   @held = []
   @orders.extend(route.between(@destination, post))
   @is_following_pointer = true
 }
 
+pub fn start_job(take planned: Job) {
+  require not planned.moves.is_empty()
+
+  stop()
+  (@run, @moves_made) = (Run { job: planned, upheavals: game.upheavals }, 0)
+}
+
+pub fn finish_job() {
+  running = @job else return
+  rest: List<Heading> = running.moves[@moves_made..]
+  stop()
+  game.drive_all(rest)
+}
+
 pub fn stop() {
+  @run = none
+  stop_steering()
+}
+
+// Calls off what the player's hands have asked for, and lets a job go on.
+pub fn stop_steering() {
   @is_following_pointer = false
   @orders = []
   @held = []
@@ -105,6 +138,13 @@ fn make_next_move() -> Bool {
 }
 
 fn next_order() -> Heading? {
+  if @job is some(running) {
+    heading = running.moves[@moves_made]
+    @moves_made += 1
+    if @moves_made == running.moves.size { @run = none }
+    return heading
+  }
+
   if not @orders.is_empty() { return @orders.remove(0) }
   key = try @held.last()
   if key.seconds >= hold_delay { key.heading } else { none }

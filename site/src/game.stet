@@ -34,6 +34,15 @@ fn switch_to(take other: Diary) {
 
 pub fn drive(heading: Heading) -> Bool { @diary.drive(heading) and save() }
 
+// Makes the rest of a job's moves, and saves once.
+pub fn drive_all(headings: [Heading]) {
+  for heading in headings {
+    if not @diary.drive(heading) { panic("a job's moves have been rehearsed") }
+  }
+
+  _ = save()
+}
+
 pub fn slide() { @diary.slide() }
 
 pub fn begin_storm() {

@@ -55,6 +55,6 @@ pub fn release(event: KeyEvent) {
 task stop_on_leaving {
   loop {
     await Window.wait_for(["blur"])
-    driving.stop()
+    driving.stop_steering()
   }
 }

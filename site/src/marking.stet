@@ -17,6 +17,7 @@ pub live can_begin = game.is_calm and not game.season.crawler.is_sliding
 
 live marked = @picked?.patch(@side)
 pub live preview = if @can_begin { @marked.map(patch => Job(game.season, patch)) } else { none }
+pub live can_go = @preview is some(job) and not job.moves.is_empty()
 
 pub fn begin() {
   if not @can_begin { return }
@@ -26,6 +27,13 @@ pub fn begin() {
   }
 
   take_focus()
+}
+
+pub fn go() {
+  if @can_go and @preview is some(job) {
+    driving.start_job(job)
+    leave()
+  }
 }
 
 pub fn leave() { @picked = none }

@@ -36,6 +36,7 @@ action redo_calm() {
 }
 
 fn current_advice() -> Text {
+  if driving.is_on_a_job { return words.job_advice }
   corners = marking.picked else return words.advice(game.season)
   words.marking_advice(corners, marking.preview)
 }
@@ -75,7 +76,7 @@ view Actions() {
   match game.season.phase {
     :calm | :storm(_) => {
       <button
-        class="primary"
+        class.primary={not marking.is_on}
         disabled={game.is_storming}
         autofocus={game.season.crawler.rows_left == 0}
         on.click={call_storm()}

@@ -1,5 +1,6 @@
 // The panel's part in stitching a patch: its buttons, and the preview in words.
 import icons { Icon }
+import ./driving
 import ./marking
 import ./rules/patch { Side }
 import ./words
@@ -17,6 +18,10 @@ pub view Buttons() {
         }
       </div>
       <button on.click={marking.leave()}>"Cancel"</button>
+      <button class="primary" disabled={not marking.can_go} on.click={marking.go()}>"Go"</button>
+    } else if driving.is_on_a_job {
+      <button on.click={driving.stop()}><Icon name={icons.square}/>"Stop"</button>
+      <button on.click={driving.finish_job()}><Icon name={icons.fast_forward}/>"Finish now"</button>
     } else {
       <button disabled={not marking.can_begin} aria-keyshortcuts="P" on.click={marking.begin()}>
         <Icon name={icons.grid_3x3}/>"Stitch a patch"

@@ -63,6 +63,9 @@ fn driving_advice(season: Season) -> Str {
   "Green ground is sheltered. Stitch squares of 2 by 2 or smaller up the sunny slope, each one off the last."
 }
 
+pub const job_advice =
+  "The crawler is stitching your patch. Steer, press the map or press Escape to stop it."
+
 fn position(post: Post) -> Text { "({post.x}, {post.y})" }
 
 pub fn marking_advice(corners: Corners, preview: Job?) -> Text {

@@ -1,0 +1,167 @@
+import test_tabs { BrowserTab, css, wait }
+import ./pilot { advice, crawler_at, gauge, mark, open_game, pixel_of, preview, saved_log }
+import ./rules/job { Job }
+import ./rules/season { Season }
+import ./rules/shapes { patch_of }
+
+with test_tabs
+
+// The log that driving a fresh season's job by hand would leave.
+fn by_hand(x: Int, y: Int, to_x: Int, to_y: Int) -> Text {
+  Job(Season(:crescent), patch_of(x, y, to_x, to_y, 2)).moves.map(it => it.name[..1]).join("")
+}
+
+fn standing(tab: BrowserTab) -> ((Int, Int), Text, Text) {
+  (crawler_at(tab), gauge(tab, "straw-left"), gauge(tab, "shelter"))
+}
+
+// Opens a fresh season, a second into the job of stitching up the dune's back.
+fn open_on_a_job() -> BrowserTab {
+  tab = open_game()
+  mark(tab, (10, 7), (22, 15))
+  tab.click("Go")
+  wait(1s)
+  expect tab.is_visible("Stop") and advice(tab).starts_with("The crawler is stitching")
+  tab
+}
+
+test "Go drives the job and saves it as if by hand, after which there's nothing to drive" {
+  set_time_limit(120s)
+  tab = open_game()
+  mark(tab, (5, 8), (10, 11))
+  tab.click("Go")
+  wait(8s)
+  expect gauge(tab, "straw-left") == "153 rows" and gauge(tab, "shelter") == "15 m² in 6 cells"
+  expect saved_log(tab) == by_hand(5, 8, 10, 11) and not tab.is_visible("Stop")
+
+  mark(tab, (5, 8), (10, 11))
+  expect preview(tab)[0] == "0 squares to finish, 6 done already, 0 left out."
+  expect tab.is_disabled("Go") and advice(tab).ends_with("every square is done already.")
+}
+
+test "with nothing to drive, Go is disabled and the page says why" {
+  set_time_limit(120s)
+  tab = open_game()
+  tab.press("p")
+  expect tab.is_disabled("Go")
+  mark(tab, (5, 8), (5, 11))
+  expect tab.is_disabled("Go") and advice(tab).ends_with("this patch has no area.")
+
+  tab.click("Cancel")
+  mark(tab, (22, 9), (26, 13))
+  tab.click("4 m")
+  expect tab.is_disabled("Go") and advice(tab).ends_with("too little grip to finish a square.")
+  expect preview(tab) == [
+    "0 squares to finish, 0 done already, 1 left out for want of grip.",
+    "0 rows needed, 0 for getting there, 180 left. 0 m² sheltered afterwards.",
+  ]
+}
+
+type Stopper = escape | button | key | map | marking | reload
+
+fn stop_by(tab: BrowserTab, stopper: Stopper) {
+  match stopper {
+    :escape => tab.press("escape")
+    :button => tab.click("Stop")
+    :key => tab.press("left")
+    :map => {
+      (x, y) = pixel_of(2.0, 2.0)
+      tab.point_at(css("#action"), x, y)
+      tab.pointer_down()
+      tab.point_at(css("#action"), x + 90.0, y)
+      tab.pointer_up()
+    }
+    :marking => tab.press("p")
+    :reload => tab.reload()
+  }
+}
+
+test "however a job is stopped, the crawler stays at its post, and its moves are kept" {
+  set_time_limit(120s)
+  stopper = each(Stopper.escape, :button, :key, :map, :marking, :reload)
+  tab = open_on_a_job()
+  (stopped, log) = (standing(tab), saved_log(tab))
+  stop_by(tab, stopper)
+  wait(600ms)
+  expect standing(tab) == stopped and saved_log(tab) == log and not tab.is_visible("Stop")
+  expect log.size > 4 and by_hand(10, 7, 22, 15).starts_with(log)
+  tab.reload()
+  expect standing(tab) == stopped
+}
+
+test "Finish now jumps to the job's end, which a reload keeps and a redo takes back" {
+  set_time_limit(120s)
+  tab = open_on_a_job()
+  tab.click("Finish now")
+  finished = standing(tab)
+  expect (finished.1, finished.2) == ("64 rows", "96 m² in 24 cells")
+  wait(500ms)
+  expect saved_log(tab) == by_hand(10, 7, 22, 15)
+  tab.reload()
+  expect standing(tab) == finished
+  tab.click("Redo the calm")
+  tab.click("Go back")
+  expect gauge(tab, "straw-left") == "180 rows"
+}
+
+test "a job goes on behind the help, and when the tab is left and shown again" {
+  set_time_limit(120s)
+  tab = open_on_a_job()
+  tab.click("How to play")
+  tab.click("Got it")
+  tab.hide()
+  tab.show()
+  moves = saved_log(tab).size
+  wait(1s)
+  expect saved_log(tab).size > moves and tab.is_visible("Stop")
+}
+
+type Upheaval = storm | redo | new_season | other_tab
+
+// Returns the log that the season is left with.
+fn bring_about(tab: BrowserTab, upheaval: Upheaval) -> Text {
+  match upheaval {
+    :storm => {
+      log = saved_log(tab)
+      tab.click("Bring on the storm")
+      log + "!"
+    }
+    :redo => {
+      tab.click("Redo the calm")
+      tab.click("Go back")
+      ""
+    }
+    :new_season => {
+      for label in ["Sites", "Start The Crescent", "Give it up"] { tab.click(label) }
+      ""
+    }
+    :other_tab => {
+      tab.store(:local, "dune-season", `{"site":"crescent","log":"ss"}`)
+      tab.hide()
+      tab.show()
+      "ss"
+    }
+  }
+}
+
+test "a storm, a redo, a new season or another tab's season drops a preview or a job" {
+  set_time_limit(120s)
+  upheaval = each(Upheaval.storm, :redo, :new_season, :other_tab)
+  tab = open_game(log: "w")
+  mark(tab, (9, 11), (5, 7))
+  if each(true, false) { tab.click("Go") }
+  wait(300ms)
+  log = bring_about(tab, upheaval)
+  wait(500ms)
+  expect saved_log(tab) == log and preview(tab).is_empty() and tab.is_visible("Stitch a patch")
+}
+
+test "a job never saves over what another tab has played, even if this one didn't hear of it" {
+  set_time_limit(120s)
+  tab = open_on_a_job()
+  tab.store(:local, "dune-season", `{"site":"wall","log":"wnes"}`, is_heard: false)
+  if each(true, false) { tab.click("Finish now") }
+  wait(1s)
+  expect saved_log(tab) == "wnes" and gauge(tab, "straw-left") == "226 rows"
+  expect not tab.is_visible("Stop")
+}
