@@ -18,7 +18,12 @@ pub fn Corners.placed(self, post: Post) -> Corners {
   Corners { latest: post, other: if is_complete { none } else { @anchor() }, is_placed: true }
 }
 
+// After one of the pad's buttons.
+pub fn Corners.nudged(self, heading: Heading) -> Corners {
+  Corners { ..self, latest: @latest.step(heading) else @latest }
+}
+
 // After an arrow key.
 pub fn Corners.carried(self, heading: Heading) -> Corners {
-  Corners { latest: @latest.step(heading) else @latest, other: @anchor() }
+  Corners { latest: @nudged(heading).latest, other: @anchor() }
 }

@@ -48,6 +48,14 @@ pub fn choose_side(chosen: Side) {
 
 pub fn place(post: Post) { @picked = @picked?.placed(post) }
 
+pub fn drag(from: Post, to: Post) {
+  if @is_on {
+    @picked = Corners { latest: to, other: from, is_placed: true }
+  }
+}
+
+pub fn nudge(heading: Heading) { @picked = @picked?.nudged(heading) }
+
 pub fn carry(heading: Heading) {
   @picked = @picked?.carried(heading)
   take_focus()

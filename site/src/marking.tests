@@ -1,9 +1,13 @@
-import test_tabs { css, wait }
-import ./pilot { advice, crawler_at, gauge, mark, open_game, preview, saved_log, six_squares }
+import test_tabs { BrowserTab, css, wait }
+import ./pilot {
+  advice, crawler_at, gauge, mark, open_game, open_on_a_phone, pixel_of_post, point_at_post,
+  preview, saved_log, six_squares,
+}
 
 with test_tabs
 
 test "the keys mark a patch, its size can be changed, and leaving it costs nothing" {
+  set_time_limit(120s)
   tab = open_game()
   for key in ["p", "enter"] + List.filled(6, "left") + List.filled(4, "up") + ["enter"] {
     tab.press(key)
@@ -79,4 +83,88 @@ test "the preview says what's for getting there, and why squares are left out" {
   mark(tab, (10, 7), (22, 15))
   tab.click("4 m")
   expect preview(tab)[0] == "1 square to finish, 0 done already, 5 left out for want of grip."
+}
+
+fn press_along(tab: BrowserTab, posts: [(Int, Int)]) {
+  for step, (x, y) in posts {
+    point_at_post(tab, x, y)
+    if step == 0 { tab.pointer_down() }
+  }
+
+  tab.pointer_up()
+}
+
+test "two clicks or a drag mark a patch, whatever was marked before, and move nothing" {
+  set_time_limit(120s)
+  tab = open_game()
+  tab.click("Stitch a patch")
+  press_along(tab, [(4, 7)])
+  press_along(tab, [(10, 11)])
+  expect preview(tab) == six_squares
+
+  press_along(tab, [(20, 3)])
+  expect advice(tab).starts_with("One corner is at (20, 3).")
+  box = tab.bounding_box(css("#action"))
+  press_along(tab, [(4, 11), (30, 20), (10, 7)])
+  point_at_post(tab, 1, 1)
+  expect preview(tab) == six_squares and tab.bounding_box(css("#action")) == box
+
+  // The road is out of the crawler's bounds.
+  press_along(tab, [(33, 2), (42, 5)])
+  expect advice(tab).starts_with("(33, 2) to (37, 5).")
+  wait(500ms)
+  expect crawler_at(tab) == (10, 11) and saved_log(tab) == ""
+}
+
+// A finger rolls a little as it taps.
+fn tap_post(tab: BrowserTab, x: Int, y: Int) {
+  (across, down) = pixel_of_post(tab, x, y)
+  tab.finger_down(css("#action"), across, down)
+  tab.finger_move(css("#action"), across + 6.0, down + 4.0)
+  tab.finger_up()
+}
+
+test "a phone shows the whole map while marking, and its pad nudges the latest corner" {
+  set_time_limit(120s)
+  tab = open_on_a_phone()
+  expect tab.bounding_box(css("#action")).width > 600.0
+  tab.tap("Stitch a patch")
+  wait(1s)
+  map = tab.bounding_box(css("#action"))
+  expect map.x == 0.0 and map.width == 390.0 and not tab.overflows_horizontally(css("html"))
+
+  tap_post(tab, 10, 12)
+  tab.tap("Nudge the corner north")
+  tap_post(tab, 5, 7)
+  tab.tap("Nudge the corner west")
+  wait(500ms)
+  expect preview(tab) == six_squares and crawler_at(tab) == (10, 11)
+  expect tab.bounding_box(css("#action")) == map
+}
+
+test "the map holds still as the words under it change" {
+  set_time_limit(120s)
+  tab = open_game()
+  tab.resize(each(1280, 1020, 700), 800)
+  tab.press("p")
+  wait(1s)
+  map = tab.bounding_box(css("#action"))
+  for corners in [[(0, 0), (30, 20)], [(22, 9), (24, 11)], [(3, 3)]] {
+    press_along(tab, corners)
+    expect tab.bounding_box(css("#action")) == map
+  }
+}
+
+test "on a touch screen of any shape, the pad hides no post while marking" {
+  set_time_limit(120s)
+  tab = open_on_a_phone()
+  tab.tap("Stitch a patch")
+  for (width, height) in [(390, 800), (360, 640), (844, 390), (820, 1180), (1180, 820)] {
+    tab.resize(width, height)
+    wait(1s)
+    (map, pad) = (tab.bounding_box(css("#action")), tab.bounding_box(css(".pad")))
+    header = tab.bounding_box("Sites")
+    expect pad.x >= map.x + map.width or pad.y + pad.height <= map.y + pixel_of_post(tab, 37, 0).1
+    expect map.x >= 0.0 and map.x + map.width <= F64(width) and pad.y >= header.y + header.height
+  }
 }

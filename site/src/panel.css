@@ -31,3 +31,20 @@
   .gauges { grid-template-columns: 0.8fr 0.6fr 1.4fr; }
   .report { grid-template-columns: 1fr 1.3fr; }
 }
+
+/* While marking, the advice keeps its height, so that the map doesn't move under a drag. */
+.marking .advice { min-height: 2.5em; }
+
+@media (max-width: 1240px) {
+  .marking :is(.advice, .actions) { grid-column: 1 / -1; }
+}
+
+/* A phone then needs the room for the map, the pad and the preview. */
+@media (max-width: 640px) {
+  .marking .advice { min-height: 3.75em; }
+  .marking footer { display: none; }
+}
+
+@media (max-width: 640px) and (max-height: 740px) {
+  .marking .gauges { display: none; }
+}

@@ -1,5 +1,8 @@
 // Helpers for page tests, which work the page as a player would.
 import test_tabs { BrowserTab, css, open_blank_tab, wait }
+import ./picture/scene
+import ./rules/grid { Post }
+import ./rules/season { Season }
 
 // Opens The Crescent as a saved log left it. A low frame rate keeps the tests quick.
 pub fn open_game(log: Str = "") -> BrowserTab {
@@ -64,6 +67,18 @@ pub fn sit_out_storm(tab: BrowserTab) {
 pub fn pixel_of(x: F64, y: F64) -> (F64, F64) {
   metre = 1280.0 / 44.0
   (x * metre, (3.2 + 0.72 * y) * metre)
+}
+
+// Where a post of a fresh season is, in the picture's pixels on the screen as it's laid out now.
+pub fn pixel_of_post(tab: BrowserTab, x: Int, y: Int) -> (F64, F64) {
+  box = tab.bounding_box(css("#action"))
+  point = scene.project(Season(:crescent).land.sand, scene.spot_of(Post { x, y }))
+  (point.x * box.width / scene.width, point.y * box.height / scene.height)
+}
+
+pub fn point_at_post(tab: BrowserTab, x: Int, y: Int) {
+  (across, down) = pixel_of_post(tab, x, y)
+  tab.point_at(css("#action"), across, down)
 }
 
 // Marks a patch by the keys alone.

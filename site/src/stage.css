@@ -7,6 +7,18 @@
     linear-gradient(#a5c3cf, #ead9bd 16%, #f5cfa0 32%);
 }
 
+/* The scene would cover an outline of the stage's own. */
+.stage:focus-visible { outline: none; }
+
+.stage:focus-visible::before {
+  content: "";
+  position: absolute;
+  z-index: 1;
+  inset: 0;
+  border: 2px solid var(--gold);
+  pointer-events: none;
+}
+
 /* The scene fills the stage's width. In a low window it's flattened, up to a point. */
 .scene {
   --width: min(100cqw, 290cqh);
@@ -88,3 +100,13 @@ h2 {
 .pad-east { grid-area: east; rotate: 90deg; }
 .pad-south { grid-area: south; rotate: 180deg; }
 .pad-west { grid-area: west; rotate: 270deg; }
+
+/* While marking, any post may be wanted, so the pad stands beside the map, or else above it. */
+@media (pointer: coarse) {
+  .marking .scene { --width: min(100cqw - 9.2rem, 290cqh); left: 0; }
+
+  @container (max-aspect-ratio: 5 / 4) {
+    .marking .scene { --width: 100cqw; }
+    .marking .pad { bottom: calc(100cqw / 2.2 * 0.86); }
+  }
+}

@@ -45,9 +45,14 @@ pub view Stage() {
     id="stage"
     class="stage"
     class.storming={game.is_storming}
+    class.marking={marking.is_on}
     tabindex={if marking.is_on { 0 } else { none }}
   >
-    <div class="scene" class.close={game.is_calm} style.--focus={F64(@followed_x) / F64(columns)}>
+    <div
+      class="scene"
+      class.close={game.is_calm and not marking.is_on}
+      style.--focus={F64(@followed_x) / F64(columns)}
+    >
       <Horizon/>
       <canvas id="ground" aria-hidden="true"></canvas>
       <canvas id="straw" width={width} height={height} aria-hidden="true"></canvas>
@@ -88,8 +93,12 @@ view PadButton(heading: Heading) {
   // When the latest press ended, if its click may be yet to come.
   var released_at: F64? = none
 
+  fn push() {
+    if marking.is_on { marking.nudge(heading) } else { driving.press(heading) }
+  }
+
   fn press(event: PointerEvent) {
-    driving.press(heading)
+    push()
     @pressed_spot = Point { x: event.client_x, y: event.client_y }
   }
 
@@ -102,13 +111,13 @@ view PadButton(heading: Heading) {
 
   fn click(event: PointerEvent) {
     if ends_a_press(event, @released_at.take()) { return }
-    driving.press(heading)
+    push()
     driving.release(heading)
   }
 
   <button
     class="pad-{heading.name}"
-    aria-label="Drive {heading.name}"
+    aria-label="{if marking.is_on { "Nudge the corner" } else { "Drive" }} {heading.name}"
     on.pointerdown={press(event)}
     on.pointerup={release(event)}
     on.pointerleave={driving.release(heading)}
