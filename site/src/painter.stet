@@ -5,6 +5,8 @@ import ./driving
 import ./game
 import ./keys
 import ./lapse
+import ./marking
+import ./picture/blueprint
 import ./picture/dust
 import ./picture/life
 import ./picture/machine
@@ -91,6 +93,8 @@ fn draw_action(pen: CanvasRenderingContext2D, land: Land, seconds: F64) {
   if game.is_calm {
     machine.draw_grip(pen, land, game.season.crawler, driving.pose)
   }
+
+  draw_corners(pen, land)
 }
 
 // These move all the time, so they're left out or held still for someone who wants less motion.
@@ -102,9 +106,32 @@ fn draw_surroundings(pen: CanvasRenderingContext2D, land: Land, seconds: F64) {
   dust.draw(pen, game.season, seconds)
 }
 
-// The route that's been ordered, and more faintly the one that a click would add.
 fn draw_plans(pen: CanvasRenderingContext2D, land: Land) {
-  machine.mark_posts(pen, land, if keys.marks_every_post { none } else { driving.pose.spot })
+  if marking.preview is some(job) {
+    blueprint.draw_preview(pen, land, game.season.crawler.post, job, boldness())
+  }
+
+  if driving.job is some(job) { blueprint.draw_remaining(pen, land, job) }
+  marks_every_post = keys.marks_every_post or marking.is_on
+  machine.mark_posts(pen, land, if marks_every_post { none } else { driving.pose.spot })
+  if not marking.is_on and not driving.is_on_a_job { draw_routes(pen, land) }
+}
+
+// These go over the crawler, since marking begins at its post.
+fn draw_corners(pen: CanvasRenderingContext2D, land: Land) {
+  corners = marking.picked else return
+  if corners.other is some(other) { blueprint.draw_corner(pen, land, other, false, boldness()) }
+  blueprint.draw_corner(pen, land, corners.latest, true, boldness())
+}
+
+// How much larger marks have to be drawn, if the picture is small on the screen.
+fn boldness() -> F64 {
+  shown_width = F64(document.element("canvas#action").client_width)
+  (0.5 * scene.width / max(shown_width, 1.0)).clamp(1.0, 1.7)
+}
+
+// The route that's been ordered, and more faintly the one that a click would add.
+fn draw_routes(pen: CanvasRenderingContext2D, land: Land) {
   machine.draw_route(pen, land, game.season.crawler.post, driving.orders, 0.95)
   hovered = pointer.hovered else return
   preview = route.between(driving.destination, hovered)

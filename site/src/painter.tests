@@ -1,8 +1,12 @@
 import test_tabs { BrowserTab, TestColor, css, wait }
-import ./pilot { open_game, pixel_of, steer }
+import ./picture/scene { Point }
+import ./pilot { mark, open_game, pixel_of, steer }
 import ./rules/diary
 import ./rules/footing { Footing }
 import ./rules/grid { Post }
+import ./rules/job { Job }
+import ./rules/season { Season }
+import ./rules/shapes { patch_of }
 
 with test_tabs
 
@@ -118,4 +122,53 @@ test "M marks posts all over the map by their footing, until it's pressed again"
   tab.press("m")
   wait(200ms)
   expect color_of_post(tab, land, Post { x: 24, y: 11 }).a == 0
+}
+
+// The color of what's drawn over the ground at a spot, while the player marks a patch.
+fn marking_at(tab: BrowserTab, x: F64, y: F64) -> TestColor {
+  point = scene.project(Season(:crescent).land.sand, Point { x, y }) * (1280.0 / scene.width)
+  tab.color_at(css("#action"), point.x, point.y)
+}
+
+test "the preview shows the way, the squares to finish and those left out, until it's dropped" {
+  set_time_limit(120s)
+  tab = open_game(log: "www")
+  tab.set_reduced_motion(true)
+  mark(tab, (10, 7), (22, 15))
+  tab.click("4 m")
+  wait(200ms)
+  job = Job(diary.replay(:crescent, "www").season, patch_of(10, 7, 22, 15, 4))
+  expect job.count(:to_finish) == 1 and job.count(:short_of_grip) == 5
+  for (square, fate) in job.squares {
+    color = marking_at(tab, F64(square.west) + 2.5, F64(square.north) + 2.5)
+    expect color.a > 100 and if fate == :to_finish { color.b > 240 } else { color.b < 50 }
+  }
+
+  expect marking_at(tab, 8.5, 11.0).a == 255 and marking_at(tab, 8.5, 13.5).a == 0
+  expect marking_at(tab, 22.4, 15.0).a == 255  // This is the latest corner's ring.
+
+  tab.click("Cancel")
+  wait(200ms)
+  expect marking_at(tab, 8.5, 11.0).a == 0 and marking_at(tab, 20.5, 13.5).a == 0
+}
+
+test "every slope is marked while the player marks a patch" {
+  tab = open_game()
+  tab.set_reduced_motion(true)
+  wait(200ms)
+  expect marking_at(tab, 24.0, 11.0).a == 0
+  tab.press("p")
+  wait(200ms)
+  sheer = marking_at(tab, 24.0, 11.0)
+  expect sheer.r > 160 and sheer.g < 50
+}
+
+test "a running job shows the squares that it has yet to finish" {
+  set_time_limit(120s)
+  tab = open_game()
+  tab.set_reduced_motion(true)
+  mark(tab, (10, 11), (4, 13))
+  tab.click("Go")
+  wait(2s)
+  expect marking_at(tab, 4.5, 12.5).b > 240 and marking_at(tab, 9.5, 12.5).a == 0
 }

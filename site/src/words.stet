@@ -82,7 +82,10 @@ pub fn marking_advice(corners: Corners, preview: Job?) -> Text {
 }
 
 fn verdict(job: Job) -> Str {
-  if not job.moves.is_empty() { return "Press Go, or change the corners or the size." }
+  if not job.moves.is_empty() {
+    return "Press Go to stitch the blue squares, or change the corners or the size."
+  }
+
   if job.squares.is_empty() { return "Nothing to drive: this patch has no area." }
   match (job.count(:short_of_straw), job.count(:short_of_grip)) {
     (0, 0) => "Nothing to drive: every square is done already."

@@ -1,9 +1,10 @@
 // Draws the straw, and tints the ground that it shelters.
 import browser
-import ../rules/grid { Edge, Post, columns, edge_count, lines }
+import ../rules/grid { Edge, columns, edge_count }
 import ../rules/land { Land }
 import ../rules/straw { fresh_height }
 import ./ground { speckle }
+import ./posts { Posts }
 import ./scene { Point }
 
 const blades_per_row = 8
@@ -14,24 +15,6 @@ table Look | blades: Str | foot: Str {
   border   | "#fff0a8"   | "#7a5518"
   worn     | "#c9a868"   | "#8d6a36"
   loose    | "#e2693f"   | "#8a3218"
-}
-
-// Where each post is in the picture.
-type Posts { points: List<Point> }
-
-fn Posts.new(land: Land) -> Posts {
-  points = List.filled_by((columns + 1) * (lines + 1), at => {
-    scene.project(land.sand, scene.spot_of(Post { x: at % (columns + 1), y: at / (columns + 1) }))
-  })
-
-  Posts { points }
-}
-
-fn Posts.at(self, x: Int, y: Int) -> Point { @points[y * (columns + 1) + x] }
-
-fn Posts.ends(self, edge: Edge) -> (Point, Point) {
-  (from, to) = grid.ends(edge)
-  (@at(from.x, from.y), @at(to.x, to.y))
 }
 
 pub fn draw(pen: CanvasRenderingContext2D, land: Land) {
