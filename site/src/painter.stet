@@ -113,7 +113,7 @@ fn draw_plans(pen: CanvasRenderingContext2D, land: Land) {
 
   if driving.job is some(job) { blueprint.draw_remaining(pen, land, job) }
   marks_every_post = keys.marks_every_post or marking.is_on
-  machine.mark_posts(pen, land, if marks_every_post { none } else { driving.pose.spot })
+  machine.mark_posts(pen, land, if marks_every_post { none } else { driving.pose.spot }, boldness())
   if not marking.is_on and not driving.is_on_a_job { draw_routes(pen, land) }
 }
 
@@ -127,7 +127,7 @@ fn draw_corners(pen: CanvasRenderingContext2D, land: Land) {
 // How much larger marks have to be drawn, if the picture is small on the screen.
 fn boldness() -> F64 {
   shown_width = F64(document.element("canvas#action").client_width)
-  (0.5 * scene.width / max(shown_width, 1.0)).clamp(1.0, 1.7)
+  (0.5 * scene.width / max(shown_width, 1.0)).clamp(1.0, 1.5)
 }
 
 // The route that's been ordered, and more faintly the one that a click would add.

@@ -172,3 +172,18 @@ test "a running job shows the squares that it has yet to finish" {
   wait(2s)
   expect marking_at(tab, 4.5, 12.5).b > 240 and marking_at(tab, 9.5, 12.5).a == 0
 }
+
+test "a steep marker is wide, solid and edged in dark, even at the limit of the marked ground" {
+  tab = open_game()
+  tab.set_reduced_motion(true)
+  wait(200ms)
+  (land, post) = (Season(:crescent).land, Post { x: 15, y: 13 })
+  expect footing.at(land, post) == :steep
+  middle = scene.project(land.sand, scene.spot_of(post)) * (1280.0 / scene.width)
+  across = List.filled_by(21, step => {
+    tab.color_at(css("#action"), middle.x - 10.0 + F64(step), middle.y + 2.0)
+  })
+
+  solid = across.filter(color => color.a > 240)
+  expect solid.size >= 10 and solid.count(color => color.r < 100) >= 2
+}

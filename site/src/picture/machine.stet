@@ -89,20 +89,18 @@ pub fn draw_grip(pen: CanvasRenderingContext2D, land: Land, crawler: Crawler, po
   }
 }
 
-// Gentle posts get a dot, steep ones a small triangle and sheer ones a large one. They fade away
-// from the spot that they're `around`, and with none they cover the map.
-pub fn mark_posts(pen: CanvasRenderingContext2D, land: Land, around: Point?) {
+// Gentle posts get a dot, steep ones an orange triangle and sheer ones a larger red one. The dots
+// fade away from the spot that they're `around`, and with none the marks cover the map. Triangles
+// are `boldness` times their usual size.
+pub fn mark_posts(pen: CanvasRenderingContext2D, land: Land, around: Point?, boldness: F64) {
   for y in 0..=grid.lines {
     for x in 0..=grid.last_post_x {
       spot = scene.spot_of(Post { x, y })
       nearness = 1.0 - (spot - (around else spot)).length() / F64(marked_range)
       if nearness <= 0.0 { continue }
-      pen.global_alpha = min(nearness * 2.5, 1.0)
-      mark_post(pen, land, Post { x, y })
+      mark_post(pen, land, Post { x, y }, boldness, dot_opacity: min(nearness * 2.5, 1.0))
     }
   }
-
-  pen.global_alpha = 1
 }
 
 pub fn draw_route(
@@ -128,32 +126,39 @@ pub fn draw_route(
   pen.begin_path()
   pen.ellipse(end.x, end.y, 8, 8.0 * scene.tilt, 0, 0, tau)
   pen.stroke()
-  for post in posts { mark_post(pen, land, post) }
+  for post in posts { mark_post(pen, land, post, 1.0) }
 }
 
-fn mark_post(pen: CanvasRenderingContext2D, land: Land, post: Post) {
+fn mark_post(
+  pen: CanvasRenderingContext2D,
+  land: Land,
+  post: Post,
+  boldness: F64,
+  dot_opacity: F64 = 1.0,
+) {
   point = scene.project(land.sand, scene.spot_of(post))
   match footing.at(land, post) {
     :firm => {}
     :gentle => {
-      pen.fill_style = "#5a341f99"
+      pen.fill_style = "rgb(90 52 31 / {0.6 * dot_opacity})"
       pen.begin_path()
       pen.arc(point.x, point.y, 1.6, 0, tau)
       pen.fill()
     }
-    :steep => draw_triangle(pen, point, 3.6, "#d9731a")
-    :sheer => draw_triangle(pen, point, 5.2, "#b3201b")
+    // Orange needs a dark edge to show on sunlit sand, and red a pale one to show in shadow.
+    :steep => draw_triangle(pen, point, 5.4 * boldness, "#f07a12", "#3a1a08")
+    :sheer => draw_triangle(pen, point, 7.0 * boldness, "#b3201b", "#fff4dc")
   }
 }
 
-fn draw_triangle(pen: CanvasRenderingContext2D, middle: Point, size: F64, color: Str) {
+fn draw_triangle(pen: CanvasRenderingContext2D, middle: Point, size: F64, color: Str, edge: Str) {
   pen.begin_path()
   pen.move_to(middle.x, middle.y - size)
   pen.line_to(middle.x + size, middle.y + size * 0.7)
   pen.line_to(middle.x - size, middle.y + size * 0.7)
   pen.close_path()
-  pen.stroke_style = "#fff4dcb0"
-  pen.line_width = 1.6
+  pen.stroke_style = edge
+  pen.line_width = 3
   pen.stroke()
   pen.fill_style = color
   pen.fill()
