@@ -27,7 +27,8 @@ pub view Help(on.close) {
     <p>
       "That's how much of the wind a cell keeps off its ground, until one row of its border is buried or blown away. "
       "Dull rows are worn: more than half buried, or with more than half of their root bare. They still close their cell, and driving over one renews it for a row of straw. "
-      "Red rows close nothing. They heap up sand that blows past, and can be buried in it, but they don't stop the wind from taking any."
+      "Red rows close nothing. They heap up sand that blows past, and can be buried in it, but they don't stop the wind from taking any. "
+      "Once worn they turn grey, and cost a row of straw to cross."
     </p>
     <h3>"Keep your grip"</h3>
     <p>

@@ -187,3 +187,33 @@ test "a steep marker is wide, solid and edged in dark, even at the limit of the 
   solid = across.filter(color => color.a > 240)
   expect solid.size >= 10 and solid.count(color => color.r < 100) >= 2
 }
+
+// How blue the straw is for its redness, along the metre of row that runs east from a post.
+fn greyness(tab: BrowserTab, land: Land, x: Int, y: Int) -> F64 {
+  colors = [0.3, 0.4, 0.5, 0.6, 0.7].map(along => {
+    point =
+      scene.project(land.sand, Point { x: F64(x) + along, y: F64(y) }) * (1280.0 / scene.width)
+    tab.color_at(css("#straw"), point.x, point.y)
+  })
+
+  F64(colors.sum(color => color.b)) / F64(colors.sum(color => color.r))
+}
+
+test "a worn loose row is grey, and a sound one is red" {
+  log = "w".repeat(6) + "e".repeat(18) + "!."
+  land = diary.replay(:crescent, log).season.land
+  tab = open_game(log: log)
+  var kinds = Set<Bool>()
+  for x in 4..22 {
+    edge = grid.edge_between(Post { x, y: 11 }, Post { x: x + 1, y: 11 })
+    if not land.is_loose(edge) { continue }
+    kinds.add(land.needs_row(edge))
+    if land.needs_row(edge) {
+      expect greyness(tab, land, x, 11) > 0.7
+    } else {
+      expect greyness(tab, land, x, 11) < 0.4
+    }
+  }
+
+  expect kinds.size == 2
+}

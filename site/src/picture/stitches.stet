@@ -11,10 +11,11 @@ const blades_per_row = 8
 const tallest_blade = 9.0
 
 // The color of a row's blades and of its foot.
-table Look | blades: Str | foot: Str {
-  border   | "#fff0a8"   | "#7a5518"
-  worn     | "#c9a868"   | "#8d6a36"
-  loose    | "#e2693f"   | "#8a3218"
+table Look   | blades: Str | foot: Str {
+  border     | "#fff0a8"   | "#7a5518"
+  worn       | "#c9a868"   | "#8d6a36"
+  loose      | "#e2693f"   | "#8a3218"
+  worn_loose | "#a8949c"   | "#4a3640"
 }
 
 pub fn draw(pen: CanvasRenderingContext2D, land: Land) {
@@ -35,8 +36,12 @@ pub fn draw(pen: CanvasRenderingContext2D, land: Land) {
 
 fn look_of(land: Land, edge: Edge) -> Look? {
   if land.showing(edge) == 0 { return none }
-  if land.is_loose(edge) { return :loose }
-  if land.needs_row(edge) { :worn } else { :border }
+  match (land.is_loose(edge), land.needs_row(edge)) {
+    (false, false) => :border
+    (false, true) => :worn
+    (true, false) => :loose
+    (true, true) => :worn_loose
+  }
 }
 
 // Lights up plots that have just been sheltered.

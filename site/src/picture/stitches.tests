@@ -22,3 +22,10 @@ test "a cell's row looks worn once more than half of its root is bare" {
   looks = border.sorted_by(edge => -land.showing(edge)).map(edge => look_of(land, edge))
   expect looks == [Look.worn, :worn, :worn, :worn, :worn, :worn, :border, :border]
 }
+
+test "a loose row looks worn exactly when crossing it would cost straw" {
+  line = shapes.line(10, 11, 30, 11)
+  land = trials.after_a_storm(:crescent, line)
+  looks = Set.of(line.map(edge => (look_of(land, edge), land.needs_row(edge))))
+  expect looks == Set.of([(some(Look.loose), false), (some(Look.worn_loose), true), (none, true)])
+}
