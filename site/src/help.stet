@@ -14,6 +14,12 @@ pub view Help(on.close) {
       "Tap or hold the arrow keys or WASD, click where to go, or drag a route. Escape stops. "
       "The crawler plants a row on every metre, unless a sound one is there already."
     </p>
+    <h3>"Stitch a patch"</h3>
+    <p>
+      "Press P or “Stitch a patch”, and pick two opposite corners by a drag, two clicks or taps, or the arrow keys and Enter. The arrows or the pad nudge the latest corner. "
+      "Choose a size of square, and read the cost: blue squares will be finished, and dark ones are left out for want of straw or grip. Marking old work mends it. "
+      "After Go the crawler drives itself, and never slides. “Finish now” skips to the end, and Escape, “Stop”, steering or a press on the map stops it."
+    </p>
     <h3>"Close small cells"</h3>
     <ul class="sizes">
       for side in 1..=5 {

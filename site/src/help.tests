@@ -1,5 +1,5 @@
 import test_tabs { css }
-import ./pilot { crawler_at, open_game, steer }
+import ./pilot { advice, crawler_at, open_game, steer }
 
 with test_tabs
 
@@ -22,4 +22,13 @@ test "the help gives both ways that a row wears, and how to mend it" {
     "more than half buried, or with more than half of their root bare",
   )
   expect tab.has_text(css(".help"), "driving over one renews it")
+}
+
+test "the first advice mentions patches, and the help explains them" {
+  tab = open_game()
+  expect advice(tab).contains("Stitch a patch")
+  tab.click("How to play")
+  for words in ["two opposite corners", "left out for want of straw or grip", "Finish now"] {
+    expect tab.has_text(css(".help"), words)
+  }
 }

@@ -53,14 +53,14 @@ fn driving_advice(season: Season) -> Str {
   }
 
   if crawler.rows_left == season.site.rows_per_calm {
-    return "The wind is walking this sand to the road. Drive with the arrow keys, or click or drag, and go round a small square."
+    return "The wind is walking this sand to the road. Drive round a small square by arrow keys, clicks or a drag, or press “Stitch a patch”."
   }
 
   if season.land.cells.count() == 0 {
     return "Red rows are loose, and will only be buried. Drive back to your own row to close a square."
   }
 
-  "Green ground is sheltered. Stitch squares of 2 by 2 or smaller up the sunny slope, each one off the last."
+  "Green ground is sheltered. Stitch squares of 2 by 2 or smaller up the sunny slope, each one off the last, or mark a patch."
 }
 
 pub const job_advice =
