@@ -36,10 +36,7 @@ pub fn drive(heading: Heading) -> Bool { @diary.drive(heading) and save() }
 
 // Makes the rest of a job's moves, and saves once.
 pub fn drive_all(headings: [Heading]) {
-  for heading in headings {
-    if not @diary.drive(heading) { panic("a job's moves have been rehearsed") }
-  }
-
+  @diary.drive_all(headings)
   _ = save()
 }
 

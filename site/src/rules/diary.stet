@@ -2,7 +2,7 @@
 // did. Nothing in a season is random, so the log is all that has to be saved.
 import ./grid { Heading }
 import ./land { Land }
-import ./season { Season }
+import ./season { Season, by_hand }
 import ./site { Site }
 
 const gusts_per_frame = 3
@@ -30,6 +30,17 @@ pub fn Diary.drive(edit self, heading: Heading) -> Bool {
   if not @season.drive(heading) { return false }
   @log.add(heading.name[..1])
   true
+}
+
+// Makes several moves at once, which the caller knows can be made.
+pub fn Diary.drive_all(edit self, moves: [Heading]) {
+  claim if by_hand(old @season, moves) is some(end) { @season == end }
+
+  for at, heading in moves {
+    invariant if by_hand(old @season, moves[..at]) is some(there) { @season == there }
+
+    if not @drive(heading) { panic("the moves have been rehearsed") }
+  }
 }
 
 pub fn Diary.slide(edit self) { @season.slide() }

@@ -4,7 +4,7 @@ import ./draft { Draft }
 import ./grid { Heading }
 import ./patch { Patch, Square }
 import ./planner { Planner }
-import ./season { Season }
+import ./season { Season, by_hand }
 
 // What a job does about a square. One is short of straw if the job would go on to finish it with
 // more.
@@ -25,17 +25,28 @@ pub type Job {
 pub fn Job.new(season: Season, patch: Patch) -> Job {
   require season.phase == :calm and not season.crawler.is_sliding
 
+  // The moves can all be made without a slide, and do just what the figures say.
+  claim by_hand(season, result.moves) is some(end)
+    and result.rows_left == end.crawler.rows_left
+    and result.rows_needed == season.crawler.rows_left - end.crawler.rows_left
+    and result.sheltered == end.land.cells.closed_area()
+    and every entry in result.squares { is_fair_fate(entry.0, entry.1, season, end) }
+  claim result.squares.map(entry => entry.0) == patch.squares()
+  claim result.way.size <= result.moves.size and result.way == result.moves[..result.way.size]
+  claim by_hand(season, result.way) is some(there)
+    and result.rows_for_the_way == season.crawler.rows_left - there.crawler.rows_left
+
   squares = patch.squares()
   var planner = Planner(Draft(season.land, season.crawler), squares)
   moves = planner.stitch()
   way = planner.way_in(season.crawler.post, moves)
   arrived = rehearse(season, way)
-  after = rehearse(arrived, moves[way.size..])
+  after = rehearse(season, moves)
 
   within_grip = planner.done_with_more_straw()
   Job {
     squares: List.filled_by(squares.size, number => {
-      (squares[number], fate(squares[number], season, after, within_grip[number]))
+      (squares[number], fate_of(squares[number], season, after, within_grip[number]))
     }),
     rows_needed: season.crawler.rows_left - after.crawler.rows_left,
     rows_for_the_way: season.crawler.rows_left - arrived.crawler.rows_left,
@@ -46,17 +57,29 @@ pub fn Job.new(season: Season, patch: Patch) -> Job {
   }
 }
 
-fn rehearse(take season: Season, moves: [Heading]) -> Season {
-  for heading in moves {
-    if not season.drive(heading) or season.crawler.is_sliding {
-      panic("the crawler can make each of a draft's moves without a slide")
-    }
+fn rehearse(start: Season, moves: [Heading]) -> Season {
+  claim by_hand(start, moves) == result
+
+  var season = copy start
+  for at, heading in moves {
+    invariant by_hand(start, moves[..at]) == season
+
+    season = season.after_move(heading) else panic("a draft's moves can be made without a slide")
   }
 
   season
 }
 
-fn fate(square: Square, before: Season, after: Season, is_within_grip: Bool) -> Fate {
+spec fn is_fair_fate(square: Square, fate: Fate, before: Season, after: Season) -> Bool {
+  match fate {
+    :done_already => square.is_done(before.land)
+    :to_finish => not square.is_done(before.land) and square.is_done(after.land)
+    :short_of_straw | :short_of_grip =>
+      not square.is_done(before.land) and not square.is_done(after.land)
+  }
+}
+
+fn fate_of(square: Square, before: Season, after: Season, is_within_grip: Bool) -> Fate {
   if square.is_done(before.land) { return :done_already }
   if square.is_done(after.land) { return :to_finish }
   if is_within_grip { :short_of_straw } else { :short_of_grip }

@@ -12,13 +12,45 @@ pub data Patch { from: Post, to: Post, side: Side }
 pub data Square { west: Int, north: Int, east: Int, south: Int }
   where 0 <= west < east <= grid.columns and 0 <= north < south <= grid.lines
 
+spec fn Square.covers(self, x: Int, y: Int) -> Bool { @west <= x < @east and @north <= y < @south }
+
 // The squares in reading order, ruled from the north-west post.
 pub fn Patch.squares(self) -> List<Square> {
+  // Each plot between the corners is in just one square, and no other plot is in any.
+  claim every x: Int {
+    every y: Int {
+      is_marked = (@from.x <= x) != (@to.x <= x) and (@from.y <= y) != (@to.y <= y)
+      result.count(square => square.covers(x, y)) == if is_marked { 1 } else { 0 }
+    }
+  }
+
+  // Only a square at the patch's east or south is narrower than was asked for, and none is wider.
+  claim every square in result {
+    (width, height) = (square.east - square.west, square.south - square.north)
+    (width == @side or (width < @side and square.east == max(@from.x, @to.x)))
+      and (height == @side or (height < @side and square.south == max(@from.y, @to.y)))
+  }
+
   (left, right) = (min(@from.x, @to.x), max(@from.x, @to.x))
   (top, bottom) = (min(@from.y, @to.y), max(@from.y, @to.y))
   var squares = List<Square>()
   for north in top..bottom by @side {
+    invariant every x: Int {
+      every y: Int {
+        is_ruled = left <= x < right and top <= y < min(north, bottom)
+        squares.count(square => square.covers(x, y)) == if is_ruled { 1 } else { 0 }
+      }
+    }
+
     for west in left..right by @side {
+      invariant every x: Int {
+        every y: Int {
+          is_ruled = left <= x < right
+            and top <= y < min(if x < west { north + @side } else { north }, bottom)
+          squares.count(square => square.covers(x, y)) == if is_ruled { 1 } else { 0 }
+        }
+      }
+
       (east, south) = (min(west + @side, right), min(north + @side, bottom))
       squares.push(Square { west, north, east, south })
     }

@@ -81,6 +81,17 @@ pub fn Season.drive(edit self, heading: Heading) -> Bool {
   @phase == :calm and @crawler.drive(edit @land, heading)
 }
 
+// The season that `drive` leaves, unless it refuses the move or the crawler begins to slide.
+pub fn Season.after_move(take self, heading: Heading) -> Season? {
+  if @drive(heading) and not @crawler.is_sliding { self } else { none }
+}
+
+// The season after these moves are driven by hand, or none if any is refused or starts a slide.
+pub spec fn by_hand(season: Season, moves: [Heading]) -> Season? {
+  last = moves.last() else return season
+  (try by_hand(season, moves[..moves.size - 1])).after_move(last)
+}
+
 pub fn Season.slide(edit self) {
   claim is_fair_slide(old @crawler, old @land, @crawler, @land) and @phase == old @phase
 
