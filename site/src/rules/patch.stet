@@ -35,14 +35,8 @@ pub fn Patch.squares(self) -> List<Square> {
   (top, bottom) = (min(@from.y, @to.y), max(@from.y, @to.y))
   var squares = List<Square>()
   for north in top..bottom by @side {
-    invariant every x: Int {
-      every y: Int {
-        is_ruled = left <= x < right and top <= y < min(north, bottom)
-        squares.count(square => square.covers(x, y)) == if is_ruled { 1 } else { 0 }
-      }
-    }
-
     for west in left..right by @side {
+      // The squares so far cover the lines above this one, and this one as far as `west`.
       invariant every x: Int {
         every y: Int {
           is_ruled = left <= x < right
