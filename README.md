@@ -11,9 +11,10 @@ It's written in Stet, whose pages are experimental. It has only been tried in Ch
 ## How to play
 
 - **Drive** with the arrow keys or WASD, or click where to go, or drag a route. Escape stops, and Command lets go of every held key. A touch screen also gets a pad, whose buttons move one post for a tap, a key or a screen reader, and drive on under a finger.
+- **Stitch a patch** to have the crawler drive for you, as the next section says.
 - **Close cells.** A square of 1 m keeps off all of the wind, one of 2 m keeps off 90%, and one of 4 m only 35%. Any closed shape counts, by its area. The map's rim is no border.
-- **Loose rows** are red. They heap up sand that blows past, which can bury them, but the wind takes sand from beside them, drift and all, as it does from open ground. One that runs north to south drops 33% of the passing sand in its lee, and one that runs along the wind drops 2% on each side. Any row can be buried, or blown away if the sand goes from around it, and neither kind stands again until you replant it.
-- **Worn rows** look dull in a cell's border. A fresh row shows 300 mm, and it's worn once it's more than half buried (under 150 mm shows) or more than half of its root is bare (over 650 mm shows). It closes its cell until it's lost. Driving or sliding over it plants it afresh for one row of straw, while a sound row is free.
+- **Loose rows** are red, or grey once they're worn. They heap up sand that blows past, which can bury them, but the wind takes sand from beside them, drift and all, as it does from open ground. One that runs north to south drops 33% of the passing sand in its lee, and one that runs along the wind drops 2% on each side. Any row can be buried, or blown away if the sand goes from around it, and neither kind stands again until you replant it.
+- **Worn rows** look dull in a cell's border, and grey where they're loose. A fresh row shows 300 mm, and it's worn once it's more than half buried (under 150 mm shows) or more than half of its root is bare (over 650 mm shows). It closes its cell until it's lost. Driving or sliding over it plants it afresh for one row of straw, while a sound row is free.
 - **Steep sand** wears your grip away, and then you slide. Within a calm, only a cell of 4 m² or less gives it back. The slopes are marked near the crawler and on the way to the mouse, and M marks them everywhere.
 - **There's no clock.** Each calm brings one load of straw, and what you don't use is kept.
 - **After each storm** the crew clears the road. If there's more sand on it than they can haul, the season is lost. The less that reaches it in all, the more stars you get. You can always redo the latest calm, and the page asks before it gives up a season that you haven't won.
@@ -27,8 +28,8 @@ In a calm, and not in a slide, "Stitch a patch" or P stops the crawler and start
 - **Corners.** Pick two opposite posts by a drag, by two clicks or taps, or by the arrow keys and Enter. The arrows and the pad nudge the latest corner, and a third click or Enter begins another patch. While you mark, the whole map shows, with every slope.
 - **Squares** are 1, 2, 3 or 4 m, and each marking begins at 2. They're ruled from the north-west post, and the narrower pieces at the east and south count too. One is done when every row of its border is sound, so marking old work mends it.
 - **The job** is ordinary moves, and never slides. It takes the way to the patch that needs least straw, and beyond that plants only the borders of squares that it finishes. It ends when no other square can be finished by driving over sound rows to its border and once round it. The same season and patch always give the same job.
-- **The preview** shows the way, the squares to be finished and those left out, and gives the straw and the shelter. A square is left out for want of straw if the job would go on to finish it with more, and otherwise for want of grip.
-- **While it runs,** "Finish now" jumps to its end. Escape, "Stop", steering or a press on the map stops it at its post, and that tap or press makes no move of its own. A reload keeps the moves that were made, and drops the rest. Unlike a route, it goes on behind How to play or Sites, and when the window loses the focus.
+- **The preview** shows the way, the squares to be finished in blue and those left out in a dark tint, and gives the straw and the shelter. A square is left out for want of straw if the job would go on to finish it with more, and otherwise for want of grip.
+- **While it runs,** "Finish now" jumps to its end. Escape, "Stop", steering or a press on the map stops it at its post, and that tap or press makes no move of its own, though a key that's held drives on. A reload keeps the moves that were made, and drops the rest. Unlike a route, it goes on behind How to play or Sites, and when the window loses the focus.
 - Calling the storm, redoing the calm, beginning a season or catching up with another tab drops a preview or a job.
 
 The ticket left two things open about getting there, which were settled like this:
@@ -73,6 +74,16 @@ The proof stops there. The wind and the slumping are each compared alone, and no
 - Anywhere else only the slope counts. A move takes one point from 340 mm in a metre, and two from 560, and the crawler slides exactly when it hasn't that many. Only firm footing or a new calm gives grip back.
 - Each step of a slide, including the last, goes downhill, to the lowest post that the crawler can reach. A slide ends exactly when it gets to firm or gentle ground, or can reach no lower post. A slide needs straw as a drive does, so a crawler with none stops sliding where it would have to plant, even on a sheer face. No slide outlasts its calm.
 
+**A job does what its preview said, and never slides.**
+
+- Each plot between a patch's corners is in exactly one of its squares, and no other plot is in any. No square is wider than the chosen size, and only those at the east and south are narrower.
+- If a job's moves are driven by hand, none is refused and none starts a slide. That's checked on every call: the real crawler rehearses them for each preview, which panics if it can't. That it always can is only tested.
+- The straw needed, the straw left and the sheltered area are those of the season that the moves leave. The straw for getting there is what the way that's shown takes, and that way is the start of the moves.
+- The squares that are done already are just those that are done now, and those to be finished are just the others that are done after the moves. Finding a square's border is only tested, and so is the reason for leaving one out.
+- Making the rest of the moves at once, as "Finish now" does, leaves the season that driving them by hand would.
+
+Nothing is proved about which moves a job chooses, so one with no moves would meet these claims. That, and the page's part in running and saving it, are only tested.
+
 **The road closes exactly when a storm leaves more on it than the crew can haul.** A storm is 120 gusts of the site's next wind, after which each plot of the road's three columns is counted once. Nobody wins without weathering every storm, and the stars follow from the total.
 
 The claims about a gust use a model of it, in site/src/rules/gust.stet, which shares the code's figures for the wind. Those figures, the angle of repose and the table of shelter by area are only tested.
@@ -85,19 +96,21 @@ The claims about a gust use a model of it, in site/src/rules/gust.stet, which sh
 - Dunes walk and grow a steep lee face, and loose rows pile up ridges and are buried.
 - The cells match a plain flood fill.
 - Simple players that drive the real crawler earn three stars at every site, and doing nothing or planting loose lines loses at every site. Lines a metre apart that are laid beside the road, and mended in every calm, lose too.
+- Jobs match a slow model that drives the real crawler, at 192 random patches over each site's first two calms. No cheaper way over the footing that's there already would let a square be finished, no row beyond the way is wasted, and a job ends only when no square is left that it could go round.
+- Patches alone earn three stars at every site.
 - A saved log replays to the very same season. One that's saved in a slide or a storm replays to the end of it, and a storm that's called in a slide comes out as if the slide had ended first. One from older rules still opens, and costs no stars.
 - No tab saves over a season that it hasn't shown, and no single press loses a move of a season that isn't won.
 - The time lapse's untouched land meets the same storms as yours.
-- The page: keys, pointer and touch, the gauges and the sand's account, the reports, the time lapse, saving, and a few pixels of the ground, the straw, the crawler, the slope markers and the dashed outline.
+- The page: keys, pointer and touch, the gauges and the sand's account, the reports, the time lapse, saving, marking a patch, running and stopping its job, and a few pixels of the ground, the straw, the crawler, the slope markers, the preview and the dashed outline.
 
-The scenery and the route's line have only been looked at. The sounds run in the tests, but nobody has listened to them.
+The preview's speed has only been measured by hand: the whole map in 1 m squares took at most 0.35 s, late in a season at The Long Wall. The scenery and the route's line have only been looked at. The sounds run in the tests, but nobody has listened to them.
 
 ## The code
 
-- site/src/rules/ has the rules and their claims, and knows nothing of the page. Begin with sand.stet, cells.stet and land.stet.
+- site/src/rules/ has the rules and their claims, and knows nothing of the page. Begin with sand.stet, cells.stet and land.stet. For patches, planner.stet searches a quick draft of the calm, and job.stet rehearses what it finds.
 - site/src/picture/ draws on the canvases. The ground is painted pixel by pixel, as Wasm.
 - The rest of site/src/ is the state, the controls and the views.
 
-A save is a log of moves, so a change to the rules or to a site changes where a saved season stands. It still opens, without any moves that can't be made now, and the best stars are kept. Such a change may also call for new moves in site/src/winning.tests.
+A save is a log of moves, so a change to the rules or to a site changes where a saved season stands. It still opens, without any moves that can't be made now, and the best stars are kept. Such a change may also call for new moves in site/src/winning.tests, and new patches in site/src/rules/site.tests.
 
-The page uses Stet's look, dialogs and icons. It leaves out widgets/shortcuts, because driving needs keys that are held and let go, and extra/zoomable, because a drag here draws a route and can't also pan.
+The page uses Stet's look, dialogs and icons. It leaves out widgets/shortcuts, because driving needs keys that are held and let go, and extra/zoomable, because a drag here draws a route or a patch, and can't also pan.

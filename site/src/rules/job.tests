@@ -2,6 +2,7 @@ import ./diary
 import ./grid { Post, edge_count, place_at }
 import ./players { run_job, weather_storm }
 import ./shapes { patch_of }
+import ./site { Site }
 import ./trials
 
 // How many squares are done already, to be finished, short of straw and short of grip.
@@ -96,4 +97,12 @@ test "from the middle of a square, getting there is the way to its border" {
   job = Job(diary.replay(:crescent, "wwww").season, patch_of(4, 9, 8, 13, 4))
   expect fates(job) == [0, 1, 0, 0] and figures(job) == [16, 0, 160, 16]
   expect Job(Season(:crescent), patch_of(8, 10, 11, 13, 3)).rows_for_the_way == 1
+}
+
+test "the whole map in one-metre squares takes three calms' straw, and leaves no loose row" {
+  set_time_limit(120s)
+  var season = diary.replay(each(Site.crescent, Site.wall), "!.!.").season
+  job = run_job(edit season, patch_of(0, 0, 37, 22, 1))
+  expect job.squares.size == 37 * 22 and job.count(:short_of_grip) == 0
+  expect job.rows_needed > 500 and job.rows_left < 3 and loose_rows(season).is_empty()
 }
