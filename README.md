@@ -35,7 +35,7 @@ In a calm, and not in a slide, "Stitch a patch" or P stops the crawler and start
 The ticket left two things open about getting there, which were settled like this:
 
 - The way ends where it first touches the border of any square, so a crawler that's on one already spends nothing on it. If no square could be finished after the cheapest way, the job takes the cheapest after which one can. If there's none, it stays where it is.
-- The way gets grip from any cell that its rows happen to close, but it doesn't set out to build footholds. To cross a face that's too steep for that, mark a patch over it.
+- The way gets grip from any cell that its rows happen to close, but it doesn't set out to build footholds, so it can miss a way that only works because its own rows make one. To cross a face that's too steep for that, mark a patch over it.
 
 ## The rules, and what's proved
 
@@ -96,7 +96,7 @@ The claims about a gust use a model of it, in site/src/rules/gust.stet, which sh
 - Dunes walk and grow a steep lee face, and loose rows pile up ridges and are buried.
 - The cells match a plain flood fill.
 - Simple players that drive the real crawler earn three stars at every site, and doing nothing or planting loose lines loses at every site. Lines a metre apart that are laid beside the road, and mended in every calm, lose too.
-- Jobs match a slow model that drives the real crawler, at 192 random patches over each site's first two calms. No cheaper way over the footing that's there already would let a square be finished, no row beyond the way is wasted, and a job ends only when no square is left that it could go round.
+- Jobs match a slow model that drives the real crawler, at 192 random patches in the sites' first two calms. No cheaper way over the footing that's there already would let a square be finished, no row beyond the way is wasted, and a job ends only when no square is left that it could go round.
 - Patches alone earn three stars at every site.
 - A saved log replays to the very same season. One that's saved in a slide or a storm replays to the end of it, and a storm that's called in a slide comes out as if the slide had ended first. One from older rules still opens, and costs no stars.
 - No tab saves over a season that it hasn't shown, and no single press loses a move of a season that isn't won.

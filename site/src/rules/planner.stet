@@ -61,8 +61,9 @@ fn Planner.next_trip(self) -> Trip? {
   var waiting =
     Heap.of([Scout { trip: start, has_arrived: @is_on_a_border(start.post) }], is_cheaper)
 
-  // Scouts come cheapest first, so a later one at a post only matters if it has more grip.
-  var most_grip = Map<(Int, Bool), Int>()
+  // Scouts come cheapest first, so a later one at a post only matters if it has more grip. But
+  // a way's last row may help to close a cell, so ways from different sides are kept apart.
+  var most_grip = Map<(Int, Bool, Heading?), Int>()
   var best: Trip? = none, best_straw = 0
   while waiting.pop(is_cheaper) is some(scout) {
     trip = scout.trip
@@ -70,7 +71,8 @@ fn Planner.next_trip(self) -> Trip? {
       break
     }
 
-    place = (trip.post.number(), scout.has_arrived)
+    came_by = if trip.planted.is_empty() { none } else { trip.moves.last() }
+    place = (trip.post.number(), scout.has_arrived, came_by)
     if trip.grip <= (most_grip.get(place) else -1) { continue }
     most_grip[place] = trip.grip
 

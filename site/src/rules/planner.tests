@@ -109,9 +109,14 @@ test "a dearer way is taken when the cheapest arrives with too little grip to fi
   check_job(edit season, patch)
 }
 
+// A face that's steep from rim to rim.
+fn steep_face() -> Land {
+  Land(List.filled_by(grid.plot_count, plot => max(plot % grid.columns - 9, 0) * 400))
+}
+
 test "the way gets grip from a broken cell that it closes in passing" {
-  // This face is steep from rim to rim, and the patch is too far up it for one load of grip.
-  var land = Land(List.filled_by(grid.plot_count, plot => max(plot % grid.columns - 9, 0) * 400))
+  // The patch is too far up for one load of grip.
+  var land = steep_face()
   (crawler, squares) = (Crawler(Post { x: 9, y: 5 }, 99), patch_of(16, 5, 17, 6, 1).squares())
   var unaided = Planner(Draft(land, crawler), squares)
   expect unaided.stitch().is_empty()
@@ -120,4 +125,19 @@ test "the way gets grip from a broken cell that it closes in passing" {
   var aided = Planner(Draft(land, crawler), squares)
   moves = aided.stitch()
   expect aided.way_in(crawler.post, moves) == List.filled(7, Heading.east)
+}
+
+test "of several ways to a corner, it takes one whose last row helps the lap to close a cell" {
+  (rows, last_move) = each(
+    (shapes.line(11, 4, 13, 4) + shapes.line(13, 4, 13, 5), Heading.south),
+    (shapes.line(10, 5, 10, 7) + shapes.line(10, 7, 11, 7), Heading.east),
+  )
+
+  var land = steep_face()
+  for edge in rows { land.plant(edge) }
+  crawler = Crawler(Post { x: each(7, 8, 9, 10), y: 4 }, 99)
+  var planner = Planner(Draft(land, crawler), patch_of(11, 5, 13, 7, 2).squares())
+  moves = planner.stitch()
+  way = planner.way_in(crawler.post, moves)
+  expect way.size == 12 - crawler.post.x and way.last() == last_move
 }
