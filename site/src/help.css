@@ -1,7 +1,17 @@
 .help { width: min(40rem, 100vw - 2rem); max-width: none; }
 h3 { margin: 1rem 0 0.2rem; font-size: 1rem; color: var(--gold); }
 p { margin: 0.3rem 0; }
-footer { display: flex; justify-content: end; margin-top: 1rem; }
+
+/* The button has the focus, so it stays in view, or the help would open scrolled to its end. */
+footer {
+  position: sticky;
+  bottom: -1.5rem;
+  display: flex;
+  justify-content: end;
+  margin-block: 0.5rem -1.5rem;
+  padding-block: 0.5rem 1.5rem;
+  background: inherit;
+}
 
 .sizes {
   display: flex;

@@ -1,5 +1,5 @@
-import test_tabs { css }
-import ./pilot { advice, crawler_at, open_game, steer }
+import test_tabs { css, wait }
+import ./pilot { advice, crawler_at, open_game, open_on_a_phone, steer }
 
 with test_tabs
 
@@ -31,4 +31,11 @@ test "the first advice mentions patches, and the help explains them" {
   for words in ["two opposite corners", "left out for want of straw or grip", "Finish now"] {
     expect tab.has_text(css(".help"), words)
   }
+}
+
+test "on a phone the help opens at its top, with its button in view" {
+  tab = open_on_a_phone()
+  tab.tap("How to play")
+  wait(1s)
+  expect tab.bounding_box(css(".help h2")).y > 0.0 and tab.bounding_box("Got it").y < 760.0
 }
