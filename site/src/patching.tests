@@ -1,5 +1,7 @@
 import test_tabs { BrowserTab, css, wait }
-import ./pilot { advice, crawler_at, gauge, mark, open_game, pixel_of, preview, saved_log }
+import ./pilot {
+  advice, crawler_at, gauge, mark, open_game, pixel_of, point_at_post, preview, saved_log,
+}
 import ./rules/job { Job }
 import ./rules/season { Season }
 import ./rules/shapes { patch_of }
@@ -18,7 +20,11 @@ fn standing(tab: BrowserTab) -> ((Int, Int), Text, Text) {
 // Opens a fresh season, a second into the job of stitching up the dune's back.
 fn open_on_a_job() -> BrowserTab {
   tab = open_game()
-  mark(tab, (10, 7), (22, 15))
+  tab.press("p")
+  point_at_post(tab, 10, 7)
+  tab.pointer_down()
+  point_at_post(tab, 22, 15)
+  tab.pointer_up()
   tab.click("Go")
   wait(1s)
   expect tab.is_visible("Stop") and advice(tab).starts_with("The crawler is stitching")
