@@ -12,6 +12,7 @@ It's written in Stet, whose pages are experimental. It has only been tried in Ch
 
 - **Drive** with the arrow keys or WASD, or click where to go, or drag a route. Escape stops, and Command lets go of every held key. A touch screen also gets a pad, whose buttons move one post for a tap, a key or a screen reader, and drive on under a finger.
 - **Stitch a patch** to have the crawler drive for you, as the next section says.
+- **Back up** after a wrong move, by the button or Backspace, as the section after that says.
 - **Close cells.** A square of 1 m keeps off all of the wind, one of 2 m keeps off 90%, and one of 4 m only 35%. Any closed shape counts, by its area. The map's rim is no border.
 - **Loose rows** are red, or grey once they're worn. They heap up sand that blows past, which can bury them, but the wind takes sand from beside them, drift and all, as it does from open ground. One that runs north to south drops 33% of the passing sand in its lee, and one that runs along the wind drops 2% on each side. Any row can be buried, or blown away if the sand goes from around it, and neither kind stands again until you replant it.
 - **Worn rows** look dull in a cell's border, and grey where they're loose. A fresh row shows 300 mm, and it's worn once it's more than half buried (under 150 mm shows) or more than half of its root is bare (over 650 mm shows). It closes its cell until it's lost. Driving or sliding over it plants it afresh for one row of straw, while a sound row is free.
@@ -30,12 +31,27 @@ In a calm, and not in a slide, "Stitch a patch" or P stops the crawler and start
 - **The job** is ordinary moves, and never slides. It takes the way to the patch that needs least straw, and beyond that plants only the borders of squares that it finishes. It ends when no other square can be finished by driving over sound rows to its border and once round it. The same season and patch always give the same job.
 - **The preview** shows the way, the squares to be finished in blue and those left out in a dark tint, and gives the straw and the shelter. A square is left out for want of straw if the job would go on to finish it with more, and otherwise for want of grip.
 - **While it runs,** "Finish now" jumps to its end. Escape, "Stop", steering or a press on the map stops it at its post, and that tap or press makes no move of its own, though a key that's held drives on. A reload keeps the moves that were made, and drops the rest. Unlike a route, it goes on behind How to play or Sites, and when the window loses the focus.
-- Calling the storm, redoing the calm, beginning a season or catching up with another tab drops a preview or a job.
+- Calling the storm, backing up, redoing the calm, beginning a season or catching up with another tab drops a preview or a job.
 
 The ticket left two things open about getting there, which were settled like this:
 
 - The way ends where it first touches the border of any square, so a crawler that's on one already spends nothing on it. If no square could be finished after the cheapest way, the job takes the cheapest after which one can. If there's none, it stays where it is.
 - The way gets grip from any cell that its rows happen to close, but it doesn't set out to build footholds, so it can miss a way that only works because its own rows make one. To cross a face that's too steep for that, mark a patch over it.
+
+## Backing up
+
+"Back up" or Backspace takes back the latest move of this calm, and asks no question. Each further press takes back one more, as far as the start of the calm, and holding Backspace repeats.
+
+- The crawler returns to the post that it came from, with the grip that it had there. A row that the move planted is pulled up and its straw comes back, while a sound row that it crossed stays.
+- A move and the slide that it began go back together, even in the slide. A refused move doesn't count, a job's moves count one by one, and so do moves from before a reload.
+- It calls off any route that's still to be driven.
+- The button is disabled, and the key does nothing, when no move of this calm is left, and from the call for a storm until the next calm. Behind a dialog the key does nothing either.
+
+The ticket left these open:
+
+- If the move renewed a worn row, that row is back as it was, still worn. One that was buried or blown away is so again.
+- Backing up also stops a job, ends marking, and lets go of a held arrow key. When there's no move to take back, Backspace does none of that.
+- With Ctrl, Alt or Command, Backspace is left to the browser, as the other keys are.
 
 ## The rules, and what's proved
 
