@@ -1,5 +1,6 @@
 // A season, together with a film of its storms for the time lapse, and a log of what the player
 // did. Nothing in a season is random, so the log is all that has to be saved.
+import ./crawler { Crawler }
 import ./grid { Heading }
 import ./land { Land }
 import ./season { Season, by_hand }
@@ -13,12 +14,17 @@ const calm_mark = '.'
 // `untouched` is the same site after the same gusts, with no straw and no road crew.
 pub data Frame { storm_number: Int, land: Land, untouched: Land }
 
+// All that a move and its slide can change, as it was before them.
+data Bookmark { land: Frozen<Land>, crawler: Crawler }
+
 pub type Diary {
   pub readonly season: Season,
   pub readonly frames: List<Frozen<Frame>> = [],
   // The log has the first letter of each heading that was driven, and the two marks above.
   pub readonly log: Text = "",
   untouched: Land,
+  // One for each move of this calm, so that backing up needs no replay.
+  bookmarks: List<Bookmark> = [],
 }
 
 pub fn Diary.new(site: Site) -> Diary {
@@ -27,9 +33,29 @@ pub fn Diary.new(site: Site) -> Diary {
 }
 
 pub fn Diary.drive(edit self, heading: Heading) -> Bool {
+  before = @bookmark()
   if not @season.drive(heading) { return false }
+  @bookmarks.push(before)
   @log.add(heading.name[..1])
   true
+}
+
+// There's no limit to the moves that plant nothing, so they share one copy of the land.
+fn Diary.bookmark(self) -> Bookmark {
+  if @bookmarks.last() is some(latest) and latest.land.value == @season.land {
+    return Bookmark { land: latest.land, crawler: @season.crawler }
+  }
+
+  Bookmark { land: Frozen.of(@season.land), crawler: @season.crawler }
+}
+
+pub fn Diary.can_back_up(self) -> Bool { not @bookmarks.is_empty() }
+
+// Takes back the latest move of this calm, if there is one, along with any slide that it began.
+pub fn Diary.back_up(edit self) {
+  before = @bookmarks.pop() else return
+  @season.put_back(before.land.value, before.crawler)
+  @log.truncate(@log.size - 1)
 }
 
 // Makes several moves at once, which the caller knows can be made.
@@ -54,6 +80,7 @@ pub fn Diary.begin_calm(edit self) {
 pub fn Diary.begin_storm(edit self) {
   if @season.phase != :calm { return }
   @season.begin_storm()
+  @bookmarks.clear()
   @log.push(storm_mark)
   @take_frame(@season.reports.size + 1)
 }

@@ -109,3 +109,107 @@ test "rewinding goes back to the start of the latest calm, even after its storm"
 }
 
 expect replay(:crescent, "..é?w").log == "w"
+
+fn backed_up(take diary: Diary) -> Diary {
+  diary.back_up()
+  diary
+}
+
+// Where the crawler is, its straw and its grip, and how many rows stand on the map.
+fn standing(diary: Diary) -> ((Int, Int), Int, Int, Int) {
+  crawler = diary.season.crawler
+  rows = diary.season.land.straw.rows.count(row => row is :planted(_))
+  ((crawler.post.x, crawler.post.y), crawler.rows_left, crawler.grip, rows)
+}
+
+fn standing_after_backing_up(log: Str) -> ((Int, Int), Int, Int, Int) {
+  standing(backed_up(replay(:crescent, log)))
+}
+
+test standing_after_backing_up {
+  ""            => ((10, 11), 180, 5, 0)
+  "www"         => ((8, 11), 178, 5, 2)
+  "wwe"         => ((8, 11), 178, 5, 2)
+  "wwwwwwwwwww" => ((1, 11), 171, 5, 9)
+  "eeeeee"      => ((15, 11), 175, 4, 5)
+  "www!."       => ((7, 11), 357, 5, 3)
+  "www!.n"      => ((7, 11), 357, 5, 3)
+}
+
+test "a move and its slide go back together, from any step of the slide" {
+  at_the_brink = replay(:crescent, "nneeeeeeee")
+  expect standing(at_the_brink) == ((18, 9), 170, 0, 10)
+  var diary = copy at_the_brink
+  expect diary.drive(:east)
+  while diary.season.crawler.is_sliding {
+    expect not diary.drive(:west) and backed_up(diary) == at_the_brink
+    diary.slide()
+  }
+
+  expect standing(diary) == ((19, 4), 164, 0, 16) and backed_up(diary) == at_the_brink
+}
+
+test "backing up leaves a worn, buried or missing row as it was before the move" {
+  set_time_limit(120s)
+  var diary = replay(:crescent, "w".repeat(6) + "e".repeat(24) + "!.")
+  var kinds = Set<Text>()
+  for _ in 0..24 {
+    before = copy diary
+    expect diary.drive(:west)
+    expect backed_up(diary) == before
+    edge = grid.edge_between(before.season.crawler.post, diary.season.crawler.post)
+    kinds.add(match before.season.land.straw.rows[edge] {
+      :planted(_) => if before.season.land.needs_row(edge) { "worn" } else { "sound" }
+      :buried => "buried"
+      :bare | :blown_away => "missing"
+    })
+
+    diary = settled(diary)
+  }
+
+  expect kinds.has("worn") and kinds.has("buried")
+}
+
+type Play =
+  | drive(heading: Heading, posts: u8)
+  | slide
+  | back_up(presses: u8)
+  | storm
+  | sit_out
+  | calm
+
+type Plays = List<Play> where it.size <= 12
+
+// The model is a list of this calm's moves, which is replayed after all that came before them.
+test "backing up leaves the season as if the move had never been made" (plays: Plays) {
+  set_time_limit(120s)
+  var diary = sliding(), earlier = "", moves = List.filled(14, Heading.east)
+  for play in plays {
+    match play {
+      :drive(heading, posts) => for _ in 0..posts % 12 {
+        if diary.drive(heading) { moves.push(heading) }
+      }
+      :slide => diary.slide()
+      :back_up(presses) => for _ in 0..presses % 20 {
+        diary.back_up()
+        _ = moves.pop()
+      }
+      :storm => if diary.season.phase == :calm {
+        diary.begin_storm()
+        earlier += letters(moves) + "!"
+        moves.clear()
+      }
+      :sit_out => diary = settled(diary)
+      :calm => if diary.season.phase == :road_open {
+        diary.begin_calm()
+        earlier += "."
+      }
+    }
+
+    expect diary.log == earlier + letters(moves) and diary.can_back_up() == not moves.is_empty()
+  }
+
+  expect settled(diary) == replay(:crescent, earlier + letters(moves))
+}
+
+fn letters(moves: [Heading]) -> Text { moves.map(heading => heading.name[..1]).join("") }

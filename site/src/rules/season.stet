@@ -98,6 +98,13 @@ pub fn Season.slide(edit self) {
   if @phase == :calm { @crawler.slide(edit @land) }
 }
 
+// Puts the land and the crawler back as they were earlier in this calm.
+pub fn Season.put_back(edit self, take land: Land, crawler: Crawler) {
+  require @phase == :calm and land.sand == @land.sand
+
+  (@land, @crawler) = (land, crawler)
+}
+
 // A slide that's under way runs to its end first, so a storm is no way out of one.
 pub fn Season.begin_storm(edit self) {
   claim if old @phase == :calm { @phase == :storm(0) } else { identical(self, old self) }
