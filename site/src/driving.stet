@@ -80,6 +80,12 @@ pub fn finish_job() {
   game.drive_all(rest)
 }
 
+pub fn back_up() {
+  if not game.can_back_up { return }
+  stop()
+  game.back_up()
+}
+
 pub fn stop() {
   @run = none
   stop_steering()

@@ -14,6 +14,7 @@ pub live is_calm = @season.phase == :calm
 pub live is_storming = @season.phase is :storm(_)
 pub live is_after_storm = not @is_calm and not @is_storming
 pub live has_driven = @diary.has_driven_this_calm()
+pub live can_back_up = @diary.can_back_up()
 
 // How often the season has changed other than by a move, after which no plan for it holds.
 pub var upheavals = 0
@@ -41,6 +42,12 @@ pub fn drive_all(headings: [Heading]) {
 }
 
 pub fn slide() { @diary.slide() }
+
+pub fn back_up() {
+  @diary.back_up()
+  @upheavals += 1
+  _ = save()
+}
 
 pub fn begin_storm() {
   @diary.begin_storm()

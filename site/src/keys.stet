@@ -27,6 +27,11 @@ pub fn press(event: KeyEvent) {
     marking.leave()
   }
 
+  if event.key == "Backspace" {
+    event.prevent_default()
+    driving.back_up()
+  }
+
   if event.key.lower_ascii() == "p" and not event.repeat { marking.begin() }
   if event.key == "Enter" and not event.repeat { place_corner() }
   if event.key.lower_ascii() == "m" and not event.repeat {

@@ -20,6 +20,7 @@
 
 @media (max-width: 1000px) {
   .advice { min-height: 2.5em; font-size: 0.9rem; }
+  .advice, .actions { grid-column: 1 / -1; }
   .gauges { column-gap: 1rem; }
   .report { grid-template-columns: repeat(3, 1fr); }
 }
@@ -30,6 +31,13 @@
   .actions { order: 1; justify-content: space-between; }
   .gauges { grid-template-columns: 0.8fr 0.6fr 1.4fr; }
   .report { grid-template-columns: 1fr 1.3fr; }
+}
+
+/* Without their icons, the season's three buttons share one line of a phone. */
+@media (max-width: 500px) {
+  .actions { column-gap: 0.25rem; }
+  .actions > button { flex: auto; padding-inline: 0.4rem; font-size: 0.9rem; }
+  .actions > button :global(svg) { display: none; }
 }
 
 /* While marking, the advice keeps its height, so that the map doesn't move under a drag. */

@@ -68,6 +68,14 @@ pub view Panel() {
 view Actions() {
   <button
     class="ghost"
+    disabled={not game.can_back_up}
+    aria-keyshortcuts="Backspace"
+    on.click={driving.back_up()}
+  >
+    <Icon name={icons.delete}/>"Back up"
+  </button>
+  <button
+    class="ghost"
     disabled={game.is_storming or (game.is_calm and not game.has_driven)}
     on.click={redo_calm()}
   >

@@ -1,0 +1,125 @@
+// Backing up, by the button and by Backspace.
+import test_tabs { BrowserTab, css, wait }
+import ./pilot { advice, crawler_at, gauge, open_game, open_on_a_phone, saved_log, steer }
+
+with test_tabs
+
+fn standing(tab: BrowserTab) -> ((Int, Int), Text, Text) {
+  (crawler_at(tab), gauge(tab, "straw-left"), gauge(tab, "grip"))
+}
+
+type Control = button | key
+
+fn back_up(tab: BrowserTab, control: Control) {
+  match control {
+    :button => tab.click("Back up")
+    :key => tab.press("backspace")
+  }
+}
+
+test "each press takes back one move, as far as the start, and the keys still drive from there" {
+  control = each(Control.button, Control.key)
+  tab = open_game()
+  expect tab.is_disabled("Back up")
+  steer(tab, "www")
+  expect standing(tab) == ((7, 11), "177 rows", "5 of 5")
+  back_up(tab, control)
+  expect standing(tab) == ((8, 11), "178 rows", "5 of 5") and saved_log(tab) == "ww"
+  for _ in 0..2 { back_up(tab, control) }
+  expect tab.is_disabled("Back up") and tab.is_disabled("Redo the calm")
+  tab.press("backspace")
+  expect standing(tab) == ((10, 11), "180 rows", "5 of 5") and saved_log(tab) == ""
+  steer(tab, "n")
+  expect standing(tab) == ((10, 10), "179 rows", "5 of 5")
+}
+
+test "a move over a sound row gives no straw back, and leaves the row to be crossed again" {
+  tab = open_game()
+  steer(tab, "wwe")
+  expect standing(tab) == ((9, 11), "178 rows", "5 of 5")
+  tab.click("Back up")
+  expect standing(tab) == ((8, 11), "178 rows", "5 of 5")
+  steer(tab, "ee")
+  expect standing(tab) == ((10, 11), "178 rows", "5 of 5")
+}
+
+test "a refused move isn't one to take back" {
+  tab = open_game()
+  steer(tab, "w".repeat(11))
+  expect standing(tab) == ((0, 11), "170 rows", "5 of 5")
+  tab.click("Back up")
+  expect standing(tab) == ((1, 11), "171 rows", "5 of 5")
+}
+
+test "the grip comes back too, a reload shows the same, and backing up goes on after it" {
+  tab = open_game()
+  steer(tab, "eeeeee")
+  expect standing(tab) == ((16, 11), "174 rows", "3 of 5")
+  tab.click("Back up")
+  expect standing(tab) == ((15, 11), "175 rows", "4 of 5")
+  tab.reload()
+  expect standing(tab) == ((15, 11), "175 rows", "4 of 5")
+  tab.click("Back up")
+  expect standing(tab) == ((14, 11), "176 rows", "5 of 5")
+}
+
+test "one press takes back a move and its slide, in the slide or after it" {
+  tab = open_game(log: "nneeeeeeee")
+  tab.press("right")
+  wait(300ms)
+  expect gauge(tab, "grip") == "Sliding!"
+  if each(true, false) {
+    wait(1s)
+    expect standing(tab) == ((19, 4), "164 rows", "0 of 5")
+  }
+
+  tab.click("Back up")
+  wait(1s)
+  expect standing(tab) == ((18, 9), "170 rows", "0 of 5") and saved_log(tab) == "nneeeeeeee"
+}
+
+test "nothing is taken back in a storm, at its report, or from an earlier calm" {
+  set_time_limit(120s)
+  tab = open_game(log: "www")
+  tab.click("Bring on the storm")
+  for time in [1s, 8s] {
+    wait(time)
+    tab.press("backspace")
+    expect tab.is_disabled("Back up") and crawler_at(tab) == (7, 11) and saved_log(tab) == "www!"
+  }
+
+  expect advice(tab).starts_with("It left 600 L")
+  tab.click("Clear the road")
+  expect standing(tab) == ((7, 11), "357 rows", "5 of 5") and tab.is_disabled("Back up")
+  steer(tab, "n")
+  expect crawler_at(tab) == (7, 10)
+  for _ in 0..2 { tab.press("backspace") }
+  expect standing(tab) == ((7, 11), "357 rows", "5 of 5") and saved_log(tab) == "www!."
+}
+
+test "a held Backspace repeats, late in a season too" {
+  set_time_limit(120s)
+  tab = open_game()
+  tab.store(:local, "dune-season", `{"site":"wall","log":"!.!.!."}`)
+  tab.reload()
+  steer(tab, "n".repeat(10))
+  expect (crawler_at(tab), gauge(tab, "straw-left")) == ((7, 1), "910 rows")
+  tab.key_down("backspace")
+  for _ in 0..9 { tab.key_repeat("backspace") }
+  tab.key_up("backspace")
+  expect standing(tab) == ((7, 11), "920 rows", "5 of 5")
+}
+
+test "on a phone the button takes no line of its own, and a tap backs up" {
+  tab = open_on_a_phone()
+  for _ in 0..2 { tab.tap("Drive west") }
+  wait(1s)
+  tab.tap("Back up")
+  expect standing(tab) == ((9, 11), "179 rows", "5 of 5")
+  for width in [390, 360] {
+    tab.resize(width, 800)
+    expect not tab.overflows_horizontally(css("html"))
+    expect not tab.overflows_horizontally(css(".panel"))
+    expect tab.bounding_box("Back up").y == tab.bounding_box("Bring on the storm").y
+  }
+}
