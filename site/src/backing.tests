@@ -1,6 +1,8 @@
 // Backing up, by the button and by Backspace.
 import test_tabs { BrowserTab, css, wait }
-import ./pilot { advice, crawler_at, gauge, open_game, open_on_a_phone, saved_log, steer }
+import ./pilot {
+  advice, crawler_at, gauge, open_game, open_on_a_phone, point_at_post, saved_log, steer,
+}
 
 with test_tabs
 
@@ -108,6 +110,65 @@ test "a held Backspace repeats, late in a season too" {
   for _ in 0..9 { tab.key_repeat("backspace") }
   tab.key_up("backspace")
   expect standing(tab) == ((7, 11), "920 rows", "5 of 5")
+}
+
+type Order = taps | held_key | drag
+
+test "backing up calls off taps that are waiting, a key that's held and a drag that's going on" {
+  set_time_limit(120s)
+  order = each(Order.taps, Order.held_key, Order.drag)
+  tab = open_game()
+  match order {
+    :taps => for _ in 0..9 { tab.press("left") }
+    :held_key => tab.key_down("left")
+    :drag => {
+      point_at_post(tab, 1, 11)
+      tab.pointer_down()
+    }
+  }
+
+  wait(600ms)
+  moves = saved_log(tab).size
+  tab.press("backspace")
+  if order == :drag { point_at_post(tab, 1, 5) }
+  wait(1s)
+  expect 2 <= moves < 9 and saved_log(tab) == "w".repeat(moves - 1)
+}
+
+test "with no move to take back, Backspace doesn't call off a route" {
+  tab = open_game(log: "w")
+  tab.set_frame_rate(60)
+
+  // The taps wait while the drawn crawler rolls back to the start.
+  for key in ["backspace", "up", "up"] { tab.press(key) }
+  expect tab.is_disabled("Back up")
+  tab.press("backspace")
+  wait(1s)
+  expect saved_log(tab) == "nn"
+}
+
+test "Backspace does nothing behind a dialog, wherever the focus is, or with Ctrl" {
+  set_time_limit(120s)
+  tab = open_game(log: "www")
+  tab.press("ctrl+backspace")
+  for (opener, closer) in [
+    ("How to play", "Got it"), ("Sites", "Close"), ("Redo the calm", "Cancel"),
+  ] {
+    tab.click(opener)
+    tab.press("backspace")
+    tab.click(css("dialog h2"))
+    tab.press("backspace")
+    for _ in 0..5 {
+      tab.press("tab")
+      tab.press("backspace")
+    }
+
+    tab.click(closer)
+    expect saved_log(tab) == "www"
+  }
+
+  tab.press("backspace")
+  expect saved_log(tab) == "ww"
 }
 
 test "on a phone the button takes no line of its own, and a tap backs up" {

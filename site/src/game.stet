@@ -24,7 +24,7 @@ var gust_due = 0.0
 
 // Returns false if another tab has played since, whose season then takes the place of this one.
 fn save() -> Bool {
-  switch_to(progress.save(@diary) else return true)
+  switch_to(progress.save(@diary.season.site, @diary.log) else return true)
   false
 }
 

@@ -29,6 +29,14 @@ test "a row is red while it's loose, and gold once it closes a cell" {
   expect goldness(tab, 6.0, 10.0) > 0.65
 }
 
+test "backing up wipes the row that it pulls up, and opens the cell that the row closed" {
+  tab = open_game(log: "wwwwnnwwssee")
+  expect goldness(tab, 6.0, 10.0) > 0.65 and color_at(tab, "#straw", 5.5, 11.0).a > 50
+  tab.press("backspace")
+  wait(200ms)
+  expect goldness(tab, 6.0, 10.0) < 0.5 and color_at(tab, "#straw", 5.5, 11.0).a == 0
+}
+
 test "the crawler is drawn where it is, and no longer where it was" {
   tab = open_game(log: "wwww")
   tab.set_reduced_motion(true)

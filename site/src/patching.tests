@@ -110,6 +110,29 @@ test "Finish now jumps to the job's end, which a reload keeps and a redo takes b
   expect gauge(tab, "straw-left") == "180 rows"
 }
 
+test "backing up stops a job, and takes back its moves one by one, even after Finish now" {
+  set_time_limit(120s)
+  tab = open_on_a_job()
+  if each(true, false) { tab.click("Finish now") }
+  log = saved_log(tab)
+  for presses in 1..=2 {
+    tab.press("backspace")
+    wait(400ms)
+    expect saved_log(tab) == log[..log.size - presses] and not tab.is_visible("Stop")
+  }
+}
+
+test "backing up drops a preview, but with no move to take back Backspace leaves it" {
+  set_time_limit(120s)
+  tab = open_game(log: "w")
+  mark(tab, (9, 11), (7, 9))
+  tab.press("backspace")
+  expect saved_log(tab) == "" and preview(tab).is_empty()
+  mark(tab, (10, 11), (8, 9))
+  tab.press("backspace")
+  expect not preview(tab).is_empty()
+}
+
 test "a job goes on behind the help, and when the tab is left and shown again" {
   set_time_limit(120s)
   tab = open_on_a_job()

@@ -22,10 +22,11 @@ pub fn take_newer() -> Diary? {
   resume()
 }
 
-// This never saves over another tab's work, and returns that instead.
-pub fn save(latest: Diary) -> Diary? {
+// This never saves over another tab's work, and returns that instead. It isn't given the whole
+// diary, since the page would look through every land in that before the call, which is slow.
+pub fn save(site: Site, log: Str) -> Diary? {
   if take_newer() is some(newer) { return newer }
-  @saved.set(Saved { site: latest.season.site, log: latest.log })
+  @saved.set(Saved { site, log })
   @known = @saved.found
   none
 }

@@ -129,7 +129,7 @@ test "a key in a tab that was left open doesn't erase what was played in another
 }
 
 // Each thing that a player can do which saves.
-type Act = drive | send | storm | clear | redo | change_site
+type Act = drive | send | storm | clear | back_up | redo | change_site
 
 fn perform(tab: BrowserTab, act: Act) {
   match act {
@@ -143,6 +143,7 @@ fn perform(tab: BrowserTab, act: Act) {
     }
     :storm => tab.click("Bring on the storm")
     :clear => tab.click("Clear the road")
+    :back_up => tab.click("Back up")
     :redo => {
       tab.click("Redo the calm")
       tab.click("Go back")
@@ -157,7 +158,7 @@ fn perform(tab: BrowserTab, act: Act) {
 
 test "nothing that a tab does saves over a season that it hasn't shown" {
   set_time_limit(120s)
-  act = each(Act.drive, Act.send, Act.storm, Act.clear, Act.redo, Act.change_site)
+  act = each(Act.drive, Act.send, Act.storm, Act.clear, Act.back_up, Act.redo, Act.change_site)
   tab = open_game(log: if act == :clear { "w!" } else { "w" })
 
   // A tab that's frozen, or in the back and forward cache, doesn't hear of another's save.

@@ -30,7 +30,9 @@ pub fn draw(pen: CanvasRenderingContext2D, land: Land) {
     }
 
     draw_feet(pen, posts, edges, look)
-    draw_blades(pen, land, posts, edges, look)
+
+    // One path for all the blades of a full map takes twice as long to stroke.
+    for edge in edges { draw_blades(pen, land, posts, edge, look) }
   }
 }
 
@@ -97,17 +99,15 @@ fn draw_feet(pen: CanvasRenderingContext2D, posts: Posts, edges: [Edge], look: L
 }
 
 // The blades are as tall as the part of the row that still shows.
-fn draw_blades(pen: CanvasRenderingContext2D, land: Land, posts: Posts, edges: [Edge], look: Look) {
+fn draw_blades(pen: CanvasRenderingContext2D, land: Land, posts: Posts, edge: Edge, look: Look) {
+  (from, to) = posts.ends(edge)
+  tall = tallest_blade * min(0.15 + 0.85 * F64(land.showing(edge)) / F64(fresh_height), 1.2)
   pen.begin_path()
-  for edge in edges {
-    (from, to) = posts.ends(edge)
-    tall = tallest_blade * min(0.15 + 0.85 * F64(land.showing(edge)) / F64(fresh_height), 1.2)
-    for blade in 0..blades_per_row {
-      chance = speckle(F64(edge), F64(blade))
-      lean = (if blade % 2 == 0 { 0.7 } else { -0.55 }) * (1.0 - 0.8 * chance)
-      root = from + (to - from) * ((F64(blade) + chance) / F64(blades_per_row))
-      add_line(pen, root, Point { x: lean, y: -0.55 - 0.4 * chance } * tall)
-    }
+  for blade in 0..blades_per_row {
+    chance = speckle(F64(edge), F64(blade))
+    lean = (if blade % 2 == 0 { 0.7 } else { -0.55 }) * (1.0 - 0.8 * chance)
+    root = from + (to - from) * ((F64(blade) + chance) / F64(blades_per_row))
+    add_line(pen, root, Point { x: lean, y: -0.55 - 0.4 * chance } * tall)
   }
 
   stroke(pen, look.foot, 2.0)
