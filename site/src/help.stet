@@ -14,6 +14,9 @@ pub view Help(on.close) {
       "Tap or hold the arrow keys or WASD, click where to go, or drag a route. Escape stops. "
       "The crawler plants a row on every metre, unless a sound one is there already."
     </p>
+    <p>
+      "“Back up” or Backspace takes back your latest move, with any slide that it began, and gives back its straw. Press again to go further, as far as the start of the calm."
+    </p>
     <h3>"Stitch a patch"</h3>
     <p>
       "Press P or “Stitch a patch”, and pick two opposite corners by a drag, two clicks or taps, or the arrow keys and Enter. The arrows or the pad nudge the latest corner. "

@@ -33,6 +33,12 @@ test "the first advice mentions patches, and the help explains them" {
   }
 }
 
+test "the help says how to back up" {
+  tab = open_game()
+  tab.click("How to play")
+  expect tab.has_text(css(".help"), "“Back up” or Backspace takes back your latest move")
+}
+
 test "on a phone the help opens at its top, with its button in view" {
   tab = open_on_a_phone()
   tab.tap("How to play")
