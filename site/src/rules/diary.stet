@@ -26,6 +26,23 @@ pub type Diary {
   // One for each move of this calm, so that backing up needs no replay.
   bookmarks: List<Bookmark> = [],
 }
+  // There's nothing to take back from the call for a storm until the next calm, and a slide can
+  // always be taken back.
+  claim @season.phase == :calm or @bookmarks.is_empty()
+  claim if @season.crawler.is_sliding { not @bookmarks.is_empty() }
+  claim every bookmark in @bookmarks {
+    bookmark.land.value.sand == @season.land.sand and not bookmark.crawler.is_sliding
+  }
+  // In a calm, there's a bookmark for each move that's been logged since it began, and no more.
+  claim if @season.phase == :calm { is_in_a_calm(@log.bytes, @bookmarks.size) }
+
+// Whether a log ends with just this many moves since the start of a calm.
+spec fn is_in_a_calm(log: [u8], moves: Int) -> Bool {
+  start = log.size - moves
+  start >= 0
+    and (start == 0 or log[start - 1] == calm_mark)
+    and every at in start..log.size { log[at] is 'n' | 'e' | 's' | 'w' }
+}
 
 pub fn Diary.new(site: Site) -> Diary {
   season = Season(site)
@@ -33,6 +50,9 @@ pub fn Diary.new(site: Site) -> Diary {
 }
 
 pub fn Diary.drive(edit self, heading: Heading) -> Bool {
+  // Backing up undoes all that a move did, and a refused one leaves nothing to undo.
+  claim if result { @backed_up() == old self } else { self == old self }
+
   before = @bookmark()
   if not @season.drive(heading) { return false }
   @bookmarks.push(before)
@@ -53,9 +73,29 @@ pub fn Diary.can_back_up(self) -> Bool { not @bookmarks.is_empty() }
 
 // Takes back the latest move of this calm, if there is one, along with any slide that it began.
 pub fn Diary.back_up(edit self) {
+  claim if old @can_back_up() {
+    @season.phase == :calm and not @season.crawler.is_sliding
+  } else {
+    self == old self
+  }
+
+  // It never takes back a storm or a clearing, and never has to replay one.
+  claim @season.land.sand == old @season.land.sand and @season.reports == old @season.reports
+  claim old @log.starts_with(@log) and every at in @log.size..old @log.size {
+    old @log[at] != storm_mark and old @log[at] != calm_mark
+  }
+
+  claim never uses Season.blow
+
   before = @bookmarks.pop() else return
   @season.put_back(before.land.value, before.crawler)
   @log.truncate(@log.size - 1)
+}
+
+// The diary that `back_up` leaves, for claims to name.
+fn Diary.backed_up(take self) -> Diary {
+  @back_up()
+  self
 }
 
 // Makes several moves at once, which the caller knows can be made.
@@ -69,7 +109,12 @@ pub fn Diary.drive_all(edit self, moves: [Heading]) {
   }
 }
 
-pub fn Diary.slide(edit self) { @season.slide() }
+pub fn Diary.slide(edit self) {
+  // However far it has gone, a slide goes back with the move that began it.
+  claim @backed_up() == (old self).backed_up()
+
+  @season.slide()
+}
 
 pub fn Diary.begin_calm(edit self) {
   if @season.phase != :road_open { return }

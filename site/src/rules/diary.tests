@@ -110,11 +110,6 @@ test "rewinding goes back to the start of the latest calm, even after its storm"
 
 expect replay(:crescent, "..é?w").log == "w"
 
-fn backed_up(take diary: Diary) -> Diary {
-  diary.back_up()
-  diary
-}
-
 // Where the crawler is, its straw and its grip, and how many rows stand on the map.
 fn standing(diary: Diary) -> ((Int, Int), Int, Int, Int) {
   crawler = diary.season.crawler
@@ -123,7 +118,7 @@ fn standing(diary: Diary) -> ((Int, Int), Int, Int, Int) {
 }
 
 fn standing_after_backing_up(log: Str) -> ((Int, Int), Int, Int, Int) {
-  standing(backed_up(replay(:crescent, log)))
+  standing(replay(:crescent, log).backed_up())
 }
 
 test standing_after_backing_up {
@@ -142,11 +137,11 @@ test "a move and its slide go back together, from any step of the slide" {
   var diary = copy at_the_brink
   expect diary.drive(:east)
   while diary.season.crawler.is_sliding {
-    expect not diary.drive(:west) and backed_up(diary) == at_the_brink
+    expect not diary.drive(:west) and diary.backed_up() == at_the_brink
     diary.slide()
   }
 
-  expect standing(diary) == ((19, 4), 164, 0, 16) and backed_up(diary) == at_the_brink
+  expect standing(diary) == ((19, 4), 164, 0, 16) and diary.backed_up() == at_the_brink
 }
 
 test "backing up leaves a worn, buried or missing row as it was before the move" {
@@ -156,7 +151,7 @@ test "backing up leaves a worn, buried or missing row as it was before the move"
   for _ in 0..24 {
     before = copy diary
     expect diary.drive(:west)
-    expect backed_up(diary) == before
+    expect diary.backed_up() == before
     edge = grid.edge_between(before.season.crawler.post, diary.season.crawler.post)
     kinds.add(match before.season.land.straw.rows[edge] {
       :planted(_) => if before.season.land.needs_row(edge) { "worn" } else { "sound" }

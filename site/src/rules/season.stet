@@ -100,7 +100,7 @@ pub fn Season.slide(edit self) {
 
 // Puts the land and the crawler back as they were earlier in this calm.
 pub fn Season.put_back(edit self, take land: Land, crawler: Crawler) {
-  require @phase == :calm and land.sand == @land.sand
+  proved require @phase == :calm and land.sand == @land.sand
 
   (@land, @crawler) = (land, crawler)
 }
