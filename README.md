@@ -100,6 +100,14 @@ The proof stops there. The wind and the slumping are each compared alone, and no
 
 Nothing is proved about which moves a job chooses, so one with no moves would meet these claims. That, and the page's part in running and saving it, are only tested.
 
+**Backing up undoes a move exactly, and stays within the calm.**
+
+- After a move and any number of steps of its slide, backing up leaves the season and its log just as they were before that move: the straw, the grip, the post, and every row and cell. A refused move leaves nothing to take back.
+- There are just as many moves to take back as this calm has logged, and none from the call for a storm until the next calm. With none, backing up changes nothing.
+- It never moves sand, takes back a storm or a clearing, or replays a storm.
+
+That a reload then shows the same season is only tested, and so are the button and the key.
+
 **The road closes exactly when a storm leaves more on it than the crew can haul.** A storm is 120 gusts of the site's next wind, after which each plot of the road's three columns is counted once. Nobody wins without weathering every storm, and the stars follow from the total.
 
 The claims about a gust use a model of it, in site/src/rules/gust.stet, which shares the code's figures for the wind. Those figures, the angle of repose and the table of shelter by area are only tested.
@@ -115,17 +123,20 @@ The claims about a gust use a model of it, in site/src/rules/gust.stet, which sh
 - Jobs match a slow model that drives the real crawler, at 192 random patches in the sites' first two calms. No cheaper way over the footing that's there already would let a square be finished, no row beyond the way is wasted, and a job ends only when no square is left that it could go round.
 - Patches alone earn three stars at every site.
 - A saved log replays to the very same season. One that's saved in a slide or a storm replays to the end of it, and a storm that's called in a slide comes out as if the slide had ended first. One from older rules still opens, and costs no stars.
-- No tab saves over a season that it hasn't shown, and no single press loses a move of a season that isn't won.
+- Among any moves, slides and storms, backing up leaves the season that a log without those moves replays to.
+- No tab saves over a season that it hasn't shown, and no single press but Back up loses a move of a season that isn't won.
 - The time lapse's untouched land meets the same storms as yours.
-- The page: keys, pointer and touch, the gauges and the sand's account, the reports, the time lapse, saving, marking a patch, running and stopping its job, and a few pixels of the ground, the straw, the crawler, the slope markers, the preview and the dashed outline.
+- The page: keys, pointer and touch, the gauges and the sand's account, the reports, the time lapse, saving, marking a patch, running and stopping its job, backing up, and a few pixels of the ground, the straw, the crawler, the slope markers, the preview and the dashed outline.
 
-The preview's speed has only been measured by hand: the whole map in 1 m squares took at most 0.35 s, late in a season at The Long Wall. The scenery and the route's line have only been looked at. The sounds run in the tests, but nobody has listened to them.
+Speed has only been measured by hand, late in a season at The Long Wall. The preview of the whole map in 1 m squares took at most 0.35 s. Backing up took at most 0.02 s, or 0.08 s with the redrawing of some 900 rows and no GPU. The scenery and the route's line have only been looked at. The sounds run in the tests, but nobody has listened to them.
 
 ## The code
 
 - site/src/rules/ has the rules and their claims, and knows nothing of the page. Begin with sand.stet, cells.stet and land.stet. For patches, planner.stet searches a quick draft of the calm, and job.stet rehearses what it finds.
 - site/src/picture/ draws on the canvases. The ground is painted pixel by pixel, as Wasm.
 - The rest of site/src/ is the state, the controls and the views.
+
+Backing up cuts the last move off the log, and puts back the land and the crawler from a bookmark that diary.stet keeps for each move of the calm. Bookmarks aren't saved, since a replay makes them again.
 
 A save is a log of moves, so a change to the rules or to a site changes where a saved season stands. It still opens, without any moves that can't be made now, and the best stars are kept. Such a change may also call for new moves in site/src/winning.tests, and new patches in site/src/rules/site.tests.
 
