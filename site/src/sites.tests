@@ -110,7 +110,7 @@ test "a season whose road has closed can still be redone, so one key doesn't era
   expect saved_log(tab) == "eswn!.!.!" and tab.is_focused("Start again")
 }
 
-test "until a season is won, no single press on the panel or the picker loses a move" {
+test "until a season is won, no single press on the panel or the picker but Back up loses a move" {
   set_time_limit(120s)
   log = each("w", "w!", "w!.", "w!.!.!")
   tab = open_game(log: log)
@@ -120,7 +120,12 @@ test "until a season is won, no single press on the panel or the picker loses a 
     pressed = open_game(log: log)
     if not pressed.is_visible(label) { pressed.click("Sites") }
     pressed.click(label)
-    expect saved_log(pressed).starts_with(log)
+    if label == "Back up" {
+      expect log == "w" and saved_log(pressed) == ""
+    } else {
+      expect saved_log(pressed).starts_with(log)
+    }
+
     pressed.close()
   }
 }
