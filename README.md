@@ -55,7 +55,9 @@ The ticket left these open:
 
 ## The rules, and what's proved
 
-These are proved for every input, apart from those that would make the code panic, as by overflowing a 64-bit number. It's not proved that the code never panics or always ends.
+These are proved for every input, apart from those that would make the code panic, as by overflowing a 64-bit number. It's not proved that the code never panics or always ends. Nothing is proved about the page, so its controls, its gauges, saving and reloading are only tested.
+
+A *plot* is one square metre of the map, and *posts* are its corners. A storm is made of *gusts*, each of which crosses the map in *lanes* a metre wide.
 
 **Sand moves in whole litres, and is all accounted for.**
 
@@ -68,15 +70,15 @@ These are proved for every input, apart from those that would make the code pani
 - After every row that's planted, every gust and every clearing of the road, each stretch of each cell's border has a row whose top is above the sand. The sand along a row is the mean of the two plots beside it, rounded down, or on the rim that of the one plot.
 - No closed border is missed, a cell's area is the count of its plots, and open ground has no shelter.
 - Off the road, no row lessens the wind's power to lift sand except by closing a cell. The same air lifts as much from a plot with loose rows around it as with none, drift and all, so they can add only sand that was already blowing past. A drift is part of the ground, and has a lee as any dune does.
-- Without being shelter, the road and a loose row also catch sand. Only from the road can the wind not take it back.
+- The road and loose rows also catch passing sand. The wind can take it back from beside a loose row, but not from the road.
 - A gust blows and then slumps the sand under the cells that were closed as it began. So a row that a gust buries counts until that gust ends.
-- A gust buries a row exactly when it leaves the sand at the row's top or higher, and blows it away exactly when it leaves the sand more than a metre below that. Neither stands again unless it's replanted. No storm and no clearing adds a row or raises one.
+- A gust buries a row exactly when it leaves the sand at the row's top or higher, and blows it away exactly when it leaves the sand more than a metre below its top. Neither stands again unless it's replanted. No storm and no clearing adds a row or raises one.
 
 **Smaller cells protect at least as well as larger ones, while their borders stand.** That promises nothing once a row is lost. It's proved for one plot in one gust, if all else is equal:
 
 - A smaller cell's shelter is never less.
 - The wind crosses each plot once, and takes or leaves sand by that plot's own shelter. Over the same sand and loose rows, it leaves at least as much on a plot that's in a smaller cell, if it has met the same shelter on its way there. That leaves out most of a cell's plots, since the wind crosses others of the same cell first.
-- Whatever lies upwind, shelter cuts the most that the wind can take from a plot in proportion: to a tenth in a 2 m square, and to nothing in a 1 m square.
+- Whatever lies upwind, the wind takes nothing from a 1 m square, though sand can still slump out of one. For larger cells there's only a ceiling on what it takes, which falls with their shelter. That ceiling is loose: a 2 m square could lose as much as bare ground usually does, and still be under it.
 - Sand slumps only off a plot that stands steeper than its own shelter holds, and a smaller cell holds at least as steep. If any plot is too steep, some sand slumps.
 
 The proof stops there. The wind and the slumping are each compared alone, and nothing is proved about which size keeps more on a whole patch or over a whole storm.
@@ -84,10 +86,10 @@ The proof stops there. The wind and the slumping are each compared alone, and no
 **The crawler plants wherever it goes, and small cells are its only firm footing.**
 
 - Each move, driven or slid, goes one post and leaves a sound row, which shows from 150 to 650 mm. It plants there, for one row of straw, exactly when the row was missing or worn, and it touches no other row.
-- A row that can't be renewed would still stand if the sand along it rose or fell by 100 mm.
-- In a calm, a move is refused only in a slide, out of bounds, or when it needs straw and there's none.
+- A sound row would still stand if the sand along it rose or fell by 100 mm.
+- In a calm, a move is refused only in a slide, when it would leave the map or come within a metre of the road, or when it needs straw and there's none.
 - A post is firm exactly when it touches a cell of 4 m² or less. There the crawler gets all 5 points of grip back, and doesn't slide.
-- Anywhere else only the slope counts. A move takes one point from 340 mm in a metre, and two from 560, and the crawler slides exactly when it hasn't that many. Only firm footing or a new calm gives grip back.
+- Anywhere else only the slope counts. A move takes one point from 340 mm in a metre, and two from 560, and the crawler slides exactly when it hasn't that many. Unless you take moves back, only firm footing or a new calm gives grip back.
 - Each step of a slide, including the last, goes downhill, to the lowest post that the crawler can reach. A slide ends exactly when it gets to firm or gentle ground, or can reach no lower post. A slide needs straw as a drive does, so a crawler with none stops sliding where it would have to plant, even on a sheer face. No slide outlasts its calm.
 
 **A job does what its preview said, and never slides.**
@@ -95,18 +97,16 @@ The proof stops there. The wind and the slumping are each compared alone, and no
 - Each plot between a patch's corners is in exactly one of its squares, and no other plot is in any. No square is wider than the chosen size, and only those at the east and south are narrower.
 - If a job's moves are driven by hand, none is refused and none starts a slide. That's checked on every call: the real crawler rehearses them for each preview, which panics if it can't. That it always can is only tested.
 - The straw needed, the straw left and the sheltered area are those of the season that the moves leave. The straw for getting there is what the way that's shown takes, and that way is the start of the moves.
-- The squares that are done already are just those that are done now, and those to be finished are just the others that are done after the moves. Finding a square's border is only tested, and so is the reason for leaving one out.
+- The squares that are done already are just those that are done now, and those to be finished are just the others that are done after the moves. Finding a square's border, adding up the sheltered area and the reason for leaving a square out are only tested.
 - Making the rest of the moves at once, as "Finish now" does, leaves the season that driving them by hand would.
 
-Nothing is proved about which moves a job chooses, so one with no moves would meet these claims. That, and the page's part in running and saving it, are only tested.
+Nothing is proved about which moves a job chooses or where its way ends, so one with no moves would meet these claims. Those choices are only tested.
 
 **Backing up undoes a move exactly, and stays within the calm.**
 
-- After a move and any number of steps of its slide, backing up leaves the season and its log just as they were before that move: the straw, the grip, the post, and every row and cell. A refused move leaves nothing to take back.
+- After a move and any number of steps of its slide, backing up leaves the season and its log just as they were before that move: the straw, the grip, the post, and every row and cell. A refused move changes nothing, so it doesn't count.
 - There are just as many moves to take back as this calm has logged, and none from the call for a storm until the next calm. With none, backing up changes nothing.
 - It never moves sand, takes back a storm or a clearing, or replays a storm.
-
-That a reload then shows the same season is only tested, and so are the button and the key.
 
 **The road closes exactly when a storm leaves more on it than the crew can haul.** A storm is 120 gusts of the site's next wind, after which each plot of the road's three columns is counted once. Nobody wins without weathering every storm, and the stars follow from the total.
 
