@@ -1,7 +1,7 @@
 import test_tabs { BrowserTab, css, wait }
 import ./pilot {
   advice, crawler_at, gauge, mark, open_game, open_on_a_phone, pixel_of_post, point_at_post,
-  preview, saved_log, six_squares,
+  preview, saved_log, six_squares, tap_post,
 }
 
 with test_tabs
@@ -114,14 +114,6 @@ test "two clicks or a drag mark a patch, whatever was marked before, and move no
   expect advice(tab).starts_with("(33, 2) to (37, 5).")
   wait(500ms)
   expect crawler_at(tab) == (10, 11) and saved_log(tab) == ""
-}
-
-// A finger rolls a little as it taps.
-fn tap_post(tab: BrowserTab, x: Int, y: Int) {
-  (across, down) = pixel_of_post(tab, x, y)
-  tab.finger_down(css("#action"), across, down)
-  tab.finger_move(css("#action"), across + 6.0, down + 4.0)
-  tab.finger_up()
 }
 
 test "a phone shows the whole map while marking, and its pad nudges the latest corner" {

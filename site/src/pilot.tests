@@ -15,10 +15,10 @@ pub fn open_game(log: Str = "") -> BrowserTab {
 }
 
 // Opens a fresh season on a phone, which has the pad.
-pub fn open_on_a_phone() -> BrowserTab {
+pub fn open_on_a_phone(width: Int = 390, height: Int = 800) -> BrowserTab {
   tab = open_blank_tab()
   tab.add_touch_screen()
-  tab.resize(390, 800)
+  tab.resize(width, height)
   tab.visit("/")
   tab.set_frame_rate(10)
   tab
@@ -79,6 +79,14 @@ pub fn pixel_of_post(tab: BrowserTab, x: Int, y: Int) -> (F64, F64) {
 pub fn point_at_post(tab: BrowserTab, x: Int, y: Int) {
   (across, down) = pixel_of_post(tab, x, y)
   tab.point_at(css("#action"), across, down)
+}
+
+// A finger rolls a little as it taps.
+pub fn tap_post(tab: BrowserTab, x: Int, y: Int) {
+  (across, down) = pixel_of_post(tab, x, y)
+  tab.finger_down(css("#action"), across, down)
+  tab.finger_move(css("#action"), across + 6.0, down + 4.0)
+  tab.finger_up()
 }
 
 // Marks a patch by the keys alone.
