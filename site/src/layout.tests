@@ -1,6 +1,7 @@
 // Where the map and the controls are, on screens of many sizes.
+import random
 import test_tabs { BrowserTab, css, wait }
-import ./pilot { advice, crawler_at, gauge, open_on_a_phone, preview, six_squares, tap_post }
+import ./pilot { advice, crawler_at, gauge, mark, open_on_a_phone, preview, six_squares, tap_post }
 
 with test_tabs
 
@@ -67,4 +68,79 @@ test "a phone shows all that marking needs, and its Go stitches the patch" {
   tab.tap("Go")
   wait(8s)
   expect gauge(tab, "straw-left") == "146 rows" and gauge(tab, "shelter") == "24 m² in 6 cells"
+}
+
+// The extremes of a range of screens, and some that are drawn from between them.
+fn screens(least: (Int, Int), most: (Int, Int)) -> List<(Int, Int)> {
+  var dice = random.new(1)
+  drawn = List.filled_by(8, _ => {
+    (least.0 + dice.below(most.0 - least.0), least.1 + dice.below(most.1 - least.1))
+  })
+
+  [least, most, (least.0, most.1), (most.0, least.1)] + drawn
+}
+
+// Each set of controls that the panel can hold.
+type Screen = calm | marking | job | storm | report | closed_road
+
+// Goes on from the screen before, with the panel scrolled to its end, as a swipe may have left it.
+fn go_on_to(tab: BrowserTab, screen: Screen) {
+  tab.scroll_by(css(".panel"), 0.0, 900.0)
+  match screen {
+    :calm => {
+      tab.store(:local, "dune-season", `{"site":"crescent","log":"!.!."}`)
+      tab.reload()
+    }
+    :marking => mark(tab, (10, 11), (30, 2))
+    :job => tab.tap("Go")
+    :storm => tab.tap("Bring on the storm")
+    :report => wait(8500ms)
+    :closed_road => {
+      tab.store(:local, "dune-season", `{"site":"crescent","log":"!.!.!"}`)
+      tab.reload()
+    }
+  }
+
+  wait(300ms)
+}
+
+// What the player needs to see of a screen.
+fn essentials(screen: Screen) -> List<Text> {
+  buttons = css(".actions button")
+  match screen {
+    :calm | :job => [css("#action"), css(".pad button"), css("#straw-left"), css("#grip"), buttons]
+    :marking => marking_controls()
+    :storm | :report | :closed_road => [css("#action"), buttons]
+  }
+}
+
+test "all through a season, any sideways phone shows what's needed, with nothing over the map" {
+  set_time_limit(180s)
+  tab = open_on_a_phone(640, 280)
+  for screen in Screen.all {
+    go_on_to(tab, screen)
+    for (width, height) in screens((640, 280), (1000, 500)) + [(640, 280)] {
+      tab.resize(width, height)
+      needed = essentials(screen) + [css("header button")]
+      expect (screen, width, height, out_of_view(tab, width, height, needed))
+        == (screen, width, height, [])
+      map = tab.bounding_box(css("#action"))
+      expect not tab.bounding_boxes(css("button, .panel")).any(box => box.overlaps(map))
+    }
+  }
+}
+
+test "on a phone of any shape there's panel to swipe, and a swipe shows its end and moves nothing" {
+  set_time_limit(180s)
+  tab = open_on_a_phone()
+  map = css("#action")
+  for (width, height) in screens((320, 280), (700, 700)) {
+    tab.resize(width, height)
+    wait(700ms)
+    (panel, before) = (tab.bounding_box(css(".panel")), tab.bounding_box(map))
+    expect (width, height, panel.y <= F64(height) - 100.0) == (width, height, true)
+    swipe_up(tab, css(".panel"))
+    expect out_of_view(tab, width, height, [css("#account")]) == []
+    expect tab.bounding_box(map) == before and crawler_at(tab) == (10, 11)
+  }
 }
