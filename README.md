@@ -22,6 +22,11 @@ It's written in Stet, whose pages are experimental. It has only been tried in Ch
 
 The season and your best stars are kept in the browser, which can lose the last minute of them if it's killed. A reload in a slide or a storm skips to its end. All tabs share the one season: each catches up with the others when you come back to it, or else in place of its next move.
 
+## Screens and presses
+
+- **The page never scrolls,** since a swipe on the map drives. Some of the panel always shows, and a swipe on it reaches the rest. It goes back to its top when marking, a storm or a calm begins or ends.
+- **A sideways phone,** which is a touch screen at least 560 px wide and at most 540 high, has the whole map over the pad, and the panel beside them. From 640 by 280 up, the straw, the grip and the season's buttons need no swipe, and nor do the sizes, Cancel, Go and the preview while marking.
+
 ## Stitching a patch
 
 In a calm, and not in a slide, "Stitch a patch" or P stops the crawler and starts marking, which moves, spends and saves nothing. Escape or "Cancel" leaves.

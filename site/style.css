@@ -11,11 +11,12 @@
   background: var(--night);
 }
 
+/* A swipe on the map drives, so the page never scrolls. The panel always shows, and does instead. */
 .game {
   position: relative;
   display: grid;
-  grid-template: minmax(19rem, 1fr) auto / minmax(0, 1fr);
-  min-height: 100dvh;
+  grid-template: minmax(min(19rem, 60dvh), 1fr) auto / minmax(0, 1fr);
+  height: 100dvh;
   background: var(--night);
   color: var(--cream);
 }
@@ -53,4 +54,25 @@
 @media (max-width: 640px) {
   .game > header { gap: 0.3rem; padding: 0.5rem 0.6rem 0.5rem 1rem; }
   .game > header h1 { font-size: 1.1rem; }
+}
+
+/* A sideways phone has the panel beside the map, and the pad and the heading in a strip under it.
+   The sheets for the stage and the panel's parts use the same query. */
+@media (pointer: coarse) and (min-width: 560px) and (max-height: 540px) {
+  .game {
+    --strip: 6rem;
+    --panel-width: clamp(14.5rem, 30vw, 18rem);
+    grid-template: minmax(0, 1fr) / minmax(0, 1fr) var(--panel-width);
+  }
+
+  .game > header {
+    inset: auto var(--panel-width) 0 9.5rem;
+    gap: 0.2rem;
+    height: var(--strip);
+    padding: 0;
+    color: var(--cream);
+  }
+
+  .game > header h1 { min-width: 0; font-size: min(5vw - 1.1rem, 1.2rem); }
+  .game > header .wide-only { display: none; }
 }

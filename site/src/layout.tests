@@ -27,11 +27,17 @@ fn marking_controls() -> List<Text> {
   [css("#action"), css(".pad button"), css("#preview p"), css(".segmented button"), "Cancel", "Go"]
 }
 
-fn swipe_up(tab: BrowserTab, target: Str) {
-  tab.finger_down(target, 20.0, 20.0)
-  tab.finger_move(target, 20.0, -400.0)
-  tab.finger_up()
-  wait(1s)
+// Swipes twice from the foot of the screen, where the panel is, to its top.
+fn swipe_up(tab: BrowserTab, height: Int) {
+  panel = css(".panel")
+  for _ in 0..2 {
+    top = tab.bounding_box(panel).y
+    tab.finger_down(panel, 20.0, F64(height) - top - 10.0)
+    tab.finger_move(panel, 20.0, 1.0 - top)
+    tab.finger_up()
+  }
+
+  wait(500ms)
 }
 
 test "a sideways phone shows the map and the controls, and a swipe up the panel costs nothing" {
@@ -41,7 +47,7 @@ test "a sideways phone shows the map and the controls, and a swipe up the panel 
   expect out_of_view(tab, width, height, driving_controls()) == []
   for _ in 0..3 { tab.tap("Drive west") }
   wait(1s)
-  swipe_up(tab, css(".advice"))
+  swipe_up(tab, height)
   expect crawler_at(tab) == (7, 11) and gauge(tab, "straw-left") == "177 rows"
   expect out_of_view(tab, width, height, [css("#action"), css("#road"), css("#account")]) == []
 
@@ -139,7 +145,7 @@ test "on a phone of any shape there's panel to swipe, and a swipe shows its end 
     wait(700ms)
     (panel, before) = (tab.bounding_box(css(".panel")), tab.bounding_box(map))
     expect (width, height, panel.y <= F64(height) - 100.0) == (width, height, true)
-    swipe_up(tab, css(".panel"))
+    swipe_up(tab, height)
     expect out_of_view(tab, width, height, [css("#account")]) == []
     expect tab.bounding_box(map) == before and crawler_at(tab) == (10, 11)
   }

@@ -155,8 +155,9 @@ test "on a touch screen of any shape, the pad hides no post while marking" {
     tab.resize(width, height)
     wait(1s)
     (map, pad) = (tab.bounding_box(css("#action")), tab.bounding_box(css(".pad")))
-    header = tab.bounding_box("Sites")
-    expect pad.x >= map.x + map.width or pad.y + pad.height <= map.y + pixel_of_post(tab, 37, 0).1
-    expect map.x >= 0.0 and map.x + map.width <= F64(width) and pad.y >= header.y + header.height
+    headers = tab.bounding_boxes(css("header button"))
+    expect not pad.overlaps(map) or pad.y + pad.height <= map.y + pixel_of_post(tab, 37, 0).1
+    expect map.x >= 0.0 and map.x + map.width <= F64(width)
+    expect pad.y >= 0.0 and not headers.any(button => button.overlaps(pad))
   }
 }

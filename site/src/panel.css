@@ -1,9 +1,12 @@
 .panel {
   display: grid;
   grid-template-columns: minmax(0, 1fr) auto;
+  grid-auto-rows: max-content;
   align-items: center;
   gap: 0.55rem 1.5rem;
   padding: 0.7rem 1.5rem 0.6rem;
+  overflow-y: auto;
+  overscroll-behavior: contain;
 }
 
 .advice { margin: 0; font-size: 1rem; line-height: 1.25; }
@@ -33,6 +36,11 @@
   .report { grid-template-columns: 1fr 1.3fr; }
 }
 
+/* A short phone has no room for all the figures, so they go after the buttons. */
+@media (max-width: 640px) and (max-height: 700px) {
+  .actions { order: 0; }
+}
+
 /* Without their icons, the season's three buttons share one line of a phone. */
 @media (max-width: 500px) {
   .actions { column-gap: 0.25rem; }
@@ -55,4 +63,23 @@
 
 @media (max-width: 640px) and (max-height: 740px) {
   .marking .gauges { display: none; }
+}
+
+/* On a sideways phone the panel is a column, which begins with what the player can't do without. */
+@media (pointer: coarse) and (min-width: 560px) and (max-height: 540px) {
+  .panel {
+    grid-template-columns: 1fr 1.3fr;
+    align-items: start;
+    gap: 0.35rem 0.5rem;
+    padding: 0.5rem;
+  }
+
+  .panel :is(.actions, .gauges) { display: contents; }
+  .panel > .advice { min-height: 0; font-size: 0.85rem; }
+  .panel > footer { display: block; }
+  .actions > button { padding-inline: 0.4rem; font-size: 0.9rem; }
+  .actions > button :global(svg) { display: none; }
+  .actions > button:last-child { grid-column: 1 / -1; }
+  .panel:not(.marking) .actions > button { order: -1; }
+  .panel:not(.marking) :global(:is(#straw-left, #grip)) { order: -2; }
 }

@@ -42,7 +42,14 @@ fn current_advice() -> Text {
 }
 
 pub view Panel() {
-  <section class="panel" class.marking={marking.is_on} aria-label="Controls">
+  // Where the panel scrolls, each new set of controls is at its top.
+  task show_top {
+    restart on marking.is_on, game.is_calm, game.is_after_storm
+
+    Window.scroll("panel", 0, 0)
+  }
+
+  <section id="panel" class="panel" class.marking={marking.is_on} aria-label="Controls">
     if marking.is_on { <patching.Preview/> }
     <p class="advice" role="status">{current_advice()}</p>
     <div class="actions">

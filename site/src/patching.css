@@ -24,3 +24,11 @@
   .patching > * { flex: auto; }
   #preview { min-height: 5.2em; font-size: 0.85rem; }
 }
+
+@media (pointer: coarse) and (min-width: 560px) and (max-height: 540px) {
+  .patching { grid-column: 1 / -1; order: -1; flex-wrap: wrap; gap: 0.35rem 0.5rem; }
+  .patching > *, .segmented button { flex: auto; }
+  .patching > button { padding-inline: 0.4rem; font-size: 0.9rem; }
+  .patching .segmented { flex-basis: 100%; }
+  #preview { min-height: 0; font-size: 0.85rem; }
+}
