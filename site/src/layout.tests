@@ -1,7 +1,6 @@
 // Where the map and the controls are, on screens of many sizes.
-import random
 import test_tabs { BrowserTab, css, wait }
-import ./pilot { advice, crawler_at, gauge, mark, open_on_a_phone, preview, six_squares, tap_post }
+import ./pilot { advice, crawler_at, gauge, load, mark, open_on_a_phone, preview, screens, six_squares, tap_post }
 
 with test_tabs
 
@@ -76,16 +75,6 @@ test "a phone shows all that marking needs, and its Go stitches the patch" {
   expect gauge(tab, "straw-left") == "146 rows" and gauge(tab, "shelter") == "24 m² in 6 cells"
 }
 
-// The extremes of a range of screens, and some that are drawn from between them.
-fn screens(least: (Int, Int), most: (Int, Int)) -> List<(Int, Int)> {
-  var dice = random.new(1)
-  drawn = List.filled_by(8, _ => {
-    (least.0 + dice.below(most.0 - least.0), least.1 + dice.below(most.1 - least.1))
-  })
-
-  [least, most, (least.0, most.1), (most.0, least.1)] + drawn
-}
-
 // Each set of controls that the panel can hold.
 type Screen = calm | marking | job | storm | report | closed_road
 
@@ -93,18 +82,12 @@ type Screen = calm | marking | job | storm | report | closed_road
 fn go_on_to(tab: BrowserTab, screen: Screen) {
   tab.scroll_by(css(".panel"), 0.0, 900.0)
   match screen {
-    :calm => {
-      tab.store(:local, "dune-season", `{"site":"crescent","log":"!.!."}`)
-      tab.reload()
-    }
+    :calm => load(tab, "!.!.")
     :marking => mark(tab, (10, 11), (30, 2))
     :job => tab.tap("Go")
     :storm => tab.tap("Bring on the storm")
     :report => wait(8500ms)
-    :closed_road => {
-      tab.store(:local, "dune-season", `{"site":"crescent","log":"!.!.!"}`)
-      tab.reload()
-    }
+    :closed_road => load(tab, "!.!.!")
   }
 
   wait(300ms)

@@ -1,4 +1,5 @@
 // Helpers for page tests, which work the page as a player would.
+import random
 import test_tabs { BrowserTab, css, open_blank_tab, wait }
 import ./picture/scene
 import ./rules/grid { Post }
@@ -22,6 +23,22 @@ pub fn open_on_a_phone(width: Int = 390, height: Int = 800) -> BrowserTab {
   tab.visit("/")
   tab.set_frame_rate(10)
   tab
+}
+
+// The extremes of a range of screens, and some that are drawn from between them.
+pub fn screens(least: (Int, Int), most: (Int, Int)) -> List<(Int, Int)> {
+  var dice = random.new(1)
+  drawn = List.filled_by(8, _ => {
+    (least.0 + dice.below(most.0 - least.0), least.1 + dice.below(most.1 - least.1))
+  })
+
+  [least, most, (least.0, most.1), (most.0, least.1)] + drawn
+}
+
+// Reloads a tab on The Crescent as a saved log left it.
+pub fn load(tab: BrowserTab, log: Str) {
+  tab.store(:local, "dune-season", `{"site":"crescent","log":"` + log + `"}`)
+  tab.reload()
 }
 
 // The moves of the season that the browser has saved.

@@ -1,6 +1,6 @@
 // A second press on one spot, which lands on whatever the first has brought there.
-import test_tabs { BrowserTab, css, wait }
-import ./pilot { crawler_at, gauge, open_on_a_phone, saved_log }
+import test_tabs { BoundingBox, BrowserTab, css, wait }
+import ./pilot { crawler_at, gauge, load, open_game, open_on_a_phone, screens }
 import ./rules/site { Site }
 
 with test_tabs
@@ -41,4 +41,41 @@ test "two slow taps on a site's Start keep the season, and one on Give it up sti
   tab.tap("Start The Long Wall")
   tab.tap("Give it up")
   expect crawler_at(tab) == (7, 11) and gauge(tab, "straw-left") == "230 rows"
+}
+
+// A browser gives a tap to a button that's close by, so this adds a finger's width all round.
+fn within_reach(box: BoundingBox) -> BoundingBox {
+  BoundingBox {
+    x: box.x - 24.0,
+    y: box.y - 24.0,
+    width: box.width + 48.0,
+    height: box.height + 48.0,
+  }
+}
+
+test "on any screen, a question's yes is well clear of the button that asked it" {
+  set_time_limit(180s)
+  tab = if each(true, false) { open_on_a_phone() } else { open_game() }
+  sizes = [(320, 568), (360, 740), (640, 280), (844, 340)] + screens((320, 480), (1300, 1200))
+  for (log, asker) in [
+    ("", "Bring on the storm"), ("w", "Redo the calm"), ("!.!.!", "Redo the calm"),
+    ("!.!.!", "Start again"), ("w", "Sites"),
+  ] {
+    load(tab, log)
+    if asker == "Sites" { tab.click(asker) }
+    buttons = if asker == "Sites" { css("dialog li button") } else { asker }
+    places = sizes.map(((width, height)) => {
+      tab.resize(width, height)
+      tab.bounding_boxes(buttons)
+    })
+
+    tab.click(if asker == "Sites" { "Start The Long Wall" } else { asker })
+    wait(500ms)
+    for at, (width, height) in sizes {
+      tab.resize(width, height)
+      yes = within_reach(tab.bounding_box(css(".confirm-buttons :is(.primary, .danger)")))
+      overlapped = places[at].filter(place => place.overlaps(yes))
+      expect (asker, width, height, overlapped) == (asker, width, height, [])
+    }
+  }
 }
