@@ -48,10 +48,15 @@
 .game dialog { background: #35241f; color: var(--cream); }
 .game dialog h2 { font-family: var(--font-heading); font-size: 1.5rem; }
 
-.game :is(dialog, .lapse) button:not(.primary) { background: #523a30; }
-.game :is(dialog, .lapse) button:not(.primary):hover { background: #66493c; }
+.game :is(dialog, .lapse) button:not(.primary, .danger) { background: #523a30; }
+.game :is(dialog, .lapse) button:not(.primary, .danger):hover { background: #66493c; }
+
+/* A question's yes mustn't open under the press that asked it. The buttons that ask are to the right,
+   except in a narrow screen's panel, which the question stays above. */
+.game .confirm-buttons { flex-direction: row-reverse; justify-content: space-between; }
 
 @media (max-width: 640px) {
+  .game dialog.confirm { margin-top: 1rem; }
   .game > header { gap: 0.3rem; padding: 0.5rem 0.6rem 0.5rem 1rem; }
   .game > header h1 { font-size: 1.1rem; }
 }
