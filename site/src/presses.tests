@@ -1,6 +1,6 @@
 // A second press on one spot, which lands on whatever the first has brought there.
 import test_tabs { BoundingBox, BrowserTab, css, wait }
-import ./pilot { crawler_at, gauge, load, open_game, open_on_a_phone, screens }
+import ./pilot { crawler_at, gauge, load, open_game, open_on_a_phone, saved_log, screens, steer }
 import ./rules/site { Site }
 
 with test_tabs
@@ -78,4 +78,35 @@ test "on any screen, a question's yes is well clear of the button that asked it"
       expect (asker, width, height, overlapped) == (asker, width, height, [])
     }
   }
+}
+
+// Clicks twice where a button is, whatever the first click leaves there.
+fn double_click(tab: BrowserTab, button: Str) {
+  tab.hover(button)
+  for pause in [150ms, 0ms] {
+    tab.pointer_down()
+    tab.pointer_up()
+    wait(pause)
+  }
+}
+
+test "a double click on a dialog's button doesn't drive, but a click a second later does" {
+  set_time_limit(180s)
+  (opener, button, post) = each(
+    ("Redo the calm", "Go back", (10, 11)),
+    ("Bring on the storm", "Cancel", (10, 11)),
+    ("Sites", "Start Three Sisters", (16, 5)),
+  )
+
+  tab = open_game()
+  if button == "Go back" { steer(tab, "www") }
+  tab.click(opener)
+  wait(600ms)
+  double_click(tab, button)
+  wait(each(1s, 5s))
+  expect crawler_at(tab) == post and gauge(tab, "straw-left") == "180 rows" and saved_log(tab) == ""
+  tab.pointer_down()
+  tab.pointer_up()
+  wait(500ms)
+  expect crawler_at(tab) != post
 }
