@@ -1,17 +1,31 @@
 // A second press on one spot, which lands on whatever the first has brought there.
 import test_tabs { BoundingBox, BrowserTab, css, wait }
-import ./pilot { crawler_at, gauge, load, open_game, open_on_a_phone, saved_log, screens, steer }
+import ./pilot {
+  advice, crawler_at, gauge, load, mark, open_game, open_on_a_phone, saved_log, screens, steer,
+  tap_post,
+}
 import ./rules/site { Site }
 
 with test_tabs
 
-// Taps whatever is at a spot on the screen.
-fn tap_at(tab: BrowserTab, x: F64, y: F64) {
+type Hand = finger | mouse
+
+// Presses whatever is at a spot on the screen.
+fn press_at(tab: BrowserTab, hand: Hand, x: F64, y: F64) {
   layers = [css("dialog.confirm"), css("dialog"), css("html")]
   top = layers.first_where(layer => tab.is_visible(layer)) else panic("the page shows")
   box = tab.bounding_box(top)
-  tab.finger_down(top, x - box.x, y - box.y)
-  tab.finger_up()
+  match hand {
+    :finger => {
+      tab.finger_down(top, x - box.x, y - box.y)
+      tab.finger_up()
+    }
+    :mouse => {
+      tab.point_at(top, x - box.x, y - box.y)
+      tab.pointer_down()
+      tab.pointer_up()
+    }
+  }
 }
 
 test "two slow taps on a site's Start keep the season, and one on Give it up still begins it" {
@@ -27,10 +41,10 @@ test "two slow taps on a site's Start keep the season, and one on Give it up sti
       wait(600ms)
       start = tab.bounding_box("Start {choice.title}")
       (x, y) = (start.x + start.width / 2.0, start.y + part * start.height)
-      tap_at(tab, x, y)
+      press_at(tab, :finger, x, y)
       wait(pause)
       expect tab.is_visible("Give up this season?")
-      tap_at(tab, x, y)
+      press_at(tab, :finger, x, y)
       expect tab.stored(:local, "dune-season") == `{"site":"crescent","log":"www"}`
       if tab.is_visible("Give up this season?") { tab.press("escape") }
     }
@@ -109,4 +123,82 @@ test "a double click on a dialog's button doesn't drive, but a click a second la
   tab.pointer_up()
   wait(500ms)
   expect crawler_at(tab) != post
+}
+
+// What's saved and said after the last of some buttons has been pressed once, or twice.
+fn outcome(tab: BrowserTab, hand: Hand, log: Str, buttons: [Str], times: Int) -> (Text?, Text) {
+  load(tab, log)
+  for button in buttons[..buttons.size - 1] {
+    if button == "Stitch a patch" { mark(tab, (10, 11), (8, 9)) } else { tab.click(button) }
+  }
+
+  last = buttons[buttons.size - 1]
+  tab.focus(last)
+  wait(600ms)
+  box = tab.bounding_box(last)
+  for press in 0..times {
+    // A hand doesn't come down on the very same pixel.
+    press_at(tab, hand, box.x + box.width / 2.0 + F64(4 * press), box.y + box.height / 2.0)
+    wait(if press == 0 { 400ms } else { 0ms })
+  }
+
+  wait(1500ms)
+  (tab.stored(:local, "dune-season"), advice(tab))
+}
+
+test "a double press on a button that goes away does just what a single press does" {
+  set_time_limit(240s)
+  (hand, width, height) =
+    each((Hand.mouse, 1280, 800), (Hand.finger, 320, 568), (Hand.finger, 640, 280))
+  tab = if hand == :finger { open_on_a_phone(width, height) } else { open_game() }
+  ways: List<(Str, List<Str>)> = [
+    ("w", ["Redo the calm", "Go back"]),
+    ("w", ["Redo the calm", "Cancel"]),
+    ("", ["Sites", "Start The Long Wall"]),
+    ("w", ["Sites", "Start The Crescent", "Give it up"]),
+    ("", ["Sites", "Close"]),
+    ("", ["How to play", "Got it"]),
+    ("", ["Stitch a patch"]),
+    ("", ["Stitch a patch", "Cancel"]),
+    ("", ["Stitch a patch", "Go"]),
+    ("w!", ["Clear the road"]),
+  ]
+
+  for (log, buttons) in ways {
+    once = outcome(tab, hand, log, buttons, 1)
+    expect (buttons, outcome(tab, hand, log, buttons, 2)) == (buttons, once)
+  }
+}
+
+test "each quick press of the pad or Back up counts, and so does one elsewhere on the map" {
+  set_time_limit(120s)
+  tab = open_on_a_phone(640, 280)
+  for _ in 0..4 { tab.tap("Drive west") }
+  tab.tap("Drive north")
+  wait(1s)
+  for _ in 0..3 { tab.tap("Back up") }
+  tab.tap("Drive south")
+  wait(200ms)
+  tap_post(tab, 8, 3)
+  wait(2s)
+  expect saved_log(tab).starts_with("wwsnnnn")
+}
+
+test "a double tap that slips off the pad, or that closes a dialog from outside, doesn't drive on" {
+  set_time_limit(120s)
+  tab = open_on_a_phone()
+  west = tab.bounding_box("Drive west")
+  press_at(tab, :finger, west.x + 5.0, west.y + west.height / 2.0)
+  press_at(tab, :finger, west.x - 20.0, west.y + west.height / 2.0)
+  wait(1s)
+  expect saved_log(tab) == "w"
+
+  tab.resize(1280, 800)
+  for hand in Hand.all {
+    tab.tap("Sites")
+    wait(600ms)
+    for _ in 0..2 { press_at(tab, hand, 100.0, 400.0) }
+    wait(1s)
+    expect saved_log(tab) == "w" and not tab.is_visible("Choose a site")
+  }
 }
