@@ -1,5 +1,6 @@
 // The mouse and the finger. A press sends the crawler to a post, and a drag draws its route. While
 // marking, a press places a corner, and a drag goes from one corner to the other.
+import ./double_press
 import ./driving
 import ./game
 import ./marking
@@ -24,6 +25,7 @@ var corner_press: CornerPress? = none
 pub fn press(event: PointerEvent) {
   // The same pointer may press again, since a context menu can swallow its release.
   if event.button != 0 or (@drawing else event.id) != event.id { return }
+  if double_press.is_stray_on_map(event) { return }
   @drawing = event.id
   post = scene.post_near(game.season.land.sand, point_of(event))
   if marking.is_on {

@@ -95,7 +95,7 @@ test "on any screen, a question's yes is well clear of the button that asked it"
 }
 
 // Clicks twice where a button is, whatever the first click leaves there.
-fn double_click(tab: BrowserTab, button: Str) {
+fn click_twice(tab: BrowserTab, button: Str) {
   tab.hover(button)
   for pause in [150ms, 0ms] {
     tab.pointer_down()
@@ -116,7 +116,7 @@ test "a double click on a dialog's button doesn't drive, but a click a second la
   if button == "Go back" { steer(tab, "www") }
   tab.click(opener)
   wait(600ms)
-  double_click(tab, button)
+  click_twice(tab, button)
   wait(each(1s, 5s))
   expect crawler_at(tab) == post and gauge(tab, "straw-left") == "180 rows" and saved_log(tab) == ""
   tab.pointer_down()
@@ -126,7 +126,13 @@ test "a double click on a dialog's button doesn't drive, but a click a second la
 }
 
 // What's saved and said after the last of some buttons has been pressed once, or twice.
-fn outcome(tab: BrowserTab, hand: Hand, log: Str, buttons: [Str], times: Int) -> (Text?, Text) {
+fn outcome(
+  tab: BrowserTab,
+  hand: Hand,
+  log: Str,
+  buttons: [Str],
+  is_double: Bool,
+) -> (Text?, Text) {
   load(tab, log)
   for button in buttons[..buttons.size - 1] {
     if button == "Stitch a patch" { mark(tab, (10, 11), (8, 9)) } else { tab.click(button) }
@@ -136,12 +142,12 @@ fn outcome(tab: BrowserTab, hand: Hand, log: Str, buttons: [Str], times: Int) ->
   tab.focus(last)
   wait(600ms)
   box = tab.bounding_box(last)
-  for press in 0..times {
-    // A hand doesn't come down on the very same pixel.
-    press_at(tab, hand, box.x + box.width / 2.0 + F64(4 * press), box.y + box.height / 2.0)
-    wait(if press == 0 { 400ms } else { 0ms })
-  }
+  (x, y) = (box.x + box.width / 2.0, box.y + box.height / 2.0)
+  if is_double and hand == :mouse { tab.double_click(last) } else { press_at(tab, hand, x, y) }
+  wait(400ms)
 
+  // A finger doesn't come down on the very same pixel.
+  if is_double and hand == :finger { press_at(tab, hand, x + 8.0, y) }
   wait(1500ms)
   (tab.stored(:local, "dune-season"), advice(tab))
 }
@@ -156,8 +162,8 @@ test "a double press on a button that goes away does just what a single press do
     ("w", ["Redo the calm", "Cancel"]),
     ("", ["Sites", "Start The Long Wall"]),
     ("w", ["Sites", "Start The Crescent", "Give it up"]),
-    ("", ["Sites", "Close"]),
-    ("", ["How to play", "Got it"]),
+    ("w", ["Sites", "Close"]),
+    ("w", ["How to play", "Got it"]),
     ("", ["Stitch a patch"]),
     ("", ["Stitch a patch", "Cancel"]),
     ("", ["Stitch a patch", "Go"]),
@@ -165,8 +171,8 @@ test "a double press on a button that goes away does just what a single press do
   ]
 
   for (log, buttons) in ways {
-    once = outcome(tab, hand, log, buttons, 1)
-    expect (buttons, outcome(tab, hand, log, buttons, 2)) == (buttons, once)
+    once = outcome(tab, hand, log, buttons, false)
+    expect (buttons, outcome(tab, hand, log, buttons, true)) == (buttons, once)
   }
 }
 

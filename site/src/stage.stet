@@ -1,5 +1,6 @@
 // The picture of the dune, and the loop that moves it.
 import icons { Icon }
+import ./double_press
 import ./driving
 import ./game
 import ./marking
@@ -47,6 +48,7 @@ pub view Stage() {
     class.storming={game.is_storming}
     class.marking={marking.is_on}
     tabindex={if marking.is_on { 0 } else { none }}
+    on.mount={double_press.listen()}
   >
     <div
       class="scene"
@@ -93,12 +95,13 @@ view PadButton(heading: Heading) {
   // When the latest press ended, if its click may be yet to come.
   var released_at: F64? = none
 
-  fn push() {
+  fn push(event: PointerEvent) {
+    if double_press.is_stray_on_pad(event) { return }
     if marking.is_on { marking.nudge(heading) } else { driving.press(heading) }
   }
 
   fn press(event: PointerEvent) {
-    push()
+    push(event)
     @pressed_spot = Point { x: event.client_x, y: event.client_y }
   }
 
@@ -111,7 +114,7 @@ view PadButton(heading: Heading) {
 
   fn click(event: PointerEvent) {
     if ends_a_press(event, @released_at.take()) { return }
-    push()
+    push(event)
     driving.release(heading)
   }
 
