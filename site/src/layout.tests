@@ -1,6 +1,8 @@
 // Where the map and the controls are, on screens of many sizes.
 import test_tabs { BrowserTab, css, wait }
-import ./pilot { advice, crawler_at, gauge, load, mark, open_on_a_phone, preview, screens, six_squares, tap_post }
+import ./pilot {
+  advice, crawler_at, gauge, load, mark, open_on_a_phone, preview, screens, six_squares, tap_post,
+}
 
 with test_tabs
 
@@ -61,7 +63,7 @@ test "a sideways phone shows the map and the controls, and a swipe up the panel 
 
 test "a phone shows all that marking needs, and its Go stitches the patch" {
   set_time_limit(120s)
-  (width, height) = (800, 280)
+  (width, height) = each((800, 280), (320, 568), (360, 740))
   tab = open_on_a_phone(width, height)
   tab.tap("Stitch a patch")
   wait(1s)
