@@ -1,5 +1,5 @@
 // Where the map and the controls are, on screens of many sizes.
-import test_tabs { BrowserTab, css, wait }
+import test_tabs { BoundingBox, BrowserTab, css, wait }
 import ./pilot {
   advice, crawler_at, gauge, load, mark, open_on_a_phone, preview, screens, six_squares, tap_post,
 }
@@ -133,5 +133,40 @@ test "on a phone of any shape there's panel to swipe, and a swipe shows its end 
     swipe_up(tab, height)
     expect out_of_view(tab, width, height, [css("#account")]) == []
     expect tab.bounding_box(map) == before and crawler_at(tab) == (10, 11)
+  }
+}
+
+// The controls among these that stick out of the screen's sides, or that cover one another.
+fn misfits(tab: BrowserTab, width: Int, controls: Str) -> List<BoundingBox> {
+  boxes = tab.bounding_boxes(controls).map(box => {
+    BoundingBox { x: box.x + 0.5, y: box.y + 0.5, width: box.width - 1.0, height: box.height - 1.0 }
+  })
+
+  boxes.filter(box => {
+    box.x < 0.0 or box.x + box.width > F64(width) or boxes.count(other => other.overlaps(box)) > 1
+  })
+}
+
+fn expect_to_fit(tab: BrowserTab, controls: Str) {
+  for (width, height) in [(320, 568), (341, 600), (360, 740), (501, 800), (641, 900), (560, 280)] {
+    tab.resize(width, height)
+    expect (width, misfits(tab, width, controls)) == (width, [])
+    expect not tab.overflows_horizontally(css("html, .panel, dialog"))
+  }
+}
+
+test "from 320 px up, every control fits the width and is clear of the others" {
+  set_time_limit(180s)
+  tab = open_on_a_phone()
+  for screen in Screen.all {
+    go_on_to(tab, screen)
+    expect_to_fit(tab, css("button, input"))
+  }
+
+  for dialog in ["Sites", "How to play", "Start again"] {
+    tab.click(dialog)
+    wait(600ms)
+    expect_to_fit(tab, css("dialog button"))
+    tab.press("escape")
   }
 }
