@@ -48,6 +48,11 @@
   .actions > button :global(svg) { display: none; }
 }
 
+@media (max-width: 350px) {
+  .panel { padding-inline: 0.5rem; }
+  .actions > button { padding-inline: 0.25rem; }
+}
+
 /* While marking, the advice keeps its height, so that the map doesn't move under a drag. */
 .marking .advice { min-height: 2.5em; }
 

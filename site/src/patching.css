@@ -20,9 +20,15 @@
 }
 
 @media (max-width: 640px) {
-  .patching { flex: 1 0 100%; }
+  .patching { flex: 1 0 100%; flex-wrap: wrap; }
   .patching > * { flex: auto; }
   #preview { min-height: 5.2em; font-size: 0.85rem; }
+}
+
+/* The sizes, Cancel and Go still share one line. */
+@media (max-width: 400px) {
+  .patching { gap: 0.25rem; }
+  .patching button { flex: auto; padding-inline: 0.4rem; }
 }
 
 @media (pointer: coarse) and (min-width: 560px) and (max-height: 540px) {

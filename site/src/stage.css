@@ -78,6 +78,7 @@ h2 {
 
 @media (pointer: coarse) {
   .pad {
+    --low-pad: "west north east" 2.8rem "west south east" 2.8rem / 2.8rem 2.8rem 2.8rem;
     position: absolute;
     right: 0.4rem;
     bottom: 0.4rem;
@@ -88,6 +89,8 @@ h2 {
 }
 
 .pad button {
+  align-self: center;
+  height: 2.8rem;
   padding: 0;
   border-radius: 50%;
   background: #2b1d1b90;
@@ -109,6 +112,10 @@ h2 {
     .marking .scene { --width: 100cqw; }
     .marking .pad { bottom: calc(100cqw / 2.2 * 0.86); }
   }
+
+  @container (max-aspect-ratio: 5 / 4) and (max-height: 23rem) {
+    .marking .pad { grid-template: var(--low-pad); }
+  }
 }
 
 /* A sideways phone always shows the whole map, over a strip that has the pad. */
@@ -123,11 +130,7 @@ h2 {
     transition: none;
   }
 
-  .stage .pad {
-    inset: auto auto 0.2rem 0.5rem;
-    grid-template: "west north east" 2.8rem "west south east" 2.8rem / 2.8rem 2.8rem 2.8rem;
-  }
-
-  .pad button { align-self: center; height: 2.8rem; background: #523a30; }
+  .stage .pad { inset: auto auto 0.2rem 0.5rem; grid-template: var(--low-pad); }
+  .pad button { background: #523a30; }
   h2 { top: 0.2rem; }
 }
