@@ -86,16 +86,38 @@ function awaitRestoring() {
     new Promise(resolve => canvas.addEventListener("contextrestored", resolve))));
 }
 
-async function checkReset(log) {
-  await withGame(log, async ({ run, crash }) => {
-    await sleep(1000);
-    const before = await run(look);
-    assert(Object.values(before.paint).every(sum => sum > 0));
-    await run(awaitRestoring);
-    await crash();
-    await run(() => window.restored);
-    await sleep(1000);
-    assert.deepEqual(await run(look), before);
+function clickOn(label) {
+  const controls = `[...document.querySelectorAll("button, label")]`;
+  return `() => ${controls}.find(control => control.textContent.trim() === "${label}").click()`;
+}
+
+async function reset({ run, crash }) {
+  await run(awaitRestoring);
+  await crash();
+  await run(() => window.restored);
+  await sleep(1000);
+}
+
+// Every canvas is as it was, after one reset and after another.
+async function checkStill(log, label) {
+  await withGame(log, async game => {
+    if (label) await game.run(clickOn(label));
+    await sleep(1500);
+    const before = await game.run(look);
+    assert(before.paint.ground > 0);
+    for (const round of [1, 2]) {
+      await reset(game);
+      assert.deepEqual([log, label, round, await game.run(look)], [log, label, round, before]);
+    }
+  });
+}
+
+async function checkStorm() {
+  await withGame("wnes", async game => {
+    await game.run(clickOn("Bring on the storm"));
+    await reset(game);
+    const { paint, words } = await game.run(look);
+    assert(paint.ground > 0 && paint.straw > 0 && words.includes("The storm is testing"));
   });
 }
 
@@ -103,7 +125,11 @@ async function checkReset(log) {
 setTimeout(() => assert.fail("the browser stopped answering"), 180_000).unref();
 await once(server.listen(0, "127.0.0.1"), "listening");
 try {
-  await checkReset("wnes");
+  await checkStill("wnes");
+  await checkStill("wnes!.", "Stitch a patch");
+  await checkStill("wnes!");
+  await checkStill("wnes!.!.!", "If left alone");
+  await checkStorm();
 } finally {
   server.close();
 }
