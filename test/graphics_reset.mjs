@@ -128,7 +128,7 @@ try {
   await checkStill("wnes");
   await checkStill("wnes!.", "Stitch a patch");
   await checkStill("wnes!");
-  await checkStill("wnes!.!.!", "If left alone");
+  await checkStill("wnes!.!", "If left alone");
   await checkStorm();
 } finally {
   server.close();

@@ -14,15 +14,12 @@ var latest: Release? = none
 
 // A dialog keeps its events from what's round it, so this hears them on their way in.
 pub fn listen() {
-  window.on_pointerup(
-    event => {
-      target = event.target?.as<Element>() else return
-      if target.matches("#action") { return }
-      spot = Point { x: event.client_x, y: event.client_y }
-      @latest = Release { spot, time: window.performance.now(), is_on_pad: target.matches(".pad *") }
-    },
-    capture: true,
-  )
+  window.on_pointerup(event => {
+    target = event.target?.as<Element>() else return
+    if target.matches("#action") { return }
+    spot = Point { x: event.client_x, y: event.client_y }
+    @latest = Release { spot, time: window.performance.now(), is_on_pad: target.matches(".pad *") }
+  }, capture: true)
 }
 
 pub fn is_stray_on_map(event: PointerEvent) -> Bool {

@@ -44,6 +44,9 @@ pub fn paint(seconds: F64) {
   }
 }
 
+// A canvas comes back blank from a reset of the browser's graphics. That event doesn't bubble.
+pub fn repaint_after_resets() { window.on_contextrestored(_ => @drawn = none, capture: true) }
+
 // While the sand keeps moving it's painted at half the detail, to keep up with it.
 fn refresh_ground(land: Land, seconds: F64) {
   is_moving = game.is_storming or lapse.is_playing or seconds - @moved_at < 0.25

@@ -31,6 +31,7 @@ pub view Stage() {
   }
 
   task animate {
+    painter.repaint_after_resets()
     var last_frame = await Window.next_frame()
     loop {
       painter.paint(last_frame / 1000.0)
