@@ -170,3 +170,25 @@ test "nothing that a tab does saves over a season that it hasn't shown" {
   steer(tab, "s")
   expect saved_log(tab) == "wness"
 }
+
+test "a question is gone once its tab has caught up with another, whose season it leaves alone" {
+  set_time_limit(180s)
+  (buttons, yes): (List<Str>, Str) =
+    each((["Redo the calm"], "Go back"), (["Sites", "Start The Long Wall"], "Give it up"))
+
+  tab = open_game()
+  steer(tab, "www")
+  for button in buttons { tab.click(button) }
+  expect tab.is_visible(yes)
+  tab.hide()
+  other = open_another_tab()
+  sit_out_storm(other)
+  other.click("Clear the road")
+  steer(other, "nn")
+  tab.show()
+  wait(200ms)
+  expect not tab.is_visible(yes)
+  if buttons[0] == "Sites" { tab.click("Close") }
+  expect crawler_at(tab) == (7, 9) and gauge(tab, "straw-left") == "355 rows"
+  expect tab.stored(:local, "dune-season") == `{"site":"crescent","log":"www!.nn"}`
+}
