@@ -208,3 +208,48 @@ test "a double tap that slips off the pad, or that closes a dialog from outside,
     expect saved_log(tab) == "w" and not tab.is_visible("Choose a site")
   }
 }
+
+// A press on a window that's beside another gives it the focus first, and it catches up then.
+test "no question outlasts a catching up, and a press that was meant for it does nothing" {
+  set_time_limit(180s)
+  tab = open_game()
+  ways: List<(Str, List<Str>)> = [
+    ("", ["Bring on the storm"]),
+    ("w", ["Redo the calm"]),
+    ("w!", ["Redo the calm"]),
+    ("w", ["Sites", "Start The Long Wall"]),
+    ("!.!.!", ["Start again"]),
+  ]
+
+  for (log, buttons) in ways {
+    load(tab, log)
+    for button in buttons { tab.click(button) }
+    wait(600ms)
+    yes = tab.bounding_box(css(".confirm-buttons :is(.primary, .danger)"))
+    tab.store(:local, "dune-season", `{"site":"crescent","log":"ss"}`, is_heard: false)
+    tab.hide()
+    tab.show()
+    expect (buttons, tab.is_visible(css("dialog.confirm"))) == (buttons, false)
+    press_at(tab, :mouse, yes.x + 10.0, yes.y + 10.0)
+    wait(1s)
+    expect tab.stored(:local, "dune-season") == `{"site":"crescent","log":"ss"}`
+
+    // It was closed as if canceled, so the picker is still open, and the next question is heard.
+    if buttons[0] == "Sites" { tab.click("Close") }
+    tab.click("Redo the calm")
+    tab.click("Go back")
+    expect saved_log(tab) == ""
+  }
+}
+
+test "a question goes when a job that's running behind it meets another tab's season" {
+  set_time_limit(120s)
+  tab = open_game(log: "w")
+  mark(tab, (9, 11), (5, 7))
+  for button in ["Go", "Sites", "Start The Long Wall"] { tab.click(button) }
+  wait(300ms)
+  expect tab.is_visible("Give it up")
+  tab.store(:local, "dune-season", `{"site":"crescent","log":"ss"}`)
+  wait(500ms)
+  expect not tab.is_visible("Give it up") and saved_log(tab) == "ss"
+}
