@@ -13,6 +13,9 @@ import ./stage { Stage }
 
 const config = site.Config { base: "./", wasm: ["site/src/picture/terrain"] }
 
+// A question that was asked in any other way could outlive the season that it's about.
+claim never uses dialog.confirm except [game.ask]
+
 type Sheet = sites | help
 
 view Page() {

@@ -12,6 +12,8 @@ data Release { spot: Point, time: F64, is_on_pad: Bool }
 // How the latest press that wasn't on the map ended.
 var latest: Release? = none
 
+var question_vanished_at: F64? = none
+
 // A dialog keeps its events from what's round it, so this hears them on their way in.
 pub fn listen() {
   window.on_pointerup(event => {
@@ -22,13 +24,24 @@ pub fn listen() {
   }, capture: true)
 }
 
+// The press that brings a window back can close its question before it lands.
+pub fn note_vanished_question() { @question_vanished_at = window.performance.now() }
+
 pub fn is_stray_on_map(event: PointerEvent) -> Bool {
-  first = @latest else return false
-  spot = Point { x: event.client_x, y: event.client_y }
-  event.time_stamp - first.time <= longest_gap and (spot - first.spot).length() <= widest_gap
+  follows_a_question(event) or follows_a_press(event)
 }
 
 // The pad's own presses all count, however quick.
 pub fn is_stray_on_pad(event: PointerEvent) -> Bool {
-  is_stray_on_map(event) and @latest?.is_on_pad == false
+  follows_a_question(event) or (follows_a_press(event) and @latest?.is_on_pad == false)
+}
+
+fn follows_a_question(event: PointerEvent) -> Bool {
+  @question_vanished_at is some(time) and event.time_stamp - time <= longest_gap
+}
+
+fn follows_a_press(event: PointerEvent) -> Bool {
+  first = @latest else return false
+  spot = Point { x: event.client_x, y: event.client_y }
+  event.time_stamp - first.time <= longest_gap and (spot - first.spot).length() <= widest_gap
 }

@@ -1,5 +1,6 @@
 // The season that's being played.
 import widgets/dialog
+import ./double_press
 import ./progress
 import ./rules/diary { Diary }
 import ./rules/grid { Heading }
@@ -76,11 +77,29 @@ pub fn begin_season(site: Site) -> Bool {
 }
 
 fn confirm_giving_up() -> Bool {
-  await dialog.confirm(
+  await ask(
     "Give up this season?",
     detail: "All that you've planted in it will be lost.",
     accept: "Give it up",
     is_destructive: true,
+  )
+}
+
+// Asks a question about this season. If another takes its place, the question goes unanswered.
+pub fn ask(question: Str, detail: Str, accept: Str, is_destructive: Bool = false) -> Bool {
+  asked_at = @upheavals
+  await race(
+    () => await dialog.confirm(
+      question,
+      detail: detail,
+      accept: accept,
+      is_destructive: is_destructive,
+    ),
+    () => {
+      await until @upheavals != asked_at
+      double_press.note_vanished_question()
+      false
+    },
   )
 }
 

@@ -1,6 +1,5 @@
 // The panel under the picture, with the advice, the figures and the buttons that move a season on.
 import icons { Icon }
-import widgets/dialog
 import ./driving
 import ./game
 import ./gauges
@@ -15,8 +14,7 @@ action call_storm() {
 
   driving.stop()
   detail = "You haven't planted anything since the calm began."
-  if game.has_driven
-      or await dialog.confirm("Face the storm now?", detail: detail, accept: "Face it") {
+  if game.has_driven or await game.ask("Face the storm now?", detail: detail, accept: "Face it") {
     game.begin_storm()
   }
 }
@@ -26,11 +24,7 @@ action redo_calm() {
 
   driving.stop()
   detail = "The rows that you planted in it are pulled up, and you get their straw back."
-  if await dialog.confirm(
-    "Go back to the start of the latest calm?",
-    detail: detail,
-    accept: "Go back",
-  ) {
+  if await game.ask("Go back to the start of the latest calm?", detail: detail, accept: "Go back") {
     game.redo_calm()
   }
 }
