@@ -1,7 +1,8 @@
 // Where the map and the controls are, on screens of many sizes.
 import test_tabs { BoundingBox, BrowserTab, css, wait }
 import ./pilot {
-  advice, crawler_at, gauge, load, mark, open_on_a_phone, preview, screens, six_squares, tap_post,
+  advice, crawler_at, gauge, load, mark, open_game, open_on_a_phone, preview, screens, six_squares,
+  steer, tap_post,
 }
 
 with test_tabs
@@ -168,5 +169,17 @@ test "from 320 px up, every control fits the width and is clear of the others" {
     wait(600ms)
     expect_to_fit(tab, css("dialog button"))
     tab.press("escape")
+  }
+}
+
+test "driving round a square leaves the map just where it was" {
+  set_time_limit(120s)
+  tab = open_game()
+  (width, height) = each((1024, 768), (1280, 800))
+  tab.resize(width, height)
+  map = tab.bounding_box(css("#action"))
+  for letter in ["w", "n", "e", "s"] {
+    steer(tab, letter)
+    expect tab.bounding_box(css("#action")) == map
   }
 }
