@@ -4,6 +4,7 @@ import ./pilot {
   advice, crawler_at, gauge, load, mark, open_game, open_on_a_phone, preview, screens, six_squares,
   steer, tap_post,
 }
+import ./winning
 
 with test_tabs
 
@@ -182,4 +183,33 @@ test "driving round a square leaves the map just where it was" {
     steer(tab, letter)
     expect tab.bounding_box(css("#action")) == map
   }
+}
+
+// The map's place follows from the stage's, apart from a narrow screen's following the crawler.
+fn stages(tab: BrowserTab) -> List<BoundingBox> {
+  [320, 360, 500, 641, 700, 760, 900, 1001, 1024, 1150, 1280, 1500].map(width => {
+    tab.resize(width, 900)
+    tab.bounding_box(css("#stage"))
+  })
+}
+
+test "at any width, nothing that the panel comes to say in a calm moves the map" {
+  set_time_limit(240s)
+  tab = if each(true, false) { open_on_a_phone() } else { open_game() }
+  at_first = stages(tab)
+  for (log, words) in [
+    ("w", "Red rows"),
+    ("wnes", "Green ground"),
+    ("eeeeeeessss", "No grip"),
+    (winning.log.cut('!').0, "That's all the straw"),
+  ] {
+    load(tab, log.replace("\n", ""))
+    expect advice(tab).starts_with(words)
+    expect (words, stages(tab)) == (words, at_first)
+  }
+
+  load(tab, "")
+  mark(tab, (10, 11), (4, 7))
+  tab.click("Go")
+  expect tab.is_visible("Stop") and stages(tab) == at_first
 }
