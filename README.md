@@ -27,6 +27,7 @@ The season and your best stars are kept in the browser, which can lose the last 
 - **The page never scrolls,** since a swipe on the map drives. Some of the panel always shows, and a swipe on it reaches the rest. It goes back to its top when marking, a storm or a calm begins or ends.
 - **A sideways phone,** which is a touch screen at least 560 px wide and at most 540 high, has the whole map over the pad, and the panel beside them. From 640 by 280 up, the straw, the grip and the season's buttons need no swipe, and nor do the sizes, Cancel, Go and the preview while marking.
 - **From 320 px wide,** every control fits the width.
+- **Driving never shifts the map,** except where a narrow screen follows the crawler.
 - **A question's yes** is at its left, and on a narrow screen the question is at the top. That keeps it clear of the button that asked, so two presses on one spot never answer it.
 - **A double click or tap** on anything but the map doesn't reach the map: a press there is ignored within half a second and 40 px of it. The pad ignores one too, unless the first was on the pad. Each press of Back up counts.
 

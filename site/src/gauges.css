@@ -16,6 +16,9 @@ b {
   font-variant-numeric: tabular-nums;
 }
 
+/* These change as the crawler drives, and a second line would move the map. */
+:is(#straw-left, #shelter) b { white-space: nowrap; }
+
 small { font-size: 0.78rem; font-weight: 400; color: var(--dim); }
 
 .bar, .pips { display: flex; height: 5px; }

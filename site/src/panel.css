@@ -9,20 +9,28 @@
   overscroll-behavior: contain;
 }
 
-.advice { margin: 0; font-size: 1rem; line-height: 1.25; }
+/* Every hint lies unseen under the advice, so the panel keeps its height and the map its place. */
+.advice { display: grid; margin: 0; font-size: 1rem; line-height: 1.25; }
+.advice span { grid-area: 1 / 1; }
+.advice [data-room-for]::before { content: attr(data-room-for); visibility: hidden; }
+
 .actions { display: flex; flex-wrap: wrap; justify-content: end; gap: 0.5rem; }
 .gauges, footer { grid-column: 1 / -1; }
 
 .gauges {
   display: grid;
-  grid-template-columns: 1.3fr 1fr 1.1fr 1fr 1.3fr;
+  grid-template-columns: 1.3fr 1fr 1.1fr minmax(8.5rem, 1fr) 1.3fr;
   gap: 0.6rem 2rem;
 }
 
 .report { grid-template-columns: 1.6fr 1fr 0.8fr 1fr 1.3fr; }
 
+@media (min-width: 1001px) {
+  .advice span { align-self: center; }
+}
+
 @media (max-width: 1000px) {
-  .advice { min-height: 2.5em; font-size: 0.9rem; }
+  .advice { font-size: 0.9rem; }
   .advice, .actions { grid-column: 1 / -1; }
   .gauges { column-gap: 1rem; }
   .report { grid-template-columns: repeat(3, 1fr); }
@@ -30,7 +38,6 @@
 
 @media (max-width: 640px) {
   .panel { grid-template-columns: minmax(0, 1fr); padding-inline: 1rem; }
-  .advice { min-height: 3.75em; }
   .actions { order: 1; justify-content: space-between; }
   .gauges { grid-template-columns: 0.8fr 0.6fr 1.4fr; }
   .report { grid-template-columns: 1fr 1.3fr; }

@@ -6,7 +6,7 @@ import ./gauges
 import ./lapse
 import ./marking
 import ./patching
-import ./words
+import ./words { Hint }
 
 // Asking first also keeps a double click on the last button from skipping a whole calm.
 action call_storm() {
@@ -30,7 +30,7 @@ action redo_calm() {
 }
 
 fn current_advice() -> Text {
-  if driving.is_on_a_job { return words.job_advice }
+  if driving.is_on_a_job { return Hint.job.text }
   corners = marking.picked else return words.advice(game.season)
   words.marking_advice(corners, marking.preview)
 }
@@ -45,7 +45,12 @@ pub view Panel() {
 
   <section id="panel" class="panel" class.marking={marking.is_on} aria-label="Controls">
     if marking.is_on { <patching.Preview/> }
-    <p class="advice" role="status">{current_advice()}</p>
+    <p class="advice" role="status">
+      <span>{current_advice()}</span>
+      if not marking.is_on {
+        for hint in Hint.all { <span data-room-for={hint.text}></span> }
+      }
+    </p>
     <div class="actions">
       if not game.is_after_storm { <patching.Buttons/> }
       <Actions/>

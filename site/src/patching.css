@@ -1,4 +1,5 @@
-.patching { display: flex; gap: 0.5rem; }
+/* This has room for a job's two buttons, so that nothing wraps differently when they come. */
+.patching { display: flex; justify-content: end; gap: 0.5rem; min-width: 14.5em; }
 
 #preview {
   grid-column: 1 / -1;
@@ -32,7 +33,7 @@
 }
 
 @media (pointer: coarse) and (min-width: 560px) and (max-height: 540px) {
-  .patching { grid-column: 1 / -1; order: -1; flex-wrap: wrap; gap: 0.35rem 0.5rem; }
+  .patching { grid-column: 1 / -1; order: -1; flex-wrap: wrap; min-width: 0; gap: 0.35rem 0.5rem; }
   .patching > *, .segmented button { flex: auto; }
   .patching > button { padding-inline: 0.4rem; font-size: 0.9rem; }
   .patching .segmented { flex-basis: 100%; }

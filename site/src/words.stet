@@ -27,7 +27,7 @@ pub fn forecast(storm: Storm) -> Text { "{force(storm.strength)}, {quarter(storm
 pub fn advice(season: Season) -> Text {
   report = season.reports.last() else Report { on_road: 0, cells_before: 0, cells_after: 0 }
   match season.phase {
-    :calm => driving_advice(season)
+    :calm => driving_hint(season).text
     :storm(_) => "The storm is testing your work."
     :road_open =>
       "It left {litres(report.on_road)} on the road, which the crew can clear. {survivors(report)}"
@@ -41,30 +41,25 @@ fn survivors(report: Report) -> Text {
   "You had {report.cells_before.with_noun("cell", "cells")} before it, and have {report.cells_after} now."
 }
 
-fn driving_advice(season: Season) -> Str {
-  crawler = season.crawler
-  if crawler.rows_left == 0 { return "That's all the straw until the storm has passed." }
-  if crawler.grip == 0 {
-    return "No grip left, so steep sand (▲) will slide you downhill. Touch a cell of 4 m² or less to get it back."
-  }
-
-  if not season.reports.is_empty() {
-    return "Mend what the storm broke, and stitch the sand that's still on the move. Driving over sound rows is free."
-  }
-
-  if crawler.rows_left == season.site.rows_per_calm {
-    return "The wind is walking this sand to the road. Drive round a small square by arrow keys, clicks or a drag, or press “Stitch a patch”."
-  }
-
-  if season.land.cells.count() == 0 {
-    return "Red rows are loose, and will only be buried. Drive back to your own row to close a square."
-  }
-
-  "Green ground is sheltered. Stitch squares of 2 by 2 or smaller up the sunny slope, each one off the last, or mark a patch."
+// All that can be said while the crawler is being driven.
+pub table Hint | text: Str {
+  no_straw     | "That's all the straw until the storm has passed."
+  no_grip      | "No grip left, so steep sand (▲) will slide you downhill. Touch a cell of 4 m² or less to get it back."
+  mend         | "Mend what the storm broke, and stitch the sand that's still on the move. Driving over sound rows is free."
+  begin        | "The wind is walking this sand to the road. Drive round a small square by arrow keys, clicks or a drag, or press “Stitch a patch”."
+  loose        | "Red rows are loose, and will only be buried. Drive back to your own row to close a square."
+  climb        | "Green ground is sheltered. Stitch squares of 2 by 2 or smaller up the sunny slope, each one off the last, or mark a patch."
+  job          | "The crawler is stitching your patch. Steer, press the map or press Escape to stop it."
 }
 
-pub const job_advice =
-  "The crawler is stitching your patch. Steer, press the map or press Escape to stop it."
+fn driving_hint(season: Season) -> Hint {
+  crawler = season.crawler
+  if crawler.rows_left == 0 { return :no_straw }
+  if crawler.grip == 0 { return :no_grip }
+  if not season.reports.is_empty() { return :mend }
+  if crawler.rows_left == season.site.rows_per_calm { return :begin }
+  if season.land.cells.count() == 0 { :loose } else { :climb }
+}
 
 fn position(post: Post) -> Text { "({post.x}, {post.y})" }
 
