@@ -129,3 +129,12 @@ test "until a season is won, no single press on the panel or the picker but Back
     pressed.close()
   }
 }
+
+test "a stored record of 99 stars counts as none, and the other records stand" {
+  tab = open_game()
+  tab.store(:local, "dune-records", `{"stars":{"wall":99,"crescent":2}}`)
+  tab.reload()
+  tab.click("Sites")
+  expect best_stars(tab, "The Long Wall") == "0 of 3 stars"
+  expect best_stars(tab, "The Crescent") == "2 of 3 stars"
+}
