@@ -31,15 +31,17 @@ pub fn save(site: Site, log: Str) -> Diary? {
   none
 }
 
+pub type StarCount = Int where 0 <= it <= 3
+
 // The most stars that each site has earned, by the site's name.
 data Records { stars: Map<Text, Int> = Map() }
 Records is Json
 
 live records = storage.slot("dune-records", Records {})
 
-pub fn best_stars(site: Site) -> Int { @records.value.stars.get(site.name) else 0 }
+pub fn best_stars(site: Site) -> StarCount { @records.value.stars.get(site.name) else 0 }
 
-pub fn record_stars(site: Site, stars: Int) {
+pub fn record_stars(site: Site, stars: StarCount) {
   if stars <= best_stars(site) { return }
   @records.change(it => it.stars[site.name] = max(stars, it.stars.get(site.name) else 0))
 }

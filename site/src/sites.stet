@@ -1,10 +1,10 @@
 // Choosing a site.
 import widgets/dialog
 import ./game
-import ./progress
+import ./progress { StarCount }
 import ./rules/site { Site }
 
-pub view Stars(count: Int) {
+pub view Stars(count: StarCount) {
   <span class="stars" role="img" aria-label="{count} of 3 stars">
     for star in 0..3 { <span class.earned={star < count}>"★"</span> }
   </span>

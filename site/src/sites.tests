@@ -138,3 +138,18 @@ test "a stored record of 99 stars counts as none, and the other records stand" {
   expect best_stars(tab, "The Long Wall") == "0 of 3 stars"
   expect best_stars(tab, "The Crescent") == "2 of 3 stars"
 }
+
+test "a record counts only from 0 to 3, and a win takes the place of any other" {
+  set_time_limit(180s)
+  tab = open_game()
+  tab.click("Sites")
+  for (stored, shown) in [(-1, 0), (0, 0), (1, 1), (3, 3), (4, 0), (1_000_000_000_000, 0)] {
+    tab.store(:local, "dune-records", `{"stars":{"wall":2,"crescent":` + "{stored}}}")
+    expect best_stars(tab, "The Crescent") == "{shown} of 3 stars"
+    expect best_stars(tab, "The Long Wall") == "2 of 3 stars"
+  }
+
+  tab.close()
+  won = open_game(log: winning.log + "!")
+  expect won.stored(:local, "dune-records") == `{"stars":{"wall":2,"crescent":3}}`
+}
