@@ -20,7 +20,7 @@ It's written in Stet, whose pages are experimental. It has only been tried in Ch
 - **There's no clock.** Each calm brings one load of straw, and what you don't use is kept.
 - **After each storm** the crew clears the road. If there's more sand on it than they can haul, the season is lost. The less that reaches it in all, the more stars you get. You can always redo the latest calm, and the page asks before it gives up a season that you haven't won.
 
-The season and your best stars are kept in the browser, which can lose the last minute of them if it's killed. A reload in a slide or a storm skips to its end. All tabs share the one season: each catches up with the others when you come back to it, or else in place of its next move. Any question that it has open then closes as if canceled, and for half a second the map and the pad ignore a press, which may have been meant for it.
+The season and your best stars are kept in the browser, which can lose the last minute of them if it's killed. A record outside 0 to 3 stars counts as none. A reload in a slide or a storm skips to its end. All tabs share the one season: each catches up with the others when you come back to it, or else in place of its next move. Any question that it has open then closes as if canceled, and for half a second the map and the pad ignore a press, which may have been meant for it.
 
 ## Screens and presses
 

@@ -39,9 +39,12 @@ Records is Json
 
 live records = storage.slot("dune-records", Records {})
 
-pub fn best_stars(site: Site) -> StarCount { @records.value.stars.get(site.name) else 0 }
+// A record is stored as any number, so that one that's out of range doesn't spoil the others.
+fn Records.best(self, site: Site) -> StarCount { StarCount.of(@stars.get(site.name) else 0) else 0 }
+
+pub fn best_stars(site: Site) -> StarCount { @records.value.best(site) }
 
 pub fn record_stars(site: Site, stars: StarCount) {
   if stars <= best_stars(site) { return }
-  @records.change(it => it.stars[site.name] = max(stars, it.stars.get(site.name) else 0))
+  @records.change(it => it.stars[site.name] = max(stars, it.best(site)))
 }
