@@ -80,4 +80,7 @@
 
   .game > header h1 { min-width: 0; font-size: min(5vw - 1.1rem, 1.2rem); }
   .game > header .wide-only { display: none; }
+
+  /* A late second tap on an answer mustn't call a storm, so a question stays off the panel. */
+  .game dialog.confirm { right: var(--panel-width); max-width: calc(100vw - var(--panel-width) - 2rem); }
 }

@@ -213,3 +213,18 @@ test "at any width, nothing that the panel comes to say in a calm moves the map"
   tab.click("Go")
   expect tab.is_visible("Stop") and stages(tab) == at_first
 }
+
+test "on a sideways phone, a question's answers are in view and over none of the panel" {
+  set_time_limit(120s)
+  tab = open_on_a_phone(640, 280)
+  load(tab, "w")
+  tab.tap("Redo the calm")
+  wait(600ms)
+  answers = css(".confirm-buttons button")
+  for (width, height) in screens((640, 280), (1000, 500)) {
+    tab.resize(width, height)
+    panel = tab.bounding_box(css(".panel"))
+    expect out_of_view(tab, width, height, [answers]) == []
+    expect not tab.bounding_boxes(answers).any(box => box.overlaps(panel))
+  }
+}
