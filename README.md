@@ -5,7 +5,7 @@ A game in a web page. The wind is walking a dune toward a road, and you drive a 
 It's written in Stet, whose pages are experimental. It has only been tried in Chromium.
 
     stet run --watch    # serves it at http://127.0.0.1:8080, and needs Node 22.15 or later
-    stet test           # the page's tests need Chromium
+    stet test           # the page's tests need Chromium, and --scripts adds the one in test/
     stet prove
 
 ## How to play
@@ -28,8 +28,9 @@ The season and your best stars are kept in the browser, which can lose the last 
 - **A sideways phone,** which is a touch screen at least 560 px wide and at most 540 high, has the whole map over the pad, and the panel beside them. From 640 by 280 up, the straw, the grip and the season's buttons need no swipe, and nor do the sizes, Cancel, Go and the preview while marking.
 - **From 320 px wide,** every control fits the width.
 - **Driving never shifts the map,** except where a narrow screen follows the crawler.
-- **A question's yes** is at its left, and on a narrow screen the question is at the top. That keeps it clear of the button that asked, so two presses on one spot never answer it.
+- **A question's yes** is at its left, and on a phone the question opens over the map. That keeps it clear of the button that asked, so two presses on one spot never answer it.
 - **A double click or tap** on anything but the map doesn't reach the map: a press there is ignored within half a second and 40 px of it. The pad ignores one too, unless the first was on the pad. Each press of Back up counts.
+- **After a graphics reset,** the picture is painted again as soon as the browser restores it.
 
 ## Stitching a patch
 
@@ -64,7 +65,7 @@ The ticket left these open:
 
 ## The rules, and what's proved
 
-These are proved for every input, apart from those that would make the code panic, as by overflowing a 64-bit number. It's not proved that the code never panics or always ends. Nothing is proved about the page, so its controls, its gauges, saving and reloading are only tested.
+These are proved for every input, apart from those that would make the code panic, as by overflowing a 64-bit number. It's not proved that the code never panics or always ends. Nothing is proved about the page, so its controls, its gauges, saving and reloading are only tested. The compiler does check that every question is asked through one function, but that this closes it when a tab catches up is only tested.
 
 A *plot* is one square metre of the map, and *posts* are its corners. A storm is made of *gusts*, each of which crosses the map in *lanes* a metre wide.
 
@@ -134,6 +135,10 @@ The claims about a gust use a model of it, in site/src/rules/gust.stet, which sh
 - A saved log replays to the very same season. One that's saved in a slide or a storm replays to the end of it, and a storm that's called in a slide comes out as if the slide had ended first. One from older rules still opens, and costs no stars.
 - Among any moves, slides and storms, backing up leaves the season that a log without those moves replays to.
 - No tab saves over a season that it hasn't shown, and no single press but Back up loses a move of a season that isn't won.
+- Every question closes when its tab catches up with another, and its yes is clear of the button that asked, on 16 screens.
+- A double press on a button that goes away does what a single one does, by mouse and on two phones.
+- On samples of screens from 320 by 280 up: the controls are in view or a swipe away, they fit the width, and driving leaves the map in place. Touch is emulated, and no real phone has been tried.
+- The picture comes back when Chromium's graphics process is restarted in a calm, while marking, in a storm, at a report or in the time lapse.
 - The time lapse's untouched land meets the same storms as yours.
 - The page: keys, pointer and touch, the gauges and the sand's account, the reports, the time lapse, saving, marking a patch, running and stopping its job, backing up, and a few pixels of the ground, the straw, the crawler, the slope markers, the preview and the dashed outline.
 
