@@ -32,8 +32,13 @@
 @media (max-width: 1000px) {
   .advice { font-size: 0.9rem; }
   .advice, .actions { grid-column: 1 / -1; }
-  .gauges { column-gap: 1rem; }
+  .gauges { grid-template-columns: 1.1fr 0.7fr 1.1fr minmax(8.5rem, 1fr) 1.4fr; column-gap: 1rem; }
   .report { grid-template-columns: repeat(3, 1fr); }
+}
+
+/* Without their icons, the season's buttons share a line with a job's. */
+@media (640px < width <= 780px) {
+  .actions > button :global(svg) { display: none; }
 }
 
 @media (max-width: 640px) {

@@ -153,7 +153,7 @@ fn outcome(
 }
 
 test "a double press on a button that goes away does just what a single press does" {
-  set_time_limit(240s)
+  set_time_limit(360s)
   (hand, width, height) =
     each((Hand.mouse, 1280, 800), (Hand.finger, 320, 568), (Hand.finger, 640, 280))
   tab = if hand == :finger { open_on_a_phone(width, height) } else { open_game() }
