@@ -63,6 +63,12 @@ The ticket left these open:
 - Backing up also stops a job, ends marking, and lets go of a held arrow key. When there's no move to take back, Backspace does none of that.
 - With Ctrl, Alt or Command, Backspace is left to the browser, as the other keys are.
 
+## Limits
+
+- A press more than half a second after a dialog closes is a new one, and acts on whatever is under it.
+- If any stored record of stars isn't a whole number, all of them count as none.
+- On an upright phone, a tap just under the pad can go to the pad. While marking at 390 by 800, that has been seen at (34, 0) to (37, 0), and at (35, 1). The pad can nudge a corner there.
+
 ## The rules, and what's proved
 
 These are proved for every input, apart from those that would make the code panic, as by overflowing a 64-bit number. It's not proved that the code never panics or always ends. Nothing is proved about the page, so its controls, its gauges, saving and reloading are only tested. The compiler does check that every question is asked through one function, but that this closes it when a tab catches up is only tested.
