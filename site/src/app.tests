@@ -1,4 +1,5 @@
 import test_tabs { css, wait }
+import ./aim { click_at }
 import ./pilot { crawler_at, open_game, open_on_a_phone }
 
 with test_tabs
@@ -29,9 +30,7 @@ test "in a low window, where the picture is flattened, a click still finds its p
   tab.resize(1440, 680)
   box = tab.bounding_box(css("#action"))
   expect box.width == 1440.0 and box.height < 560.0
-  tab.point_at(css("#action"), box.width * 5.0 / 44.0, box.height * (3.2 + 0.72 * 20.0) / 20.0)
-  tab.pointer_down()
-  tab.pointer_up()
+  click_at(tab, 5, 20)
   wait(3s)
   expect crawler_at(tab) == (5, 20)
 }

@@ -1,8 +1,7 @@
 // Backing up, by the button and by Backspace.
 import test_tabs { BrowserTab, css, wait }
-import ./pilot {
-  advice, crawler_at, gauge, open_game, open_on_a_phone, point_at_post, saved_log, steer,
-}
+import ./aim { hold_at, point_at }
+import ./pilot { advice, crawler_at, gauge, open_game, open_on_a_phone, saved_log, steer }
 
 with test_tabs
 
@@ -121,16 +120,13 @@ test "backing up calls off taps that are waiting, a key that's held and a drag t
   match order {
     :taps => for _ in 0..9 { tab.press("left") }
     :held_key => tab.key_down("left")
-    :drag => {
-      point_at_post(tab, 1, 11)
-      tab.pointer_down()
-    }
+    :drag => hold_at(tab, 1, 11)
   }
 
   wait(600ms)
   moves = saved_log(tab).size
   tab.press("backspace")
-  if order == :drag { point_at_post(tab, 1, 5) }
+  if order == :drag { point_at(tab, 1, 5) }
   wait(1s)
   expect 2 <= moves < 9 and saved_log(tab) == "w".repeat(moves - 1)
 }

@@ -1,8 +1,9 @@
 // Where the map and the controls are, on screens of many sizes.
 import test_tabs { BoundingBox, BrowserTab, css, wait }
+import ./aim { tap_at }
 import ./pilot {
   advice, crawler_at, gauge, load, mark, open_game, open_on_a_phone, preview, screens, six_squares,
-  steer, tap_post,
+  steer,
 }
 import ./winning
 
@@ -69,8 +70,8 @@ test "a phone shows all that marking needs, and its Go stitches the patch" {
   tab = open_on_a_phone(width, height)
   tab.tap("Stitch a patch")
   wait(1s)
-  tap_post(tab, 10, 11)
-  tap_post(tab, 4, 7)
+  tap_at(tab, 10, 11)
+  tap_at(tab, 4, 7)
   expect preview(tab) == six_squares
   expect out_of_view(tab, width, height, marking_controls()) == []
   expect not tab.overflows_horizontally(css("html"))

@@ -1,7 +1,7 @@
 import test_tabs { BrowserTab, css, wait }
+import ./aim { click_at, drag_along, pixel_of, point_at, tap_at }
 import ./pilot {
-  advice, crawler_at, gauge, mark, open_game, open_on_a_phone, pixel_of_post, point_at_post,
-  preview, saved_log, six_squares, tap_post,
+  advice, crawler_at, gauge, mark, open_game, open_on_a_phone, preview, saved_log, six_squares,
 }
 
 with test_tabs
@@ -85,32 +85,23 @@ test "the preview says what's for getting there, and why squares are left out" {
   expect preview(tab)[0] == "1 square to finish, 0 done already, 5 left out for want of grip."
 }
 
-fn press_along(tab: BrowserTab, posts: [(Int, Int)]) {
-  for step, (x, y) in posts {
-    point_at_post(tab, x, y)
-    if step == 0 { tab.pointer_down() }
-  }
-
-  tab.pointer_up()
-}
-
 test "two clicks or a drag mark a patch, whatever was marked before, and move nothing" {
   set_time_limit(120s)
   tab = open_game()
   tab.click("Stitch a patch")
-  press_along(tab, [(4, 7)])
-  press_along(tab, [(10, 11)])
+  click_at(tab, 4, 7)
+  click_at(tab, 10, 11)
   expect preview(tab) == six_squares
 
-  press_along(tab, [(20, 3)])
+  click_at(tab, 20, 3)
   expect advice(tab).starts_with("One corner is at (20, 3).")
   box = tab.bounding_box(css("#action"))
-  press_along(tab, [(4, 11), (30, 20), (10, 7)])
-  point_at_post(tab, 1, 1)
+  drag_along(tab, [(4, 11), (30, 20), (10, 7)])
+  point_at(tab, 1, 1)
   expect preview(tab) == six_squares and tab.bounding_box(css("#action")) == box
 
   // The road is out of the crawler's bounds.
-  press_along(tab, [(33, 2), (42, 5)])
+  drag_along(tab, [(33, 2), (42, 5)])
   expect advice(tab).starts_with("(33, 2) to (37, 5).")
   wait(500ms)
   expect crawler_at(tab) == (10, 11) and saved_log(tab) == ""
@@ -125,9 +116,9 @@ test "a phone shows the whole map while marking, and its pad nudges the latest c
   map = tab.bounding_box(css("#action"))
   expect map.x == 0.0 and map.width == 390.0 and not tab.overflows_horizontally(css("html"))
 
-  tap_post(tab, 10, 12)
+  tap_at(tab, 10, 12)
   tab.tap("Nudge the corner north")
-  tap_post(tab, 5, 7)
+  tap_at(tab, 5, 7)
   tab.tap("Nudge the corner west")
   wait(500ms)
   expect preview(tab) == six_squares and crawler_at(tab) == (10, 11)
@@ -141,8 +132,9 @@ test "the map holds still as the words under it change" {
   tab.press("p")
   wait(1s)
   map = tab.bounding_box(css("#action"))
-  for corners in [[(0, 0), (30, 20)], [(22, 9), (24, 11)], [(3, 3)]] {
-    press_along(tab, corners)
+  drags: List<List<(F64, F64)>> = [[(0, 0), (30, 20)], [(22, 9), (24, 11)], [(3, 3)]]
+  for corners in drags {
+    drag_along(tab, corners)
     expect tab.bounding_box(css("#action")) == map
   }
 }
@@ -156,7 +148,7 @@ test "on a touch screen of any shape, the pad hides no post while marking" {
     wait(1s)
     (map, pad) = (tab.bounding_box(css("#action")), tab.bounding_box(css(".pad")))
     headers = tab.bounding_boxes(css("header button"))
-    expect not pad.overlaps(map) or pad.y + pad.height <= map.y + pixel_of_post(tab, 37, 0).1
+    expect not pad.overlaps(map) or pad.y + pad.height <= map.y + pixel_of(tab, 37, 0).1
     expect map.x >= 0.0 and map.x + map.width <= F64(width)
     expect pad.y >= 0.0 and not headers.any(button => button.overlaps(pad))
   }

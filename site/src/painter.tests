@@ -1,19 +1,15 @@
 import test_tabs { BrowserTab, TestColor, css, wait }
-import ./picture/scene { Point }
-import ./pilot { mark, open_game, pixel_of, steer }
+import ./aim { color_at, pixel_of, point_at }
+import ./pilot { mark, open_game, steer }
 import ./rules/diary
 import ./rules/footing { Footing }
 import ./rules/grid { Post }
 import ./rules/job { Job }
+import ./rules/sand { Sand }
 import ./rules/season { Season }
 import ./rules/shapes { patch_of }
 
 with test_tabs
-
-fn color_at(tab: BrowserTab, canvas: Str, x: F64, y: F64) -> TestColor {
-  (across, down) = pixel_of(x, y)
-  tab.color_at(css(canvas), across, down)
-}
 
 // How green the straw is for its redness, along a metre of the row that runs south from a post.
 // Gold is over 0.65, and the red of a loose row is under 0.5.
@@ -60,52 +56,49 @@ test "the time lapse draws the straw of the moment, and none on the dune that's 
   expect color_at(tab, "#straw", 5.0, 10.0).a == 0
 }
 
+fn marker_at(tab: BrowserTab, post: Post) -> TestColor {
+  color_at(tab, "#action", F64(post.x), F64(post.y))
+}
+
 test "the markers tell steep posts from sheer ones" {
-  log = "eeeeees"
-  land = diary.replay(:crescent, log).season.land
-  tab = open_game(log: log)
+  tab = open_game(log: "eeeeees")
   tab.set_reduced_motion(true)
   wait(200ms)
-  steep = color_of_post(tab, land, Post { x: 18, y: 13 })
-  sheer = color_of_post(tab, land, Post { x: 18, y: 15 })
+  steep = marker_at(tab, Post { x: 18, y: 13 })
+  sheer = marker_at(tab, Post { x: 18, y: 15 })
   expect steep.r > 200 and 100 < steep.g < 130 and sheer.r > 160 and sheer.g < 50
 }
 
-// Whether the dashed line is drawn near a spot on bare ground.
-fn has_outline_near(tab: BrowserTab, x: F64, y: F64) -> Bool {
+// Whether the dashed line is drawn near a spot.
+fn has_outline_near(tab: BrowserTab, sand: Sand, x: F64, y: F64) -> Bool {
   List
     .filled_by(30, step => x - 0.5 + F64(step) / 30.0)
-    .any(at => color_at(tab, "#action", at, y).a > 100)
+    .any(at => color_at(tab, "#action", at, y, sand: sand).a > 100)
 }
 
 test "the dashed line stays where the dune's foot was at first" {
   tab = open_game(log: "nnnn!")
   tab.set_reduced_motion(true)
   wait(200ms)
-  expect has_outline_near(tab, 11.0, 11.0)
-}
-
-fn color_of_post(tab: BrowserTab, land: Land, post: Post) -> TestColor {
-  point = scene.project(land.sand, scene.spot_of(post)) * (1280.0 / scene.width)
-  tab.color_at(css("#action"), point.x, point.y)
+  stormed = diary.replay(:crescent, "nnnn!").season.land.sand
+  expect has_outline_near(tab, stormed, 11.0, 11.0)
 }
 
 test "the keyboard can find out that a far post is sheer, as a mouse can by pointing past it" {
-  (land, lee) = (diary.replay(:crescent, "").season.land, Post { x: 24, y: 11 })
+  lee = Post { x: 24, y: 11 }
   tab = open_game()
   tab.set_reduced_motion(true)
-  (across, down) = pixel_of(31.0, 11.0)
-  tab.point_at(css("#action"), across, down)
+  point_at(tab, 31, 11)
   wait(200ms)
-  sheer = color_of_post(tab, land, lee)
+  sheer = marker_at(tab, lee)
   expect sheer.r > 160 and sheer.g < 50
 
   tab.hover("How to play")
   wait(200ms)
-  expect color_of_post(tab, land, lee).a == 0
+  expect marker_at(tab, lee).a == 0
   tab.press("m")
   wait(200ms)
-  expect color_of_post(tab, land, lee) == sheer
+  expect marker_at(tab, lee) == sheer
 }
 
 test "M marks posts all over the map by their footing, until it's pressed again" {
@@ -117,7 +110,7 @@ test "M marks posts all over the map by their footing, until it's pressed again"
   tab.press("m")
   wait(200ms)
   for post in posts {
-    color = color_of_post(tab, land, post)
+    color = marker_at(tab, post)
     expect match footing.at(land, post) {
       :firm => false
       :gentle => color.a > 100 and color.r < 120
@@ -129,13 +122,7 @@ test "M marks posts all over the map by their footing, until it's pressed again"
   expect [Footing.steep, Footing.sheer].all(kind => posts.any(it => footing.at(land, it) == kind))
   tab.press("m")
   wait(200ms)
-  expect color_of_post(tab, land, Post { x: 24, y: 11 }).a == 0
-}
-
-// The color of what's drawn over the ground at a spot, while the player marks a patch.
-fn marking_at(tab: BrowserTab, x: F64, y: F64) -> TestColor {
-  point = scene.project(Season(:crescent).land.sand, Point { x, y }) * (1280.0 / scene.width)
-  tab.color_at(css("#action"), point.x, point.y)
+  expect marker_at(tab, Post { x: 24, y: 11 }).a == 0
 }
 
 test "the preview shows the way, the squares to finish and those left out, until it's dropped" {
@@ -148,26 +135,26 @@ test "the preview shows the way, the squares to finish and those left out, until
   job = Job(diary.replay(:crescent, "www").season, patch_of(10, 7, 22, 15, 4))
   expect job.count(:to_finish) == 1 and job.count(:short_of_grip) == 5
   for (square, fate) in job.squares {
-    color = marking_at(tab, F64(square.west) + 2.5, F64(square.north) + 2.5)
+    color = color_at(tab, "#action", F64(square.west) + 2.5, F64(square.north) + 2.5)
     expect color.a > 100 and if fate == :to_finish { color.b > 240 } else { color.b < 50 }
   }
 
-  expect marking_at(tab, 8.5, 11.0).a == 255 and marking_at(tab, 8.5, 13.5).a == 0
-  expect marking_at(tab, 22.4, 15.0).a == 255  // This is the latest corner's ring.
+  expect color_at(tab, "#action", 8.5, 11.0).a == 255 and color_at(tab, "#action", 8.5, 13.5).a == 0
+  expect color_at(tab, "#action", 22.4, 15.0).a == 255  // This is the latest corner's ring.
 
   tab.click("Cancel")
   wait(200ms)
-  expect marking_at(tab, 8.5, 11.0).a == 0 and marking_at(tab, 20.5, 13.5).a == 0
+  expect color_at(tab, "#action", 8.5, 11.0).a == 0 and color_at(tab, "#action", 20.5, 13.5).a == 0
 }
 
 test "every slope is marked while the player marks a patch" {
   tab = open_game()
   tab.set_reduced_motion(true)
   wait(200ms)
-  expect marking_at(tab, 24.0, 11.0).a == 0
+  expect color_at(tab, "#action", 24.0, 11.0).a == 0
   tab.press("p")
   wait(200ms)
-  sheer = marking_at(tab, 24.0, 11.0)
+  sheer = color_at(tab, "#action", 24.0, 11.0)
   expect sheer.r > 160 and sheer.g < 50
 }
 
@@ -178,19 +165,16 @@ test "a running job shows the squares that it has yet to finish" {
   mark(tab, (10, 11), (4, 13))
   tab.click("Go")
   wait(2s)
-  expect marking_at(tab, 4.5, 12.5).b > 240 and marking_at(tab, 9.5, 12.5).a == 0
+  expect color_at(tab, "#action", 4.5, 12.5).b > 240 and color_at(tab, "#action", 9.5, 12.5).a == 0
 }
 
 test "a steep marker is wide, solid and edged in dark, even at the limit of the marked ground" {
   tab = open_game()
   tab.set_reduced_motion(true)
   wait(200ms)
-  (land, post) = (Season(:crescent).land, Post { x: 15, y: 13 })
-  expect footing.at(land, post) == :steep
-  middle = scene.project(land.sand, scene.spot_of(post)) * (1280.0 / scene.width)
-  across = List.filled_by(21, step => {
-    tab.color_at(css("#action"), middle.x - 10.0 + F64(step), middle.y + 2.0)
-  })
+  expect footing.at(Season(:crescent).land, Post { x: 15, y: 13 }) == :steep
+  (x, y) = pixel_of(tab, 15, 13)
+  across = List.filled_by(21, step => tab.color_at(css("#action"), x - 10.0 + F64(step), y + 2.0))
 
   solid = across.filter(color => color.a > 240)
   expect solid.size >= 10 and solid.count(color => color.r < 100) >= 2
@@ -199,9 +183,7 @@ test "a steep marker is wide, solid and edged in dark, even at the limit of the 
 // How blue the straw is for its redness, along the metre of row that runs east from a post.
 fn greyness(tab: BrowserTab, land: Land, x: Int, y: Int) -> F64 {
   colors = [0.3, 0.4, 0.5, 0.6, 0.7].map(along => {
-    point =
-      scene.project(land.sand, Point { x: F64(x) + along, y: F64(y) }) * (1280.0 / scene.width)
-    tab.color_at(css("#straw"), point.x, point.y)
+    color_at(tab, "#straw", F64(x) + along, F64(y), sand: land.sand)
   })
 
   F64(colors.sum(color => color.b)) / F64(colors.sum(color => color.r))

@@ -1,7 +1,6 @@
 import test_tabs { BrowserTab, css, wait }
-import ./pilot {
-  advice, crawler_at, gauge, mark, open_game, pixel_of, point_at_post, preview, saved_log,
-}
+import ./aim { drag_along }
+import ./pilot { advice, crawler_at, gauge, mark, open_game, preview, saved_log }
 import ./rules/job { Job }
 import ./rules/season { Season }
 import ./rules/shapes { patch_of }
@@ -21,10 +20,7 @@ fn standing(tab: BrowserTab) -> ((Int, Int), Text, Text) {
 fn open_on_a_job() -> BrowserTab {
   tab = open_game()
   tab.press("p")
-  point_at_post(tab, 10, 7)
-  tab.pointer_down()
-  point_at_post(tab, 22, 15)
-  tab.pointer_up()
+  drag_along(tab, [(10, 7), (22, 15)])
   tab.click("Go")
   wait(1s)
   expect tab.is_visible("Stop") and advice(tab).starts_with("The crawler is stitching")
@@ -70,13 +66,7 @@ fn stop_by(tab: BrowserTab, stopper: Stopper) {
     :escape => tab.press("escape")
     :button => tab.click("Stop")
     :key => tab.press("left")
-    :map => {
-      (x, y) = pixel_of(2.0, 2.0)
-      tab.point_at(css("#action"), x, y)
-      tab.pointer_down()
-      tab.point_at(css("#action"), x + 90.0, y)
-      tab.pointer_up()
-    }
+    :map => drag_along(tab, [(2, 2), (5, 2)])
     :marking => tab.press("p")
     :reload => tab.reload()
   }

@@ -1,9 +1,6 @@
 // Helpers for page tests, which work the page as a player would.
 import random
 import test_tabs { BrowserTab, css, open_blank_tab, wait }
-import ./picture/scene
-import ./rules/grid { Post }
-import ./rules/season { Season }
 
 // Opens The Crescent as a saved log left it. A low frame rate keeps the tests quick.
 pub fn open_game(log: Str = "") -> BrowserTab {
@@ -78,32 +75,6 @@ pub fn sit_out_storm(tab: BrowserTab) {
   tab.click("Bring on the storm")
   if tab.is_visible("Face it") { tab.click("Face it") }
   wait(8500ms)
-}
-
-// Where a spot on bare ground is, in the pixels of a picture that's 1,280 wide.
-pub fn pixel_of(x: F64, y: F64) -> (F64, F64) {
-  metre = 1280.0 / 44.0
-  (x * metre, (3.2 + 0.72 * y) * metre)
-}
-
-// Where a post of a fresh season is, in the picture's pixels on the screen as it's laid out now.
-pub fn pixel_of_post(tab: BrowserTab, x: Int, y: Int) -> (F64, F64) {
-  box = tab.bounding_box(css("#action"))
-  point = scene.project(Season(:crescent).land.sand, scene.spot_of(Post { x, y }))
-  (point.x * box.width / scene.width, point.y * box.height / scene.height)
-}
-
-pub fn point_at_post(tab: BrowserTab, x: Int, y: Int) {
-  (across, down) = pixel_of_post(tab, x, y)
-  tab.point_at(css("#action"), across, down)
-}
-
-// A finger rolls a little as it taps.
-pub fn tap_post(tab: BrowserTab, x: Int, y: Int) {
-  (across, down) = pixel_of_post(tab, x, y)
-  tab.finger_down(css("#action"), across, down)
-  tab.finger_move(css("#action"), across + 6.0, down + 4.0)
-  tab.finger_up()
 }
 
 // Marks a patch by the keys alone.

@@ -1,8 +1,8 @@
 // A second press on one spot, which lands on whatever the first has brought there.
 import test_tabs { BoundingBox, BrowserTab, css, wait }
+import ./aim { tap_at }
 import ./pilot {
   advice, crawler_at, gauge, load, mark, open_game, open_on_a_phone, saved_log, screens, steer,
-  tap_post,
 }
 import ./rules/site { Site }
 
@@ -185,7 +185,7 @@ test "each quick press of the pad or Back up counts, and so does one elsewhere o
   for _ in 0..3 { tab.tap("Back up") }
   tab.tap("Drive south")
   wait(200ms)
-  tap_post(tab, 8, 3)
+  tap_at(tab, 8, 3)
   wait(2s)
   expect saved_log(tab).starts_with("wwsnnnn")
 }

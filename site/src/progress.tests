@@ -1,5 +1,6 @@
 import test_tabs { BrowserTab, css, open_blank_tab, open_tab, wait }
-import ./pilot { crawler_at, gauge, open_game, pixel_of, saved_log, sit_out_storm, steer }
+import ./aim { click_at }
+import ./pilot { crawler_at, gauge, open_game, saved_log, sit_out_storm, steer }
 
 with test_tabs
 
@@ -135,10 +136,7 @@ fn perform(tab: BrowserTab, act: Act) {
   match act {
     :drive => steer(tab, "n")
     :send => {
-      (x, y) = pixel_of(2.0, 2.0)
-      tab.point_at(css("#action"), x, y)
-      tab.pointer_down()
-      tab.pointer_up()
+      click_at(tab, 2, 2)
       wait(1s)
     }
     :storm => tab.click("Bring on the storm")
