@@ -1,11 +1,12 @@
 // Backing up, by the button and by Backspace.
 import test_tabs { BrowserTab, css, wait }
 import ./aim { hold_at, point_at }
-import ./pilot { advice, crawler_at, gauge, open_game, open_on_a_phone, saved_log, steer }
+import ./pilot { advice, crawler_at, gauge, open_game, open_in_a_slide, open_on_a_phone, steer }
+import ./saves { saved_log }
 
 with test_tabs
 
-fn standing(tab: BrowserTab) -> ((Int, Int), Text, Text) {
+fn post_straw_and_grip(tab: BrowserTab) -> ((Int, Int), Text, Text) {
   (crawler_at(tab), gauge(tab, "straw-left"), gauge(tab, "grip"))
 }
 
@@ -23,60 +24,60 @@ test "each press takes back one move, as far as the start, and the keys still dr
   tab = open_game()
   expect tab.is_disabled("Back up")
   steer(tab, "www")
-  expect standing(tab) == ((7, 11), "177 rows", "5 of 5")
+  expect post_straw_and_grip(tab) == ((7, 11), "177 rows", "5 of 5")
   back_up(tab, control)
-  expect standing(tab) == ((8, 11), "178 rows", "5 of 5") and saved_log(tab) == "ww"
+  expect post_straw_and_grip(tab) == ((8, 11), "178 rows", "5 of 5") and saved_log(tab) == "ww"
   for _ in 0..2 { back_up(tab, control) }
   expect tab.is_disabled("Back up") and tab.is_disabled("Redo the calm")
   tab.press("backspace")
-  expect standing(tab) == ((10, 11), "180 rows", "5 of 5") and saved_log(tab) == ""
+  expect post_straw_and_grip(tab) == ((10, 11), "180 rows", "5 of 5") and saved_log(tab) == ""
   steer(tab, "n")
-  expect standing(tab) == ((10, 10), "179 rows", "5 of 5")
+  expect post_straw_and_grip(tab) == ((10, 10), "179 rows", "5 of 5")
 }
 
 test "a move over a sound row gives no straw back, and leaves the row to be crossed again" {
   tab = open_game()
   steer(tab, "wwe")
-  expect standing(tab) == ((9, 11), "178 rows", "5 of 5")
+  expect post_straw_and_grip(tab) == ((9, 11), "178 rows", "5 of 5")
   tab.click("Back up")
-  expect standing(tab) == ((8, 11), "178 rows", "5 of 5")
+  expect post_straw_and_grip(tab) == ((8, 11), "178 rows", "5 of 5")
   steer(tab, "ee")
-  expect standing(tab) == ((10, 11), "178 rows", "5 of 5")
+  expect post_straw_and_grip(tab) == ((10, 11), "178 rows", "5 of 5")
 }
 
 test "a refused move isn't one to take back" {
   tab = open_game()
   steer(tab, "w".repeat(11))
-  expect standing(tab) == ((0, 11), "170 rows", "5 of 5")
+  expect post_straw_and_grip(tab) == ((0, 11), "170 rows", "5 of 5")
   tab.click("Back up")
-  expect standing(tab) == ((1, 11), "171 rows", "5 of 5")
+  expect post_straw_and_grip(tab) == ((1, 11), "171 rows", "5 of 5")
 }
 
 test "the grip comes back too, a reload shows the same, and backing up goes on after it" {
   tab = open_game()
   steer(tab, "eeeeee")
-  expect standing(tab) == ((16, 11), "174 rows", "3 of 5")
+  expect post_straw_and_grip(tab) == ((16, 11), "174 rows", "3 of 5")
   tab.click("Back up")
-  expect standing(tab) == ((15, 11), "175 rows", "4 of 5")
+  expect post_straw_and_grip(tab) == ((15, 11), "175 rows", "4 of 5")
   tab.reload()
-  expect standing(tab) == ((15, 11), "175 rows", "4 of 5")
+  expect post_straw_and_grip(tab) == ((15, 11), "175 rows", "4 of 5")
   tab.click("Back up")
-  expect standing(tab) == ((14, 11), "176 rows", "5 of 5")
+  expect post_straw_and_grip(tab) == ((14, 11), "176 rows", "5 of 5")
 }
 
 test "one press takes back a move and its slide, in the slide or after it" {
-  tab = open_game(log: "nneeeeeeee")
-  tab.press("right")
-  wait(300ms)
+  tab = open_in_a_slide(brink: "nneeeeeeee")
+  wait(200ms)
   expect gauge(tab, "grip") == "Sliding!"
   if each(true, false) {
     wait(1s)
-    expect standing(tab) == ((19, 4), "164 rows", "0 of 5")
+    expect post_straw_and_grip(tab) == ((19, 4), "164 rows", "0 of 5")
   }
 
   tab.click("Back up")
   wait(1s)
-  expect standing(tab) == ((18, 9), "170 rows", "0 of 5") and saved_log(tab) == "nneeeeeeee"
+  expect post_straw_and_grip(tab) == ((18, 9), "170 rows", "0 of 5")
+    and saved_log(tab) == "nneeeeeeee"
 }
 
 test "nothing is taken back in a storm, at its report, or from an earlier calm" {
@@ -91,24 +92,22 @@ test "nothing is taken back in a storm, at its report, or from an earlier calm" 
 
   expect advice(tab).starts_with("It left 600 L")
   tab.click("Clear the road")
-  expect standing(tab) == ((7, 11), "357 rows", "5 of 5") and tab.is_disabled("Back up")
+  expect post_straw_and_grip(tab) == ((7, 11), "357 rows", "5 of 5") and tab.is_disabled("Back up")
   steer(tab, "n")
   expect crawler_at(tab) == (7, 10)
   for _ in 0..2 { tab.press("backspace") }
-  expect standing(tab) == ((7, 11), "357 rows", "5 of 5") and saved_log(tab) == "www!."
+  expect post_straw_and_grip(tab) == ((7, 11), "357 rows", "5 of 5") and saved_log(tab) == "www!."
 }
 
 test "a held Backspace repeats, late in a season too" {
   set_time_limit(120s)
-  tab = open_game()
-  tab.store(:local, "dune-season", `{"site":"wall","log":"!.!.!."}`)
-  tab.reload()
+  tab = open_game(log: "!.!.!.", site: :wall)
   steer(tab, "n".repeat(10))
   expect (crawler_at(tab), gauge(tab, "straw-left")) == ((7, 1), "910 rows")
   tab.key_down("backspace")
   for _ in 0..9 { tab.key_repeat("backspace") }
   tab.key_up("backspace")
-  expect standing(tab) == ((7, 11), "920 rows", "5 of 5")
+  expect post_straw_and_grip(tab) == ((7, 11), "920 rows", "5 of 5")
 }
 
 type Order = taps | held_key | drag
@@ -172,7 +171,7 @@ test "on a phone the button takes no line of its own, and a tap backs up" {
   for _ in 0..2 { tab.tap("Drive west") }
   wait(1s)
   tab.tap("Back up")
-  expect standing(tab) == ((9, 11), "179 rows", "5 of 5")
+  expect post_straw_and_grip(tab) == ((9, 11), "179 rows", "5 of 5")
   for width in [390, 360] {
     tab.resize(width, 800)
     expect not tab.overflows_horizontally(css("html"))

@@ -1,5 +1,6 @@
 import test_tabs { BrowserTab, wait }
-import ./pilot { crawler_at, gauge, open_game, saved_log, steer }
+import ./pilot { crawler_at, gauge, open_game, steer }
+import ./saves { saved_log }
 
 with test_tabs
 

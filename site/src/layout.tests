@@ -204,7 +204,7 @@ test "at any width, nothing that the panel comes to say in a calm moves the map"
     ("eeeeeeessss", "No grip"),
     (winning.log.cut('!').0, "That's all the straw"),
   ] {
-    load(tab, log.replace("\n", ""))
+    load(tab, log)
     expect advice(tab).starts_with(words)
     expect (words, stages(tab)) == (words, at_first)
   }

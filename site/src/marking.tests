@@ -1,8 +1,10 @@
 import test_tabs { BrowserTab, css, wait }
 import ./aim { click_at, drag_along, pixel_of, point_at, tap_at }
 import ./pilot {
-  advice, crawler_at, gauge, mark, open_game, open_on_a_phone, preview, saved_log, six_squares,
+  advice, crawler_at, gauge, mark, open_game, open_in_a_slide, open_on_a_phone, preview,
+  six_squares,
 }
+import ./saves { saved_log }
 
 with test_tabs
 
@@ -50,10 +52,8 @@ test "Enter works a button that has the focus, and otherwise places a corner" {
 }
 
 test "marking stops the crawler, and can't begin in a slide or a storm" {
-  tab = open_game(log: "e".repeat(13))
-  tab.press("right")
-  wait(100ms)
-  expect gauge(tab, "grip") == "Sliding!" and tab.is_disabled("Stitch a patch")
+  tab = open_in_a_slide()
+  expect tab.is_disabled("Stitch a patch")
   tab.press("p")
   wait(2s)
   expect not tab.is_visible("Cancel")

@@ -1,18 +1,19 @@
 import test_tabs { BrowserTab, css, wait }
 import ./aim { drag_along }
-import ./pilot { advice, crawler_at, gauge, mark, open_game, preview, saved_log }
+import ./pilot { advice, come_back_to, crawler_at, gauge, mark, open_game, preview }
 import ./rules/job { Job }
 import ./rules/season { Season }
 import ./rules/shapes { patch_of }
+import ./saves { saved_log, store_save }
 
 with test_tabs
 
 // The log that driving a fresh season's job by hand would leave.
-fn by_hand(x: Int, y: Int, to_x: Int, to_y: Int) -> Text {
+fn log_of_job(x: Int, y: Int, to_x: Int, to_y: Int) -> Text {
   Job(Season(:crescent), patch_of(x, y, to_x, to_y, 2)).moves.map(it => it.name[..1]).join("")
 }
 
-fn standing(tab: BrowserTab) -> ((Int, Int), Text, Text) {
+fn post_straw_and_shelter(tab: BrowserTab) -> ((Int, Int), Text, Text) {
   (crawler_at(tab), gauge(tab, "straw-left"), gauge(tab, "shelter"))
 }
 
@@ -34,7 +35,7 @@ test "Go drives the job and saves it as if by hand, after which there's nothing 
   tab.click("Go")
   wait(8s)
   expect gauge(tab, "straw-left") == "153 rows" and gauge(tab, "shelter") == "15 m² in 6 cells"
-  expect saved_log(tab) == by_hand(5, 8, 10, 11) and not tab.is_visible("Stop")
+  expect saved_log(tab) == log_of_job(5, 8, 10, 11) and not tab.is_visible("Stop")
 
   mark(tab, (5, 8), (10, 11))
   expect preview(tab)[0] == "0 squares to finish, 6 done already, 0 left out."
@@ -76,25 +77,27 @@ test "however a job is stopped, the crawler stays at its post, and its moves are
   set_time_limit(120s)
   stopper = each(Stopper.escape, :button, :key, :map, :marking, :reload)
   tab = open_on_a_job()
-  (stopped, log) = (standing(tab), saved_log(tab))
+  (stopped, log) = (post_straw_and_shelter(tab), saved_log(tab))
   stop_by(tab, stopper)
   wait(600ms)
-  expect standing(tab) == stopped and saved_log(tab) == log and not tab.is_visible("Stop")
-  expect log.size > 4 and by_hand(10, 7, 22, 15).starts_with(log)
+  expect post_straw_and_shelter(tab) == stopped
+    and saved_log(tab) == log
+    and not tab.is_visible("Stop")
+  expect log.size > 4 and log_of_job(10, 7, 22, 15).starts_with(log)
   tab.reload()
-  expect standing(tab) == stopped
+  expect post_straw_and_shelter(tab) == stopped
 }
 
 test "Finish now jumps to the job's end, which a reload keeps and a redo takes back" {
   set_time_limit(120s)
   tab = open_on_a_job()
   tab.click("Finish now")
-  finished = standing(tab)
+  finished = post_straw_and_shelter(tab)
   expect (finished.1, finished.2) == ("64 rows", "96 m² in 24 cells")
   wait(500ms)
-  expect saved_log(tab) == by_hand(10, 7, 22, 15)
+  expect saved_log(tab) == log_of_job(10, 7, 22, 15)
   tab.reload()
-  expect standing(tab) == finished
+  expect post_straw_and_shelter(tab) == finished
   tab.click("Redo the calm")
   tab.click("Go back")
   expect gauge(tab, "straw-left") == "180 rows"
@@ -128,8 +131,7 @@ test "a job goes on behind the help, and when the tab is left and shown again" {
   tab = open_on_a_job()
   tab.click("How to play")
   tab.click("Got it")
-  tab.hide()
-  tab.show()
+  come_back_to(tab)
   moves = saved_log(tab).size
   wait(1s)
   expect saved_log(tab).size > moves and tab.is_visible("Stop")
@@ -155,9 +157,8 @@ fn bring_about(tab: BrowserTab, upheaval: Upheaval) -> Text {
       ""
     }
     :other_tab => {
-      tab.store(:local, "dune-season", `{"site":"crescent","log":"ss"}`)
-      tab.hide()
-      tab.show()
+      store_save(tab, "ss")
+      come_back_to(tab)
       "ss"
     }
   }
@@ -178,7 +179,7 @@ test "a storm, a redo, a new season or another tab's season drops a preview or a
 test "a job never saves over what another tab has played, even if this one didn't hear of it" {
   set_time_limit(120s)
   tab = open_on_a_job()
-  tab.store(:local, "dune-season", `{"site":"wall","log":"wnes"}`, is_heard: false)
+  store_save(tab, "wnes", site: :wall, is_heard: false)
   if each(true, false) { tab.click("Finish now") }
   wait(1s)
   expect saved_log(tab) == "wnes" and gauge(tab, "straw-left") == "226 rows"

@@ -1,11 +1,13 @@
 // Helpers for page tests, which work the page as a player would.
 import random
 import test_tabs { BrowserTab, css, open_blank_tab, wait }
+import ./rules/site { Site }
+import ./saves { store_save }
 
-// Opens The Crescent as a saved log left it. A low frame rate keeps the tests quick.
-pub fn open_game(log: Str = "") -> BrowserTab {
+// Opens a season as a saved log left it. A low frame rate keeps the tests quick.
+pub fn open_game(log: Str = "", site: Site = :crescent) -> BrowserTab {
   tab = open_blank_tab()
-  tab.store(:local, "dune-season", `{"site":"crescent","log":"` + log.replace("\n", "") + `"}`)
+  store_save(tab, log, site: site)
   tab.visit("/")
   tab.set_frame_rate(10)
   wait(200ms)
@@ -22,6 +24,28 @@ pub fn open_on_a_phone(width: Int = 390, height: Int = 800) -> BrowserTab {
   tab
 }
 
+// Opens The Crescent at a brink, and drives one post too far east. Unless a log leads to another,
+// the brink is just over the dune's crest.
+pub fn open_in_a_slide(brink: Str = "eeeeeeeeeeeee") -> BrowserTab {
+  tab = open_game(log: brink)
+  tab.press("right")
+  wait(100ms)
+  expect gauge(tab, "grip") == "Sliding!"
+  tab
+}
+
+// Reloads a tab on The Crescent as a saved log left it.
+pub fn load(tab: BrowserTab, log: Str) {
+  store_save(tab, log)
+  tab.reload()
+}
+
+// The player leaves the tab and returns, which is when it catches up with the others.
+pub fn come_back_to(tab: BrowserTab) {
+  tab.hide()
+  tab.show()
+}
+
 // The extremes of a range of screens, and some that are drawn from between them.
 pub fn screens(least: (Int, Int), most: (Int, Int)) -> List<(Int, Int)> {
   var dice = random.new(1)
@@ -30,18 +54,6 @@ pub fn screens(least: (Int, Int), most: (Int, Int)) -> List<(Int, Int)> {
   })
 
   [least, most, (least.0, most.1), (most.0, least.1)] + drawn
-}
-
-// Reloads a tab on The Crescent as a saved log left it.
-pub fn load(tab: BrowserTab, log: Str) {
-  tab.store(:local, "dune-season", `{"site":"crescent","log":"` + log + `"}`)
-  tab.reload()
-}
-
-// The moves of the season that the browser has saved.
-pub fn saved_log(tab: BrowserTab) -> Text {
-  text = tab.stored(:local, "dune-season") else panic("a season is saved")
-  text.cut_text(`"log":"`).1?.strip_suffix(`"}`) else panic("a save ends with its log")
 }
 
 // Taps an arrow key for each of the letters n, e, s and w, and waits for the crawler to stop.

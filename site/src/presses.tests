@@ -2,9 +2,10 @@
 import test_tabs { BoundingBox, BrowserTab, css, wait }
 import ./aim { tap_at }
 import ./pilot {
-  advice, crawler_at, gauge, load, mark, open_game, open_on_a_phone, saved_log, screens, steer,
+  advice, come_back_to, crawler_at, gauge, load, mark, open_game, open_on_a_phone, screens, steer,
 }
 import ./rules/site { Site }
+import ./saves { save_of, saved_log, store_save, stored_save }
 
 with test_tabs
 
@@ -45,7 +46,7 @@ test "two slow taps on a site's Start keep the season, and one on Give it up sti
       wait(pause)
       expect tab.is_visible("Give up this season?")
       press_at(tab, :finger, x, y)
-      expect tab.stored(:local, "dune-season") == `{"site":"crescent","log":"www"}`
+      expect stored_save(tab) == save_of("www")
       if tab.is_visible("Give up this season?") { tab.press("escape") }
     }
   }
@@ -149,7 +150,7 @@ fn outcome(
   // A finger doesn't come down on the very same pixel.
   if is_double and hand == :finger { press_at(tab, hand, x + 8.0, y) }
   wait(1500ms)
-  (tab.stored(:local, "dune-season"), advice(tab))
+  (stored_save(tab), advice(tab))
 }
 
 test "a double press on a button that goes away does just what a single press does" {
@@ -226,13 +227,12 @@ test "no question outlasts a catching up, and a press that was meant for it does
     for button in buttons { tab.click(button) }
     wait(600ms)
     yes = tab.bounding_box(css(".confirm-buttons :is(.primary, .danger)"))
-    tab.store(:local, "dune-season", `{"site":"crescent","log":"ss"}`, is_heard: false)
-    tab.hide()
-    tab.show()
+    store_save(tab, "ss", is_heard: false)
+    come_back_to(tab)
     expect (buttons, tab.is_visible(css("dialog.confirm"))) == (buttons, false)
     press_at(tab, :mouse, yes.x + 10.0, yes.y + 10.0)
     wait(1s)
-    expect tab.stored(:local, "dune-season") == `{"site":"crescent","log":"ss"}`
+    expect stored_save(tab) == save_of("ss")
 
     // It was closed as if canceled, so the picker is still open, and the next question is heard.
     if buttons[0] == "Sites" { tab.click("Close") }
@@ -249,7 +249,7 @@ test "a question goes when a job that's running behind it meets another tab's se
   for button in ["Go", "Sites", "Start The Long Wall"] { tab.click(button) }
   wait(300ms)
   expect tab.is_visible("Give it up")
-  tab.store(:local, "dune-season", `{"site":"crescent","log":"ss"}`)
+  store_save(tab, "ss")
   wait(500ms)
   expect not tab.is_visible("Give it up") and saved_log(tab) == "ss"
 }

@@ -1,6 +1,7 @@
 import test_tabs { BrowserTab, css, open_blank_tab, open_tab, wait }
 import ./aim { click_at }
-import ./pilot { crawler_at, gauge, open_game, saved_log, sit_out_storm, steer }
+import ./pilot { come_back_to, crawler_at, gauge, open_game, open_in_a_slide, sit_out_storm, steer }
+import ./saves { save_of, saved_log, season_key, store_save, stored_save }
 
 with test_tabs
 
@@ -16,30 +17,20 @@ test "a reload keeps the rows, and finishes a storm that it interrupts" {
   expect tab.is_visible("Storm 1 has passed")
 }
 
-// Opens the game just over the dune's crest, and drives one post too far.
-fn open_in_a_slide() -> BrowserTab {
-  tab = open_game(log: "e".repeat(13))
-  tab.press("right")
-  wait(100ms)
-  expect gauge(tab, "grip") == "Sliding!"
-  tab
-}
-
-// Where the crawler is, and all that the panel says.
-fn standing(tab: BrowserTab) -> ((Int, Int), List<Text>) {
+fn post_and_panel(tab: BrowserTab) -> ((Int, Int), List<Text>) {
   (crawler_at(tab), tab.texts(css(".panel")))
 }
 
 test "a reload in a slide leaves the crawler where the slide would have" {
   watched = open_in_a_slide()
   wait(2s)
-  at_the_foot = standing(watched)
+  at_the_foot = post_and_panel(watched)
   watched.close()
 
   tab = open_in_a_slide()
   expect crawler_at(tab) != at_the_foot.0
   tab.reload()
-  expect standing(tab) == at_the_foot
+  expect post_and_panel(tab) == at_the_foot
 }
 
 test "a storm that's called in a slide, the clearing and a redo each survive a reload" {
@@ -47,26 +38,26 @@ test "a storm that's called in a slide, the clearing and a redo each survive a r
   tab = open_in_a_slide()
   sit_out_storm(tab)
   expect tab.is_visible("Storm 1 has passed")
-  reported = standing(tab)
+  reported = post_and_panel(tab)
   tab.reload()
-  expect standing(tab) == reported
+  expect post_and_panel(tab) == reported
 
   tab.click("Clear the road")
-  cleared = standing(tab)
+  cleared = post_and_panel(tab)
   tab.reload()
-  expect standing(tab) == cleared
+  expect post_and_panel(tab) == cleared
 
   steer(tab, "n")
-  expect standing(tab) != cleared
+  expect post_and_panel(tab) != cleared
   tab.click("Redo the calm")
   tab.click("Go back")
   tab.reload()
-  expect standing(tab) == cleared
+  expect post_and_panel(tab) == cleared
 }
 
 test "a save that can't be read starts a new season" {
   tab = open_blank_tab()
-  tab.store(:local, "dune-season", `{"site":"atlantis","log":7}`)
+  tab.store(:local, season_key, `{"site":"atlantis","log":7}`)
   tab.visit("/")
   expect gauge(tab, "straw-left") == "180 rows"
 }
@@ -92,22 +83,16 @@ test "moves that couldn't be saved aren't taken back, and are saved once there's
 
 test "a save that's removed doesn't take the open season with it" {
   tab = open_game(log: "w")
-  tab.store(:local, "dune-season", none)
+  tab.store(:local, season_key, none)
   come_back_to(tab)
   steer(tab, "n")
   expect saved_log(tab) == "wn"
 }
 
-fn come_back_to(tab: BrowserTab) {
-  tab.hide()
-  tab.show()
-  wait(200ms)
-}
-
 test "a tab that the player comes back to opens on the present of the latest season" {
   tab = open_game(log: "w!")
   tab.type("Moment", "3")
-  tab.store(:local, "dune-season", `{"site":"crescent","log":"w!.nesw!"}`)
+  store_save(tab, "w!.nesw!")
   come_back_to(tab)
   expect tab.is_visible("Storm 2 has passed") and tab.value("Moment") == "81"
 }
@@ -158,9 +143,7 @@ test "nothing that a tab does saves over a season that it hasn't shown" {
   set_time_limit(120s)
   act = each(Act.drive, Act.send, Act.storm, Act.clear, Act.back_up, Act.redo, Act.change_site)
   tab = open_game(log: if act == :clear { "w!" } else { "w" })
-
-  // A tab that's frozen, or in the back and forward cache, doesn't hear of another's save.
-  tab.store(:local, "dune-season", `{"site":"wall","log":"wnes"}`, is_heard: each(true, false))
+  store_save(tab, "wnes", site: :wall, is_heard: each(true, false))
   perform(tab, act)
   expect saved_log(tab) == "wnes" and gauge(tab, "straw-left") == "226 rows"
 
@@ -188,5 +171,5 @@ test "a question is gone once its tab has caught up with another, whose season i
   expect not tab.is_visible(yes)
   if buttons[0] == "Sites" { tab.click("Close") }
   expect crawler_at(tab) == (7, 9) and gauge(tab, "straw-left") == "355 rows"
-  expect tab.stored(:local, "dune-season") == `{"site":"crescent","log":"www!.nn"}`
+  expect stored_save(tab) == save_of("www!.nn")
 }

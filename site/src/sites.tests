@@ -1,6 +1,7 @@
 import test_tabs { BrowserTab, css, in_row, role, wait }
-import ./pilot { advice, gauge, open_game, saved_log, sit_out_storm, steer }
+import ./pilot { advice, gauge, open_game, sit_out_storm, steer }
 import ./rules/diary
+import ./saves { records_key, saved_log }
 import ./winning
 
 with test_tabs
@@ -90,7 +91,7 @@ test "a season from older rules opens without the moves that can't be made, and 
   expect diary.replay(:crescent, log).log != log.replace("\n", "")
 
   earlier = open_game()
-  earlier.store(:local, "dune-records", `{"stars":{"crescent":3,"wall":2}}`)
+  earlier.store(:local, records_key, `{"stars":{"crescent":3,"wall":2}}`)
   earlier.close()
   tab = open_game(log: log)
   expect tab.has_text(css("h2"), headline)
@@ -132,7 +133,7 @@ test "until a season is won, no single press on the panel or the picker but Back
 
 test "a stored record of 99 stars counts as none, and the other records stand" {
   tab = open_game()
-  tab.store(:local, "dune-records", `{"stars":{"wall":99,"crescent":2}}`)
+  tab.store(:local, records_key, `{"stars":{"wall":99,"crescent":2}}`)
   tab.reload()
   tab.click("Sites")
   expect best_stars(tab, "The Long Wall") == "0 of 3 stars"
@@ -144,12 +145,12 @@ test "a record counts only from 0 to 3, and a win takes the place of any other" 
   tab = open_game()
   tab.click("Sites")
   for (stored, shown) in [(-1, 0), (0, 0), (1, 1), (3, 3), (4, 0), (1_000_000_000_000, 0)] {
-    tab.store(:local, "dune-records", `{"stars":{"wall":2,"crescent":` + "{stored}}}")
+    tab.store(:local, records_key, `{"stars":{"wall":2,"crescent":` + "{stored}}}")
     expect best_stars(tab, "The Crescent") == "{shown} of 3 stars"
     expect best_stars(tab, "The Long Wall") == "2 of 3 stars"
   }
 
   tab.close()
   won = open_game(log: winning.log + "!")
-  expect won.stored(:local, "dune-records") == `{"stars":{"wall":2,"crescent":3}}`
+  expect won.stored(:local, records_key) == `{"stars":{"wall":2,"crescent":3}}`
 }
