@@ -54,3 +54,23 @@ pub fn tap_at(tab: BrowserTab, x: F64, y: F64) {
   tab.finger_move(css("#action"), across + 6.0, down + 4.0)
   tab.finger_up()
 }
+
+pub type Hand = finger | mouse
+
+// Presses whatever is at a point of the screen, which is in the screen's pixels.
+pub fn press_screen(tab: BrowserTab, hand: Hand, x: F64, y: F64) {
+  layers = [css("dialog.confirm"), css("dialog"), css("html")]
+  top = layers.first_where(layer => tab.is_visible(layer)) else panic("the page shows")
+  box = tab.bounding_box(top)
+  match hand {
+    :finger => {
+      tab.finger_down(top, x - box.x, y - box.y)
+      tab.finger_up()
+    }
+    :mouse => {
+      tab.point_at(top, x - box.x, y - box.y)
+      tab.pointer_down()
+      tab.pointer_up()
+    }
+  }
+}

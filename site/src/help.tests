@@ -1,5 +1,5 @@
 import test_tabs { css, wait }
-import ./pilot { advice, crawler_at, open_game, open_on_a_phone, steer }
+import ./pilot { advice, crawler_at, open_game, steer }
 
 with test_tabs
 
@@ -37,11 +37,4 @@ test "the help says how to back up" {
   tab = open_game()
   tab.click("How to play")
   expect tab.has_text(css(".help"), "“Back up” or Backspace takes back your latest move")
-}
-
-test "on a phone the help opens at its top, with its button in view" {
-  tab = open_on_a_phone()
-  tab.tap("How to play")
-  wait(1s)
-  expect tab.bounding_box(css(".help h2")).y > 0.0 and tab.bounding_box("Got it").y < 760.0
 }

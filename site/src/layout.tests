@@ -1,6 +1,6 @@
 // Where the map and the controls are, on screens of many sizes.
 import test_tabs { BoundingBox, BrowserTab, css, wait }
-import ./aim { tap_at }
+import ./aim { click_at, drag_along, pixel_of, tap_at }
 import ./pilot {
   advice, crawler_at, gauge, load, mark, open_game, open_on_a_phone, preview, screens, six_squares,
   steer,
@@ -227,5 +227,92 @@ test "on a sideways phone, a question's answers are in view and over none of the
     panel = tab.bounding_box(css(".panel"))
     expect out_of_view(tab, width, height, [answers]) == []
     expect not tab.bounding_boxes(answers).any(box => box.overlaps(panel))
+  }
+}
+
+test "a phone fits the page, follows the crawler, and drives it by the pad" {
+  tab = open_on_a_phone()
+  (x, y) = crawler_at(tab)
+  before = tab.bounding_box(css("#action"))
+  for _ in 0..3 { tab.tap("Drive east") }
+  wait(2s)
+  expect crawler_at(tab) == (x + 3, y)
+  expect tab.bounding_box(css("#action")).x < before.x - 30.0
+  expect not tab.overflows_horizontally(css("html"))
+    and not tab.overflows_horizontally(css(".panel"))
+}
+
+test "in a low window, where the picture is flattened, a click still finds its post" {
+  tab = open_game()
+  tab.resize(1440, 680)
+  box = tab.bounding_box(css("#action"))
+  expect box.width == 1440.0 and box.height < 560.0
+  click_at(tab, 5, 20)
+  wait(3s)
+  expect crawler_at(tab) == (5, 20)
+}
+
+test "on a phone, Back up takes no line of its own" {
+  tab = open_on_a_phone()
+  load(tab, "w")
+  for width in [390, 360] {
+    tab.resize(width, 800)
+    expect not tab.overflows_horizontally(css("html"))
+    expect not tab.overflows_horizontally(css(".panel"))
+    expect tab.bounding_box("Back up").y == tab.bounding_box("Bring on the storm").y
+  }
+}
+
+test "on a phone the help opens at its top, with its button in view" {
+  tab = open_on_a_phone()
+  tab.tap("How to play")
+  wait(1s)
+  expect tab.bounding_box(css(".help h2")).y > 0.0 and tab.bounding_box("Got it").y < 760.0
+}
+
+test "a phone shows the whole map while marking, and its pad nudges the latest corner" {
+  set_time_limit(120s)
+  tab = open_on_a_phone()
+  expect tab.bounding_box(css("#action")).width > 600.0
+  tab.tap("Stitch a patch")
+  wait(1s)
+  map = tab.bounding_box(css("#action"))
+  expect map.x == 0.0 and map.width == 390.0 and not tab.overflows_horizontally(css("html"))
+
+  tap_at(tab, 10, 12)
+  tab.tap("Nudge the corner north")
+  tap_at(tab, 5, 7)
+  tab.tap("Nudge the corner west")
+  wait(500ms)
+  expect preview(tab) == six_squares and crawler_at(tab) == (10, 11)
+  expect tab.bounding_box(css("#action")) == map
+}
+
+test "while marking, the map holds still as the words under it change" {
+  set_time_limit(120s)
+  tab = open_game()
+  tab.resize(each(1280, 1020, 700), 800)
+  tab.press("p")
+  wait(1s)
+  map = tab.bounding_box(css("#action"))
+  drags: List<List<(F64, F64)>> = [[(0, 0), (30, 20)], [(22, 9), (24, 11)], [(3, 3)]]
+  for corners in drags {
+    drag_along(tab, corners)
+    expect tab.bounding_box(css("#action")) == map
+  }
+}
+
+test "on a touch screen of any shape, the pad hides no post while marking" {
+  set_time_limit(120s)
+  tab = open_on_a_phone()
+  tab.tap("Stitch a patch")
+  for (width, height) in [(390, 800), (360, 640), (844, 390), (820, 1180), (1180, 820)] {
+    tab.resize(width, height)
+    wait(1s)
+    (map, pad) = (tab.bounding_box(css("#action")), tab.bounding_box(css(".pad")))
+    headers = tab.bounding_boxes(css("header button"))
+    expect not pad.overlaps(map) or pad.y + pad.height <= map.y + pixel_of(tab, 37, 0).1
+    expect map.x >= 0.0 and map.x + map.width <= F64(width)
+    expect pad.y >= 0.0 and not headers.any(button => button.overlaps(pad))
   }
 }

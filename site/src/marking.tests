@@ -1,9 +1,6 @@
-import test_tabs { BrowserTab, css, wait }
-import ./aim { click_at, drag_along, pixel_of, point_at, tap_at }
-import ./pilot {
-  advice, crawler_at, gauge, mark, open_game, open_in_a_slide, open_on_a_phone, preview,
-  six_squares,
-}
+import test_tabs { css, wait }
+import ./aim { click_at, drag_along, point_at }
+import ./pilot { advice, crawler_at, gauge, mark, open_game, open_in_a_slide, preview, six_squares }
 import ./saves { saved_log }
 
 with test_tabs
@@ -105,51 +102,4 @@ test "two clicks or a drag mark a patch, whatever was marked before, and move no
   expect advice(tab).starts_with("(33, 2) to (37, 5).")
   wait(500ms)
   expect crawler_at(tab) == (10, 11) and saved_log(tab) == ""
-}
-
-test "a phone shows the whole map while marking, and its pad nudges the latest corner" {
-  set_time_limit(120s)
-  tab = open_on_a_phone()
-  expect tab.bounding_box(css("#action")).width > 600.0
-  tab.tap("Stitch a patch")
-  wait(1s)
-  map = tab.bounding_box(css("#action"))
-  expect map.x == 0.0 and map.width == 390.0 and not tab.overflows_horizontally(css("html"))
-
-  tap_at(tab, 10, 12)
-  tab.tap("Nudge the corner north")
-  tap_at(tab, 5, 7)
-  tab.tap("Nudge the corner west")
-  wait(500ms)
-  expect preview(tab) == six_squares and crawler_at(tab) == (10, 11)
-  expect tab.bounding_box(css("#action")) == map
-}
-
-test "the map holds still as the words under it change" {
-  set_time_limit(120s)
-  tab = open_game()
-  tab.resize(each(1280, 1020, 700), 800)
-  tab.press("p")
-  wait(1s)
-  map = tab.bounding_box(css("#action"))
-  drags: List<List<(F64, F64)>> = [[(0, 0), (30, 20)], [(22, 9), (24, 11)], [(3, 3)]]
-  for corners in drags {
-    drag_along(tab, corners)
-    expect tab.bounding_box(css("#action")) == map
-  }
-}
-
-test "on a touch screen of any shape, the pad hides no post while marking" {
-  set_time_limit(120s)
-  tab = open_on_a_phone()
-  tab.tap("Stitch a patch")
-  for (width, height) in [(390, 800), (360, 640), (844, 390), (820, 1180), (1180, 820)] {
-    tab.resize(width, height)
-    wait(1s)
-    (map, pad) = (tab.bounding_box(css("#action")), tab.bounding_box(css(".pad")))
-    headers = tab.bounding_boxes(css("header button"))
-    expect not pad.overlaps(map) or pad.y + pad.height <= map.y + pixel_of(tab, 37, 0).1
-    expect map.x >= 0.0 and map.x + map.width <= F64(width)
-    expect pad.y >= 0.0 and not headers.any(button => button.overlaps(pad))
-  }
 }

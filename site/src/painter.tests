@@ -11,6 +11,15 @@ import ./rules/shapes { patch_of }
 
 with test_tabs
 
+test "the ground shows a sunlit dune, its shadow and a dark road, under a clear sky" {
+  tab = open_game()
+  ground = css("#ground")
+  (back, lee) = (tab.color_at(ground, 520.0, 290.0), tab.color_at(ground, 710.0, 290.0))
+  expect back.r > 230 and lee.r < back.r - 50
+  expect tab.color_at(ground, 1130.0, 300.0).r < 100
+  expect tab.color_at(ground, 600.0, 20.0).a == 0
+}
+
 // How green the straw is for its redness, along a metre of the row that runs south from a post.
 // Gold is over 0.65, and the red of a loose row is under 0.5.
 fn goldness(tab: BrowserTab, x: F64, y: F64) -> F64 {

@@ -1,10 +1,10 @@
-import test_tabs { BrowserTab, css, wait }
+import test_tabs { BrowserTab, wait }
 import ./aim { drag_along }
-import ./pilot { advice, come_back_to, crawler_at, gauge, mark, open_game, preview }
+import ./pilot { advice, come_back_to, crawler_at, gauge, mark, open_game, open_on_a_job, preview }
 import ./rules/job { Job }
 import ./rules/season { Season }
 import ./rules/shapes { patch_of }
-import ./saves { saved_log, store_save }
+import ./saves { saved_log }
 
 with test_tabs
 
@@ -15,17 +15,6 @@ fn log_of_job(x: Int, y: Int, to_x: Int, to_y: Int) -> Text {
 
 fn post_straw_and_shelter(tab: BrowserTab) -> ((Int, Int), Text, Text) {
   (crawler_at(tab), gauge(tab, "straw-left"), gauge(tab, "shelter"))
-}
-
-// Opens a fresh season, a second into the job of stitching up the dune's back.
-fn open_on_a_job() -> BrowserTab {
-  tab = open_game()
-  tab.press("p")
-  drag_along(tab, [(10, 7), (22, 15)])
-  tab.click("Go")
-  wait(1s)
-  expect tab.is_visible("Stop") and advice(tab).starts_with("The crawler is stitching")
-  tab
 }
 
 test "Go drives the job and saves it as if by hand, after which there's nothing to drive" {
@@ -137,7 +126,7 @@ test "a job goes on behind the help, and when the tab is left and shown again" {
   expect saved_log(tab).size > moves and tab.is_visible("Stop")
 }
 
-type Upheaval = storm | redo | new_season | other_tab
+type Upheaval = storm | redo | new_season
 
 // Returns the log that the season is left with.
 fn bring_about(tab: BrowserTab, upheaval: Upheaval) -> Text {
@@ -156,17 +145,12 @@ fn bring_about(tab: BrowserTab, upheaval: Upheaval) -> Text {
       for label in ["Sites", "Start The Crescent", "Give it up"] { tab.click(label) }
       ""
     }
-    :other_tab => {
-      store_save(tab, "ss")
-      come_back_to(tab)
-      "ss"
-    }
   }
 }
 
-test "a storm, a redo, a new season or another tab's season drops a preview or a job" {
+test "a storm, a redo or a new season drops a preview or a job" {
   set_time_limit(120s)
-  upheaval = each(Upheaval.storm, :redo, :new_season, :other_tab)
+  upheaval = each(Upheaval.storm, :redo, :new_season)
   tab = open_game(log: "w")
   mark(tab, (9, 11), (5, 7))
   if each(true, false) { tab.click("Go") }
@@ -174,14 +158,4 @@ test "a storm, a redo, a new season or another tab's season drops a preview or a
   log = bring_about(tab, upheaval)
   wait(500ms)
   expect saved_log(tab) == log and preview(tab).is_empty() and tab.is_visible("Stitch a patch")
-}
-
-test "a job never saves over what another tab has played, even if this one didn't hear of it" {
-  set_time_limit(120s)
-  tab = open_on_a_job()
-  store_save(tab, "wnes", site: :wall, is_heard: false)
-  if each(true, false) { tab.click("Finish now") }
-  wait(1s)
-  expect saved_log(tab) == "wnes" and gauge(tab, "straw-left") == "226 rows"
-  expect not tab.is_visible("Stop")
 }

@@ -1,6 +1,7 @@
 // Helpers for page tests, which work the page as a player would.
 import random
 import test_tabs { BrowserTab, css, open_blank_tab, wait }
+import ./aim { drag_along }
 import ./rules/site { Site }
 import ./saves { store_save }
 
@@ -31,6 +32,17 @@ pub fn open_in_a_slide(brink: Str = "eeeeeeeeeeeee") -> BrowserTab {
   tab.press("right")
   wait(100ms)
   expect gauge(tab, "grip") == "Sliding!"
+  tab
+}
+
+// Opens a fresh season, a second into the job of stitching up the dune's back.
+pub fn open_on_a_job() -> BrowserTab {
+  tab = open_game()
+  tab.press("p")
+  drag_along(tab, [(10, 7), (22, 15)])
+  tab.click("Go")
+  wait(1s)
+  expect tab.is_visible("Stop") and advice(tab).starts_with("The crawler is stitching")
   tab
 }
 

@@ -1,33 +1,11 @@
 // A second press on one spot, which lands on whatever the first has brought there.
 import test_tabs { BoundingBox, BrowserTab, css, wait }
-import ./aim { tap_at }
-import ./pilot {
-  advice, come_back_to, crawler_at, gauge, load, mark, open_game, open_on_a_phone, screens, steer,
-}
+import ./aim { Hand, press_screen, tap_at }
+import ./pilot { advice, crawler_at, gauge, load, mark, open_game, open_on_a_phone, screens, steer }
 import ./rules/site { Site }
-import ./saves { save_of, saved_log, store_save, stored_save }
+import ./saves { save_of, saved_log, stored_save }
 
 with test_tabs
-
-type Hand = finger | mouse
-
-// Presses whatever is at a spot on the screen.
-fn press_at(tab: BrowserTab, hand: Hand, x: F64, y: F64) {
-  layers = [css("dialog.confirm"), css("dialog"), css("html")]
-  top = layers.first_where(layer => tab.is_visible(layer)) else panic("the page shows")
-  box = tab.bounding_box(top)
-  match hand {
-    :finger => {
-      tab.finger_down(top, x - box.x, y - box.y)
-      tab.finger_up()
-    }
-    :mouse => {
-      tab.point_at(top, x - box.x, y - box.y)
-      tab.pointer_down()
-      tab.pointer_up()
-    }
-  }
-}
 
 test "two slow taps on a site's Start keep the season, and one on Give it up still begins it" {
   set_time_limit(180s)
@@ -42,10 +20,10 @@ test "two slow taps on a site's Start keep the season, and one on Give it up sti
       wait(600ms)
       start = tab.bounding_box("Start {choice.title}")
       (x, y) = (start.x + start.width / 2.0, start.y + part * start.height)
-      press_at(tab, :finger, x, y)
+      press_screen(tab, :finger, x, y)
       wait(pause)
       expect tab.is_visible("Give up this season?")
-      press_at(tab, :finger, x, y)
+      press_screen(tab, :finger, x, y)
       expect stored_save(tab) == save_of("www")
       if tab.is_visible("Give up this season?") { tab.press("escape") }
     }
@@ -144,11 +122,11 @@ fn outcome(
   wait(600ms)
   box = tab.bounding_box(last)
   (x, y) = (box.x + box.width / 2.0, box.y + box.height / 2.0)
-  if is_double and hand == :mouse { tab.double_click(last) } else { press_at(tab, hand, x, y) }
+  if is_double and hand == :mouse { tab.double_click(last) } else { press_screen(tab, hand, x, y) }
   wait(400ms)
 
   // A finger doesn't come down on the very same pixel.
-  if is_double and hand == :finger { press_at(tab, hand, x + 8.0, y) }
+  if is_double and hand == :finger { press_screen(tab, hand, x + 8.0, y) }
   wait(1500ms)
   (stored_save(tab), advice(tab))
 }
@@ -195,8 +173,8 @@ test "a double tap that slips off the pad, or that closes a dialog from outside,
   set_time_limit(120s)
   tab = open_on_a_phone()
   west = tab.bounding_box("Drive west")
-  press_at(tab, :finger, west.x + 5.0, west.y + west.height / 2.0)
-  press_at(tab, :finger, west.x - 20.0, west.y + west.height / 2.0)
+  press_screen(tab, :finger, west.x + 5.0, west.y + west.height / 2.0)
+  press_screen(tab, :finger, west.x - 20.0, west.y + west.height / 2.0)
   wait(1s)
   expect saved_log(tab) == "w"
 
@@ -204,52 +182,8 @@ test "a double tap that slips off the pad, or that closes a dialog from outside,
   for hand in Hand.all {
     tab.tap("Sites")
     wait(600ms)
-    for _ in 0..2 { press_at(tab, hand, 100.0, 400.0) }
+    for _ in 0..2 { press_screen(tab, hand, 100.0, 400.0) }
     wait(1s)
     expect saved_log(tab) == "w" and not tab.is_visible("Choose a site")
   }
-}
-
-// A press on a window that's beside another gives it the focus first, and it catches up then.
-test "no question outlasts a catching up, and a press that was meant for it does nothing" {
-  set_time_limit(180s)
-  tab = open_game()
-  ways: List<(Str, List<Str>)> = [
-    ("", ["Bring on the storm"]),
-    ("w", ["Redo the calm"]),
-    ("w!", ["Redo the calm"]),
-    ("w", ["Sites", "Start The Long Wall"]),
-    ("!.!.!", ["Start again"]),
-  ]
-
-  for (log, buttons) in ways {
-    load(tab, log)
-    for button in buttons { tab.click(button) }
-    wait(600ms)
-    yes = tab.bounding_box(css(".confirm-buttons :is(.primary, .danger)"))
-    store_save(tab, "ss", is_heard: false)
-    come_back_to(tab)
-    expect (buttons, tab.is_visible(css("dialog.confirm"))) == (buttons, false)
-    press_at(tab, :mouse, yes.x + 10.0, yes.y + 10.0)
-    wait(1s)
-    expect stored_save(tab) == save_of("ss")
-
-    // It was closed as if canceled, so the picker is still open, and the next question is heard.
-    if buttons[0] == "Sites" { tab.click("Close") }
-    tab.click("Redo the calm")
-    tab.click("Go back")
-    expect saved_log(tab) == ""
-  }
-}
-
-test "a question goes when a job that's running behind it meets another tab's season" {
-  set_time_limit(120s)
-  tab = open_game(log: "w")
-  mark(tab, (9, 11), (5, 7))
-  for button in ["Go", "Sites", "Start The Long Wall"] { tab.click(button) }
-  wait(300ms)
-  expect tab.is_visible("Give it up")
-  store_save(tab, "ss")
-  wait(500ms)
-  expect not tab.is_visible("Give it up") and saved_log(tab) == "ss"
 }

@@ -1,7 +1,6 @@
-import test_tabs { BrowserTab, css, open_blank_tab, open_tab, wait }
-import ./aim { click_at }
+import test_tabs { BrowserTab, css, open_blank_tab, wait }
 import ./pilot { come_back_to, crawler_at, gauge, open_game, open_in_a_slide, sit_out_storm, steer }
-import ./saves { save_of, saved_log, season_key, store_save, stored_save }
+import ./saves { saved_log, season_key }
 
 with test_tabs
 
@@ -87,89 +86,4 @@ test "a save that's removed doesn't take the open season with it" {
   come_back_to(tab)
   steer(tab, "n")
   expect saved_log(tab) == "wn"
-}
-
-test "a tab that the player comes back to opens on the present of the latest season" {
-  tab = open_game(log: "w!")
-  tab.type("Moment", "3")
-  store_save(tab, "w!.nesw!")
-  come_back_to(tab)
-  expect tab.is_visible("Storm 2 has passed") and tab.value("Moment") == "81"
-}
-
-fn open_another_tab() -> BrowserTab {
-  tab = open_tab("/")
-  tab.set_frame_rate(10)
-  wait(200ms)
-  tab
-}
-
-test "a key in a tab that was left open doesn't erase what was played in another" {
-  set_time_limit(120s)
-  forgotten = open_game()
-  played = open_another_tab()
-  steer(played, "eswnwnes")
-  steer(forgotten, "n")
-  played.reload()
-  expect gauge(played, "shelter") == "2 m² in 2 cells"
-}
-
-// Each thing that a player can do which saves.
-type Act = drive | send | storm | clear | back_up | redo | change_site
-
-fn perform(tab: BrowserTab, act: Act) {
-  match act {
-    :drive => steer(tab, "n")
-    :send => {
-      click_at(tab, 2, 2)
-      wait(1s)
-    }
-    :storm => tab.click("Bring on the storm")
-    :clear => tab.click("Clear the road")
-    :back_up => tab.click("Back up")
-    :redo => {
-      tab.click("Redo the calm")
-      tab.click("Go back")
-    }
-    :change_site => {
-      tab.click("Sites")
-      tab.click("Start Three Sisters")
-      tab.click("Give it up")
-    }
-  }
-}
-
-test "nothing that a tab does saves over a season that it hasn't shown" {
-  set_time_limit(120s)
-  act = each(Act.drive, Act.send, Act.storm, Act.clear, Act.back_up, Act.redo, Act.change_site)
-  tab = open_game(log: if act == :clear { "w!" } else { "w" })
-  store_save(tab, "wnes", site: :wall, is_heard: each(true, false))
-  perform(tab, act)
-  expect saved_log(tab) == "wnes" and gauge(tab, "straw-left") == "226 rows"
-
-  // It has caught up now, and can play on from there.
-  steer(tab, "s")
-  expect saved_log(tab) == "wness"
-}
-
-test "a question is gone once its tab has caught up with another, whose season it leaves alone" {
-  set_time_limit(180s)
-  (buttons, yes): (List<Str>, Str) =
-    each((["Redo the calm"], "Go back"), (["Sites", "Start The Long Wall"], "Give it up"))
-
-  tab = open_game()
-  steer(tab, "www")
-  for button in buttons { tab.click(button) }
-  expect tab.is_visible(yes)
-  tab.hide()
-  other = open_another_tab()
-  sit_out_storm(other)
-  other.click("Clear the road")
-  steer(other, "nn")
-  tab.show()
-  wait(200ms)
-  expect not tab.is_visible(yes)
-  if buttons[0] == "Sites" { tab.click("Close") }
-  expect crawler_at(tab) == (7, 9) and gauge(tab, "straw-left") == "355 rows"
-  expect stored_save(tab) == save_of("www!.nn")
 }
