@@ -1,13 +1,8 @@
-import ./grid { place_at, plot_count }
+import ./grid { place_at }
 import ./shapes
 import ./site { Site }
-import ./trials
+import ./trials { after_a_storm, planted, ramp }
 import ./wind
-
-// Flat ground, which east of the tenth column rises by this many millimetres for each metre.
-fn ramp(slope: Int) -> Land {
-  Land(List.filled_by(plot_count, plot => max(plot % grid.columns - 9, 0) * slope))
-}
 
 // Drives by the first letters of headings, and doesn't let a slide run.
 fn steer(edit crawler: Crawler, edit land: Land, letters: Str) {
@@ -49,8 +44,8 @@ test "sand is steep from 340 mm in a metre, and sheer from 560" {
 
 test "a small cell stops a slide, and a large one doesn't" {
   (side, stops_at, grip) = each((2, 14, full_grip), (3, 9, 0))
-  var land = ramp(600), crawler = Crawler(Post { x: 18, y: 5 }, 99)
-  for edge in shapes.box(12, 8, side, side) { land.plant(edge) }
+  var land = planted(ramp(600), shapes.box(12, 8, side, side))
+  var crawler = Crawler(Post { x: 18, y: 5 }, 99)
   steer(edit crawler, edit land, "sss")
   while crawler.is_sliding { crawler.slide(edit land) }
   expect crawler.post == Post { x: stops_at, y: 8 } and crawler.grip == grip
@@ -79,8 +74,7 @@ test "it can climb even a sheer face by closing one small square after another" 
 }
 
 test "a large cell isn't firm" {
-  var land = ramp(400)
-  for edge in shapes.box(12, 4, 3, 3) { land.plant(edge) }
+  land = planted(ramp(400), shapes.box(12, 4, 3, 3))
   expect footing.at(land, Post { x: 12, y: 4 }) == :steep
 }
 
@@ -102,7 +96,7 @@ test "a row that's more than half buried is planted afresh, and a sounder one is
 
 test "driving round an undermined square renews its worn rows, and it outlasts the next gust" {
   border = shapes.box(17, 10, 2, 2)
-  stormed = trials.after_a_storm(:crescent, border)
+  stormed = after_a_storm(:crescent, border)
   rows = border.sorted_by(edge => -stormed.showing(edge))
   expect rows.map(edge => stormed.showing(edge)) == [993, 990, 975, 972, 787, 785, 611, 607]
 

@@ -1,4 +1,5 @@
 import ./players
+import ./trials { blown, fresh }
 
 test "the film runs from the land before a storm to the land after it" {
   var diary = Diary(:crescent)
@@ -16,11 +17,8 @@ test "the film runs from the land before a storm to the land after it" {
 }
 
 test "the land that's left alone meets each storm in turn, with no road crew" {
-  var alone = Season(:crescent).land
-  for storm in Site.crescent.storms()[..3] {
-    for gust in 0..120 { alone.blow(storm, gust) }
-  }
-
+  var alone = fresh(:crescent)
+  for storm in Site.crescent.storms()[..3] { alone = blown(alone, storm) }
   last = replay(:crescent, "eswn!.!.!").frames[3 * 41 - 1]
   expect last.storm_number == 3 and last.untouched == alone
 }

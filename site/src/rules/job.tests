@@ -3,7 +3,7 @@ import ./grid { Post, edge_count, place_at }
 import ./players { run_job, weather_storm }
 import ./shapes { patch_of }
 import ./site { Site }
-import ./trials
+import ./trials { fresh, planted }
 
 // How many squares are done already, to be finished, short of straw and short of grip.
 fn fates(job: Job) -> List<Int> { Fate.all.map(fate => job.count(fate)) }
@@ -32,7 +32,7 @@ test "what's left over makes narrower cells, and a patch that's done has nothing
   var season = Season(:crescent)
   patch = patch_of(5, 8, 10, 11, 2)
   expect run_job(edit season, patch).rows_needed == 27
-  expect season.land == trials.planted(:crescent, shapes.squares(5, 8, 5, 3, 2))
+  expect season.land == planted(fresh(:crescent), shapes.squares(5, 8, 5, 3, 2))
   areas = [(5, 8), (7, 8), (9, 8), (5, 10), (7, 10), (9, 10)].filter_map(
     ((x, y)) => season.land.cells.area_at(place_at(x, y))
   )

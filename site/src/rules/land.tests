@@ -1,24 +1,13 @@
 import ./crawler { Crawler }
 import ./grid { place_at, plot_count }
 import ./shapes { box, line }
+import ./trials { blown, planted, sheet }
 
 const gale = Storm { strength: 20, supply: 3 }
 
-fn planted(take land: Land, edges: [Edge]) -> Land {
-  for edge in edges { land.plant(edge) }
-  land
-}
-
-fn blown(take land: Land, storm: Storm, gusts: Int) -> Land {
-  for gust in 0..gusts { land.blow(storm, gust) }
-  land
-}
-
-fn sheet(depth: Int) -> Land { Land(List.filled(plot_count, depth)) }
-
 test "a ridge walks downwind, and grows a steep face in its lee" {
   ridge = Land(List.filled_by(plot_count, plot => max(2400 - (plot % 44 - 12).abs() * 300, 0)))
-  line = blown(ridge, gale, 120).sand.depths[place_at(0, 10)..place_at(0, 11)].map(it => Int(it))
+  line = blown(ridge, gale).sand.depths[place_at(0, 10)..place_at(0, 11)].map(it => Int(it))
   crest = line.find(line.max() else 0) else 0
   expect 15 <= crest <= 19
   expect any x in crest..crest + 6 { line[x] - line[x + 1] > 550 }
@@ -26,7 +15,7 @@ test "a ridge walks downwind, and grows a steep face in its lee" {
 
 // What's left in the corner of a square with sides this long, on the windward rim.
 fn kept(side: Int) -> Int {
-  blown(planted(sheet(400), box(0, 8, side, side)), gale, 12).sand.depths[place_at(0, 8)]
+  blown(planted(sheet(400), box(0, 8, side, side)), gale, gusts: 12).sand.depths[place_at(0, 8)]
 }
 
 test "the wind strips open ground, and smaller cells keep more" {
@@ -49,11 +38,11 @@ test "a loose line piles up a ridge and is buried in it, in a wind that cells ou
 
 test "a loose row catches sand whichever way it runs, and a clean wind takes that like any other" {
   row = each(line(0, 8, 0, 9), line(0, 8, 1, 8))
-  drifted = blown(planted(sheet(0), row), Storm { strength: 20, supply: 20 }, 30)
+  drifted = blown(planted(sheet(0), row), Storm { strength: 20, supply: 20 }, gusts: 30)
   expect drifted.is_loose(row[0]) and drifted.showing(row[0]) < 300
 
   (clean, open_ground) = (Storm { strength: 20, supply: 0 }, Land(drifted.sand.depths))
-  depths = [drifted, blown(drifted, clean, 1), blown(open_ground, clean, 1)].map(
+  depths = [drifted, blown(drifted, clean, gusts: 1), blown(open_ground, clean, gusts: 1)].map(
     land => land.sand.depths[place_at(0, 8)]
   )
   expect depths[0] > depths[1] == depths[2]
@@ -78,14 +67,14 @@ test "a row blows away when the sand goes from around it" {
   row = line(0, 8, 0, 9)
   land = planted(sheet(1500), row)
   expect land.is_loose(row[0])
-  expect blown(land, gale, 120).straw.rows[row[0]] == :blown_away
+  expect blown(land, gale).straw.rows[row[0]] == :blown_away
 }
 
 test "a buried row stays down when the sand moves on, until it's planted again" {
   row = line(0, 8, 0, 9)
-  buried = blown(planted(sheet(0), row), Storm { strength: 20, supply: 20 }, 80)
+  buried = blown(planted(sheet(0), row), Storm { strength: 20, supply: 20 }, gusts: 80)
   expect buried.straw.rows[row[0]] == :buried
-  uncovered = blown(buried, Storm { strength: 40, supply: 0 }, 60)
+  uncovered = blown(buried, Storm { strength: 40, supply: 0 }, gusts: 60)
   expect uncovered.sand.level_at(row[0]) == 0 and uncovered.showing(row[0]) == 0
   expect planted(uncovered, row).showing(row[0]) == 300
 }

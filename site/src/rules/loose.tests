@@ -1,9 +1,8 @@
 // Loose rows catch sand, but they must never do the work of a closed cell.
 import ./grid { lines, place_at }
-import ./season { gusts_per_storm }
 import ./shapes { box, line }
 import ./site { Site }
-import ./trials { after_a_storm, is_whole, on_square, planted }
+import ./trials { after_a_storm, blown, fresh, is_whole, on_square }
 
 // A square's border, with each of its rows left out in turn.
 fn with_a_gap(border: [grid.Edge]) -> List<List<grid.Edge>> {
@@ -13,7 +12,7 @@ fn with_a_gap(border: [grid.Edge]) -> List<List<grid.Edge>> {
 test "a square loses more with any one row left out than it does closed" {
   (x, y, side, bare, closed) = each((21, 6, 2, 2540, 520), (21, 16, 1, 772, 86))
   border = box(x, y, side, side)
-  at_start = on_square(planted(:crescent, []), x, y, side)
+  at_start = on_square(fresh(:crescent), x, y, side)
   losses = ([[], border] + with_a_gap(border)).map(
     rows => at_start - on_square(after_a_storm(:crescent, rows), x, y, side)
   )
@@ -26,9 +25,9 @@ test "a square loses more with any one row left out than it does closed" {
 test "wherever the wind takes sand, a small square that stays closed keeps more than with a gap" {
   set_time_limit(120s)
   (site, side, y) = (each(Site.crescent, Site.sisters, Site.wall), each(1, 2), 3 * each(0..7))
-  (fresh, bare) = (planted(site, []), after_a_storm(site, []))
+  (at_start, bare) = (fresh(site), after_a_storm(site, []))
   for x in 0..=grid.last_post_x - side {
-    if on_square(bare, x, y, side) >= on_square(fresh, x, y, side) { continue }
+    if on_square(bare, x, y, side) >= on_square(at_start, x, y, side) { continue }
     border = box(x, y, side, side)
     closed = after_a_storm(site, border)
     if not is_whole(closed) { continue }
@@ -41,7 +40,7 @@ test "wherever the wind takes sand, a small square that stays closed keeps more 
 test "loose lines a metre apart beside the road don't keep it open, even if they're mended" {
   set_time_limit(120s)
   site = each(Site.crescent, Site.sisters, Site.wall)
-  var land = planted(site, []), rows_left = 0, worst = 0
+  var land = fresh(site), rows_left = 0, worst = 0
   for storm in site.storms() {
     rows_left += site.rows_per_calm
     for x in reverse 0..=grid.last_post_x {
@@ -52,7 +51,7 @@ test "loose lines a metre apart beside the road don't keep it open, even if they
       }
     }
 
-    for gust in 0..gusts_per_storm { land.blow(storm, gust) }
+    land = blown(land, storm)
     worst = max(worst, land.sand.on_road())
     land.clear_road()
   }

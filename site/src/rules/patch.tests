@@ -1,5 +1,5 @@
 import ./shapes { patch_of }
-import ./trials
+import ./trials { after_a_storm, fresh, planted }
 
 test "a patch is ruled from its north-west post, whichever corners were picked" {
   (x, y, to_x, to_y) = each((5, 8, 10, 11), (10, 11, 5, 8), (5, 11, 10, 8), (10, 8, 5, 11))
@@ -26,9 +26,9 @@ test "a square's posts go once round its border" (square: Square) {
 test "a square is done only while every row of its border is sound" {
   square = Square { west: 17, north: 10, east: 19, south: 12 }
   border = shapes.box(17, 10, 2, 2)
-  expect square.is_done(trials.planted(:crescent, border))
-  expect not square.is_done(trials.planted(:crescent, border[1..]))
+  expect square.is_done(planted(fresh(:crescent), border))
+  expect not square.is_done(planted(fresh(:crescent), border[1..]))
 
-  worn = trials.after_a_storm(:crescent, border)
+  worn = after_a_storm(:crescent, border)
   expect worn.cells.count() == 1 and not square.is_done(worn)
 }

@@ -3,12 +3,12 @@ import random
 import ./crawler { Crawler, full_grip }
 import ./footing
 import ./job { Job }
-import ./land { Land }
 import ./patch { Patch }
 import ./players { go_to, run_job, weather_storm }
 import ./season { Season }
 import ./shapes { patch_of }
 import ./site { Site }
+import ./trials { planted, ramp }
 
 // Whether the crawler can go once round a square from where it is, either way, without a slide.
 fn can_go_round(season: Season, square: Square) -> Bool {
@@ -109,20 +109,15 @@ test "a dearer way is taken when the cheapest arrives with too little grip to fi
   check_job(edit season, patch)
 }
 
-// A face that's steep from rim to rim.
-fn steep_face() -> Land {
-  Land(List.filled_by(grid.plot_count, plot => max(plot % grid.columns - 9, 0) * 400))
-}
-
 test "the way gets grip from a broken cell that it closes in passing" {
   // The patch is too far up for one load of grip.
-  var land = steep_face()
+  land = ramp(400)
   (crawler, squares) = (Crawler(Post { x: 9, y: 5 }, 99), patch_of(16, 5, 17, 6, 1).squares())
   var unaided = Planner(Draft(land, crawler), squares)
   expect unaided.stitch().is_empty()
 
-  for edge in shapes.box(13, 5, 1, 1)[1..] { land.plant(edge) }
-  var aided = Planner(Draft(land, crawler), squares)
+  with_a_broken_cell = planted(land, shapes.box(13, 5, 1, 1)[1..])
+  var aided = Planner(Draft(with_a_broken_cell, crawler), squares)
   moves = aided.stitch()
   expect aided.way_in(crawler.post, moves) == List.filled(7, Heading.east)
 }
@@ -133,8 +128,7 @@ test "of several ways to a corner, it takes one whose last row helps the lap to 
     (shapes.line(10, 5, 10, 7) + shapes.line(10, 7, 11, 7), Heading.east),
   )
 
-  var land = steep_face()
-  for edge in rows { land.plant(edge) }
+  land = planted(ramp(400), rows)
   crawler = Crawler(Post { x: each(7, 8, 9, 10), y: 4 }, 99)
   var planner = Planner(Draft(land, crawler), patch_of(11, 5, 13, 7, 2).squares())
   moves = planner.stitch()

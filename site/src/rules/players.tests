@@ -73,16 +73,17 @@ fn follow(edit season: Season, ways: Map<Post, (Int, Post)>, to: Post) -> Bool {
     or (follow(edit season, ways, ways[to].1) and go_to(edit season, to.x, to.y))
 }
 
-// A square to close, by the corner to begin at and the one across from it.
-data Square { rank: Int, near: Post, far: Post }
+// A square that a player might close, by the corner to begin at and the one across from it. The
+// lowest rank is tried first.
+data Candidate { rank: Int, near: Post, far: Post }
 
 fn open_squares(
   season: Season,
   ways: Map<Post, (Int, Post)>,
   side: Int,
   worth: fn(Season, Int, Int) -> Int,
-) -> List<Square> {
-  var squares = List<Square>()
+) -> List<Candidate> {
+  var squares = List<Candidate>()
   for y in 0..=grid.lines - side by side {
     for x in 0..=grid.last_post_x - side by side {
       area = season.land.cells.area_at(grid.place_at(x, y)) else grid.plot_count
@@ -96,7 +97,7 @@ fn open_squares(
       ]
       near = corners.min_by(corner => ways[corner].0) else continue
       far = Post { x: 2 * x + side - near.x, y: 2 * y + side - near.y }
-      squares.push(Square { rank: ways[near].0 - 10 * value, near, far })
+      squares.push(Candidate { rank: ways[near].0 - 10 * value, near, far })
     }
   }
 
@@ -104,7 +105,7 @@ fn open_squares(
 }
 
 // Closes one of the best few squares, and returns false if it would slide or run out on them all.
-fn close_one(edit season: Season, ways: Map<Post, (Int, Post)>, squares: [Square]) -> Bool {
+fn close_one(edit season: Season, ways: Map<Post, (Int, Post)>, squares: [Candidate]) -> Bool {
   for square in squares[..min(squares.size, 6)] {
     var trial = copy season
     if follow(edit trial, ways, square.near)

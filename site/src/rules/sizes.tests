@@ -4,7 +4,7 @@ import ./grid { place_at }
 import ./season { gusts_per_storm }
 import ./shapes { squares }
 import ./site { Site }
-import ./trials { is_whole, on_square, planted }
+import ./trials { blown, fresh, is_whole, on_square, planted }
 
 test "until a row is lost, a patch never loses more in smaller squares, after any gust" {
   set_time_limit(120s)
@@ -12,7 +12,7 @@ test "until a row is lost, a patch never loses more in smaller squares, after an
   var times_better = 0
   for x in 8..32 by 4 {
     var lands =
-      [1, 2, 4].map(side => planted(site, squares(x, y, 4, 4, side))) + [planted(site, [])]
+      [1, 2, 4].map(side => planted(fresh(site), squares(x, y, 4, 4, side))) + [fresh(site)]
     at_start = on_square(lands[0], x, y, 4)
     for storm in site.storms()[..2] {
       for gust in 0..gusts_per_storm {
@@ -36,12 +36,12 @@ test "in a gust, no plot of a patch loses more in smaller squares, by wind and s
   set_time_limit(120s)
   (site, y) = (each(Site.crescent, Site.sisters, Site.wall), each(3, 9, 15))
   for x in 8..32 by 4 {
-    fresh = [1, 2, 4].map(side => planted(site, squares(x, y, 4, 4, side)))
+    stitched = [1, 2, 4].map(side => planted(fresh(site), squares(x, y, 4, 4, side)))
     for storm in site.storms() {
-      lands = fresh.map(land => land.after_gust(storm, 0))
+      lands = stitched.map(land => land.after_gust(storm, 0))
       for at in 0..16 {
         plot = place_at(x + at % 4, y + at / 4)
-        losses = lands.map(land => max(fresh[0].sand.depths[plot] - land.sand.depths[plot], 0))
+        losses = lands.map(land => max(stitched[0].sand.depths[plot] - land.sand.depths[plot], 0))
         expect losses == losses.sorted()
       }
     }
@@ -50,9 +50,9 @@ test "in a gust, no plot of a patch loses more in smaller squares, by wind and s
 
 // What reaches the road in a whole season, if these rows are planted first and never mended.
 fn reaches_road(site: Site, edges: [grid.Edge]) -> Int {
-  var land = planted(site, edges)
+  var land = planted(fresh(site), edges)
   for storm in site.storms() {
-    for gust in 0..gusts_per_storm { land.blow(storm, gust) }
+    land = blown(land, storm)
     land.clear_road()
   }
 
@@ -69,11 +69,9 @@ test "over a season, a site that's covered in smaller squares lets less reach th
 // The rule is about cells while their borders stand, and this is why.
 test "once rows are lost, a patch can end up losing more in smaller squares" {
   (side, lost) = each((1, 268), (2, 90))
-  var land = planted(:crescent, squares(22, 7, 4, 4, side))
+  var land = planted(fresh(:crescent), squares(22, 7, 4, 4, side))
   at_start = on_square(land, 22, 7, 4)
-  for storm in Site.crescent.storms()[..2] {
-    for gust in 0..gusts_per_storm { land.blow(storm, gust) }
-  }
+  for storm in Site.crescent.storms()[..2] { land = blown(land, storm) }
 
   expect at_start - on_square(land, 22, 7, 4) == lost and land.cells.count() == 0
 }
