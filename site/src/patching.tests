@@ -2,6 +2,7 @@ import test_tabs { BrowserTab, wait }
 import ./aim { drag_along }
 import ./pilot { advice, come_back_to, crawler_at, gauge, mark, open_game, open_on_a_job, preview }
 import ./rules/job { Job }
+import ./rules/players { letters }
 import ./rules/season { Season }
 import ./rules/shapes { patch_of }
 import ./saves { saved_log }
@@ -10,7 +11,7 @@ with test_tabs
 
 // The log that driving a fresh season's job by hand would leave.
 fn log_of_job(x: Int, y: Int, to_x: Int, to_y: Int) -> Text {
-  Job(Season(:crescent), patch_of(x, y, to_x, to_y, 2)).moves.map(it => it.name[..1]).join("")
+  letters(Job(Season(:crescent), patch_of(x, y, to_x, to_y, 2)).moves)
 }
 
 fn post_straw_and_shelter(tab: BrowserTab) -> ((Int, Int), Text, Text) {

@@ -1,4 +1,4 @@
-import ./players
+import ./players { letters, weather_storm }
 import ./trials { blown, fresh }
 
 test "the film runs from the land before a storm to the land after it" {
@@ -12,7 +12,7 @@ test "the film runs from the land before a storm to the land after it" {
   expect diary.frames[0].land == before and diary.frames[40].land == diary.season.land
 
   var idle = Season(:crescent)
-  players.weather_storm(edit idle)
+  weather_storm(edit idle)
   expect diary.frames[40].untouched == idle.land and idle.land.sand != diary.season.land.sand
 }
 
@@ -23,30 +23,53 @@ test "the land that's left alone meets each storm in turn, with no road crew" {
   expect last.storm_number == 3 and last.untouched == alone
 }
 
-type Step = drive(heading: Heading, posts: u8) | storm | calm
-
-test "a log replays to the very same season and film" (steps: List<Step>) {
-  set_time_limit(120s)
-  var diary = Diary(:sisters)
-  for step in steps {
-    match step {
-      :drive(heading, posts) => for _ in 0..posts % 12 { _ = diary.drive(heading) }
-      :storm => diary.begin_storm()
-      :calm => diary.begin_calm()
-    }
-
-    while diary.season.crawler.is_sliding { diary.slide() }
-    while diary.season.phase is :storm(_) { diary.blow() }
-  }
-
-  expect replay(:sisters, diary.log) == diary
-}
-
 // The diary once any slide or storm has run to its end, which is where a reload leaves it.
 fn settled(take diary: Diary) -> Diary {
   while diary.season.crawler.is_sliding { diary.slide() }
   while diary.season.phase is :storm(_) { diary.blow() }
   diary
+}
+
+// All that the page can ask of a diary, which may come in a slide or in a storm.
+type Step =
+  | drive(heading: Heading, posts: u8)
+  | slide
+  | back_up(presses: u8)
+  | storm
+  | gusts(u8)
+  | sit_out
+  | calm
+
+// This is long enough to get through three storms now and then.
+type Script = List<Step> where it.size <= 30
+
+// Returns how many moves the step made.
+fn perform(edit diary: Diary, step: Step) -> Int {
+  var moves = 0
+  match step {
+    :drive(heading, posts) => for _ in 0..posts % 12 {
+      if diary.drive(heading) { moves += 1 }
+    }
+    :slide => diary.slide()
+    :back_up(presses) => for _ in 0..presses % 20 { diary.back_up() }
+    :storm => diary.begin_storm()
+    :gusts(count) => for _ in 0..count { diary.blow() }
+    :sit_out => diary = settled(diary)
+    :calm => diary.begin_calm()
+  }
+
+  moves
+}
+
+test "a log replays to the very same season and film" (steps: List<Step>) {
+  set_time_limit(120s)
+  var diary = Diary(:sisters)
+  for step in steps {
+    _ = perform(edit diary, step)
+    diary = settled(diary)
+  }
+
+  expect replay(:sisters, diary.log) == diary
 }
 
 // The Crescent, as the crawler tips over the crest and begins to slide down the lee face.
@@ -78,24 +101,10 @@ test "a save or a storm at any step of a slide comes out as if the slide had end
   expect steps == 3 and at_the_foot.season.crawler.post.x == 27
 }
 
-// All that the page can ask of a diary. Unlike a Step, it may come in a slide or in a storm.
-type Call = drive(heading: Heading, posts: u8) | slide | storm | gusts(u8) | sit_out | calm
-type Calls = List<Call> where it.size <= 12
-
-test "a log that's saved at any moment replays to where the season was heading" (calls: Calls) {
+test "a log that's saved at any moment replays to where the season was heading" (script: Script) {
   set_time_limit(120s)
   var diary = sliding()
-  for call in calls {
-    match call {
-      :drive(heading, posts) => for _ in 0..posts % 12 { _ = diary.drive(heading) }
-      :slide => diary.slide()
-      :storm => diary.begin_storm()
-      :gusts(count) => for _ in 0..count { diary.blow() }
-      :sit_out => diary = settled(diary)
-      :calm => diary.begin_calm()
-    }
-  }
-
+  for step in script { _ = perform(edit diary, step) }
   expect replay(:crescent, diary.log) == settled(diary)
 }
 
@@ -109,17 +118,17 @@ test "rewinding goes back to the start of the latest calm, even after its storm"
 expect replay(:crescent, "..é?w").log == "w"
 
 // Where the crawler is, its straw and its grip, and how many rows stand on the map.
-fn standing(diary: Diary) -> ((Int, Int), Int, Int, Int) {
+fn crawler_and_rows(diary: Diary) -> ((Int, Int), Int, Int, Int) {
   crawler = diary.season.crawler
   rows = diary.season.land.straw.rows.count(row => row is :planted(_))
   ((crawler.post.x, crawler.post.y), crawler.rows_left, crawler.grip, rows)
 }
 
-fn standing_after_backing_up(log: Str) -> ((Int, Int), Int, Int, Int) {
-  standing(replay(:crescent, log).backed_up())
+fn after_backing_up(log: Str) -> ((Int, Int), Int, Int, Int) {
+  crawler_and_rows(replay(:crescent, log).backed_up())
 }
 
-test standing_after_backing_up {
+test after_backing_up {
   ""            => ((10, 11), 180, 5, 0)
   "www"         => ((8, 11), 178, 5, 2)
   "wwe"         => ((8, 11), 178, 5, 2)
@@ -131,7 +140,7 @@ test standing_after_backing_up {
 
 test "a move and its slide go back together, from any step of the slide" {
   at_the_brink = replay(:crescent, "nneeeeeeee")
-  expect standing(at_the_brink) == ((18, 9), 170, 0, 10)
+  expect crawler_and_rows(at_the_brink) == ((18, 9), 170, 0, 10)
   var diary = copy at_the_brink
   expect diary.drive(:east)
   while diary.season.crawler.is_sliding {
@@ -139,7 +148,7 @@ test "a move and its slide go back together, from any step of the slide" {
     diary.slide()
   }
 
-  expect standing(diary) == ((19, 4), 164, 0, 16) and diary.backed_up() == at_the_brink
+  expect crawler_and_rows(diary) == ((19, 4), 164, 0, 16) and diary.backed_up() == at_the_brink
 }
 
 test "backing up leaves a worn, buried or missing row as it was before the move" {
@@ -163,40 +172,22 @@ test "backing up leaves a worn, buried or missing row as it was before the move"
   expect kinds.has("worn") and kinds.has("buried")
 }
 
-type Play =
-  | drive(heading: Heading, posts: u8)
-  | slide
-  | back_up(presses: u8)
-  | storm
-  | sit_out
-  | calm
-
-type Plays = List<Play> where it.size <= 12
-
 // The model is a list of this calm's moves, which is replayed after all that came before them.
-test "backing up leaves the season as if the move had never been made" (plays: Plays) {
+test "backing up leaves the season as if the move had never been made" (script: Script) {
   set_time_limit(120s)
   var diary = sliding(), earlier = "", moves = List.filled(14, Heading.east)
-  for play in plays {
-    match play {
-      :drive(heading, posts) => for _ in 0..posts % 12 {
-        if diary.drive(heading) { moves.push(heading) }
-      }
-      :slide => diary.slide()
-      :back_up(presses) => for _ in 0..presses % 20 {
-        diary.back_up()
-        _ = moves.pop()
-      }
-      :storm => if diary.season.phase == :calm {
-        diary.begin_storm()
+  for step in script {
+    phase_before = diary.season.phase
+    moves_made = perform(edit diary, step)
+    match step {
+      :drive(heading, _) => moves.extend(List.filled(moves_made, heading))
+      :back_up(presses) => for _ in 0..presses % 20 { _ = moves.pop() }
+      :storm if phase_before == :calm => {
         earlier += letters(moves) + "!"
         moves.clear()
       }
-      :sit_out => diary = settled(diary)
-      :calm => if diary.season.phase == :road_open {
-        diary.begin_calm()
-        earlier += "."
-      }
+      :calm if phase_before == :road_open => earlier += "."
+      else => {}
     }
 
     expect diary.log == earlier + letters(moves) and diary.can_back_up() == not moves.is_empty()
@@ -204,5 +195,3 @@ test "backing up leaves the season as if the move had never been made" (plays: P
 
   expect settled(diary) == replay(:crescent, earlier + letters(moves))
 }
-
-fn letters(moves: [Heading]) -> Text { moves.map(heading => heading.name[..1]).join("") }

@@ -32,6 +32,9 @@ pub fn run_job(edit season: Season, patch: Patch) -> Job {
   job
 }
 
+// Moves as a log has them.
+pub fn letters(moves: [Heading]) -> Text { moves.map(heading => heading.name[..1]).join("") }
+
 pub fn weather_storm(edit season: Season) {
   season.begin_storm()
   while season.phase is :storm(_) { season.blow() }
