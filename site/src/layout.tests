@@ -1,11 +1,11 @@
 // Where the map and the controls are, on screens of many sizes.
 import test_tabs { BoundingBox, BrowserTab, css, wait }
 import ./aim { click_at, drag_along, pixel_of, tap_at }
+import ./logs
 import ./pilot {
   advice, crawler_at, gauge, load, mark, open_game, open_on_a_phone, preview, screens, six_squares,
   steer,
 }
-import ./winning
 
 with test_tabs
 
@@ -202,7 +202,7 @@ test "at any width, nothing that the panel comes to say in a calm moves the map"
     ("w", "Red rows"),
     ("wnes", "Green ground"),
     ("eeeeeeessss", "No grip"),
-    (winning.log.cut('!').0, "That's all the straw"),
+    (logs.busy_calm, "That's all the straw"),
   ] {
     load(tab, log)
     expect advice(tab).starts_with(words)

@@ -1,8 +1,8 @@
 import test_tabs { BrowserTab, css, in_row, role, wait }
+import ./logs
 import ./pilot { advice, gauge, open_game, sit_out_storm, steer }
 import ./rules/diary
 import ./saves { records_key, saved_log }
-import ./winning
 
 with test_tabs
 
@@ -10,10 +10,11 @@ fn best_stars(tab: BrowserTab, site: Str) -> Text { tab.name_of(in_row(site, css
 
 test "a win earns stars, plays the film, leads on to the next site and is remembered" {
   set_time_limit(120s)
-  reports = diary.replay(:crescent, winning.log + "!").season.reports
+  log = logs.winning(:crescent)
+  reports = diary.replay(:crescent, log + "!").season.reports
   total = reports[0].on_road + reports[1].on_road + reports[2].on_road + reports[3].on_road
 
-  tab = open_game(log: winning.log)
+  tab = open_game(log: log)
   sit_out_storm(tab)
   expect tab.has_text(css("h2"), "The road stayed open")
     and tab.is_visible(role(:img, "3 of 3 stars"))
@@ -67,7 +68,7 @@ test "the picker asks before it gives up a season, even in a storm" {
 }
 
 test "a later, worse season doesn't lower the best stars" {
-  tab = open_game(log: winning.log + "!")
+  tab = open_game(log: logs.winning(:crescent) + "!")
   tab.click("Sites")
   tab.click("Start The Crescent")
   tab.reload()
@@ -77,8 +78,8 @@ test "a later, worse season doesn't lower the best stars" {
 
 test "a later win with fewer stars doesn't lower them either" {
   set_time_limit(120s)
-  open_game(log: winning.log + "!").close()
-  tab = open_game(log: winning.log.cut('!').0 + "!.!.!.!")
+  open_game(log: logs.winning(:crescent) + "!").close()
+  tab = open_game(log: logs.busy_calm + "!.!.!.!")
   expect tab.is_visible(role(:img, "2 of 3 stars"))
   tab.click("Sites")
   expect best_stars(tab, "The Crescent") == "3 of 3 stars"
@@ -87,7 +88,7 @@ test "a later win with fewer stars doesn't lower them either" {
 test "a season from older rules opens without the moves that can't be made, and stars are kept" {
   set_time_limit(120s)
   (log, headline) =
-    each((winning.log + "!", "The road stayed open"), ("!.!.!.eswn!", "Storm 3 closed the road"))
+    each((logs.old_save, "The road stayed open"), ("!.!.!.eswn!", "Storm 3 closed the road"))
   expect diary.replay(:crescent, log).log != log.replace("\n", "")
 
   earlier = open_game()
@@ -151,6 +152,6 @@ test "a record counts only from 0 to 3, and a win takes the place of any other" 
   }
 
   tab.close()
-  won = open_game(log: winning.log + "!")
+  won = open_game(log: logs.winning(:crescent) + "!")
   expect won.stored(:local, records_key) == `{"stars":{"wall":2,"crescent":3}}`
 }

@@ -5,6 +5,7 @@ import ./job { Job }
 import ./patch { Patch }
 import ./route
 import ./season { Season }
+import ./shapes { patch_of }
 import ./site { Site }
 
 // Returns false if the crawler slid or ran out of straw on the way.
@@ -49,6 +50,17 @@ pub fn play(site: Site, work: fn(edit Season)) -> Season {
   }
 
   season
+}
+
+// The patches that earn three stars if they're marked in every calm, most urgent first.
+pub fn winning_patches(site: Site) -> List<Patch> {
+  on_the_dunes: List<Patch> = match site {
+    :crescent => [patch_of(12, 5, 22, 17, 2), patch_of(12, 3, 30, 19, 2)]
+    :sisters => [patch_of(16, 0, 26, 22, 2)]
+    :wall => [patch_of(12, 4, 22, 18, 2), patch_of(12, 0, 26, 22, 2)]
+  }
+
+  on_the_dunes + [patch_of(30, 0, 37, 22, 2)]
 }
 
 // What it costs to drive to each post, and the post before it on the cheapest way. Rows that stand

@@ -1,9 +1,8 @@
 // Each site has to be winnable, and only by the kind of work that the game is about.
-import ./patch { Patch }
 import ./players {
   build_fences, by_the_road, on_dune_backs, on_the_nearest_sand, play, run_job, stitch,
+  winning_patches,
 }
-import ./shapes { patch_of }
 
 test "The Crescent earns three stars with two-metre squares up its back" {
   set_time_limit(120s)
@@ -28,17 +27,6 @@ test "The Long Wall earns three stars with one-metre squares" {
   })
 
   expect season.stars() == 3
-}
-
-// The patches that a player marks in every calm, most urgent first.
-fn winning_patches(site: Site) -> List<Patch> {
-  on_the_dunes: List<Patch> = match site {
-    :crescent => [patch_of(12, 5, 22, 17, 2), patch_of(12, 3, 30, 19, 2)]
-    :sisters => [patch_of(16, 0, 26, 22, 2)]
-    :wall => [patch_of(12, 4, 22, 18, 2), patch_of(12, 0, 26, 22, 2)]
-  }
-
-  on_the_dunes + [patch_of(30, 0, 37, 22, 2)]
 }
 
 test "patches alone earn three stars at every site" {
