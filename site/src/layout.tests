@@ -64,6 +64,25 @@ test "a sideways phone shows the map and the controls, and a swipe up the panel 
   expect out_of_view(tab, width, height, driving_controls()) == []
 }
 
+test "the panel is beside the map only on a touch screen at least 560 wide and at most 540 high" {
+  (has_touch, width, height, is_beside) = each(
+    (true, 560, 540, true),
+    (true, 559, 540, false),
+    (true, 560, 541, false),
+    (false, 800, 280, false),
+  )
+  tab = if has_touch { open_on_a_phone() } else { open_game() }
+  tab.resize(width, height)
+  (stage, panel) = (tab.bounding_box(css("#stage")), tab.bounding_box(css(".panel")))
+  if is_beside {
+    expect (panel.x, panel.height) == (stage.width, F64(height))
+  } else {
+    expect (panel.y, panel.width) == (stage.height, F64(width))
+  }
+
+  expect tab.is_visible("Drive north") == has_touch
+}
+
 test "a phone shows all that marking needs, and its Go stitches the patch" {
   set_time_limit(120s)
   (width, height) = each((800, 280), (320, 568), (360, 740))

@@ -1,4 +1,5 @@
-// Long logs for page tests to open. Each has one purpose, so renewing one can't break another's tests.
+// Long logs for page tests to open. Each has one purpose, so renewing one can't break another's
+// tests.
 import ./rules/players { letters, play, run_job, winning_patches }
 import ./rules/site { Site }
 
@@ -13,8 +14,8 @@ pub fn winning(site: Site) -> Text {
   calms.join("!.")
 }
 
-// A first calm at The Crescent that spends all the straw on squares. With no more work, it earns two
-// stars.
+// A first calm at The Crescent that spends all the straw on squares. With no more work, it earns
+// two stars.
 pub const busy_calm = """
   neesswwnneeeesswwnneeeesswwnneennwwsseeeennwwsseesswwnneeeennwwsseesswwnneeeennwwsssswwsse
   enneesswwnnwwwwsseennwwwwsseennsseesswwnnwwsseennwwwwnneesseeeesseesswwnneennwwsseeeennwws

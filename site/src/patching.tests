@@ -50,6 +50,25 @@ test "with nothing to drive, Go is disabled and the page says why" {
   ]
 }
 
+test "a patch that took all the straw has nothing to drive when it's marked again" {
+  set_time_limit(120s)
+  tab = open_game()
+  tab.press("p")
+  drag_along(tab, [(0, 0), (30, 20)])
+  for button in ["Go", "Finish now"] {
+    tab.click(button)
+    wait(600ms)
+  }
+
+  expect gauge(tab, "straw-left") == "2 rows" and gauge(tab, "shelter").starts_with("148 m²")
+  tab.press("p")
+  drag_along(tab, [(0, 0), (30, 20)])
+  expect preview(tab)[0]
+    == "0 squares to finish, 37 done already, 113 left out: 107 for want of straw and 6 of grip."
+  expect advice(tab)
+    .ends_with("Nothing to drive: each square that's left needs more straw or more grip.")
+}
+
 type Stopper = escape | button | key | map | marking | reload
 
 fn stop_by(tab: BrowserTab, stopper: Stopper) {

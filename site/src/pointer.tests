@@ -42,6 +42,18 @@ test "Escape or an arrow key calls off a route" {
   expect turned_at < y and crawler_at(tab) == (x, turned_at + 1)
 }
 
+test "opening the help calls off a route, and the crawler stays at the post that it had reached" {
+  tab = open_game()
+  click_at(tab, 0, 11)
+  wait(400ms)
+  reached = crawler_at(tab)
+  tab.click("How to play")
+  wait(1s)
+  tab.click("Got it")
+  wait(2s)
+  expect 0 < reached.0 < 10 and crawler_at(tab) == reached
+}
+
 test "Command doesn't call off a route" {
   tab = open_game()
   click_at(tab, 2, 11)

@@ -1,6 +1,6 @@
 // A second press on one spot, which lands on whatever the first has brought there.
 import test_tabs { BoundingBox, BrowserTab, css, wait }
-import ./aim { Hand, press_screen, tap_at }
+import ./aim { Hand, click_at, press_screen, tap_at }
 import ./pilot { advice, crawler_at, gauge, load, mark, open_game, open_on_a_phone, screens, steer }
 import ./rules/site { Site }
 import ./saves { save_of, saved_log, stored_save }
@@ -102,6 +102,17 @@ test "a double click on a dialog's button doesn't drive, but a click a second la
   tab.pointer_up()
   wait(500ms)
   expect crawler_at(tab) != post
+}
+
+test "a click that's far from a dialog's button counts, however soon it comes" {
+  tab = open_game()
+  steer(tab, "www")
+  tab.click("Redo the calm")
+  tab.click("Cancel")
+  wait(150ms)
+  click_at(tab, 7, 8)
+  wait(1s)
+  expect crawler_at(tab) == (7, 8) and gauge(tab, "straw-left") == "174 rows"
 }
 
 // What's saved and said after the last of some buttons has been pressed once, or twice.

@@ -1,6 +1,6 @@
 import test_tabs { BrowserTab, css, in_row, role, wait }
 import ./logs
-import ./pilot { advice, gauge, open_game, sit_out_storm, steer }
+import ./pilot { advice, crawler_at, gauge, open_game, sit_out_storm, steer }
 import ./rules/diary
 import ./saves { records_key, saved_log }
 
@@ -29,6 +29,35 @@ test "a win earns stars, plays the film, leads on to the next site and is rememb
   tab.click("Sites")
   expect best_stars(tab, "The Crescent") == "3 of 3 stars"
   expect best_stars(tab, "Three Sisters") == "0 of 3 stars"
+}
+
+test "a win at the last site offers to start it again, which asks nothing and keeps its stars" {
+  set_time_limit(120s)
+  tab = open_game(log: logs.winning(:wall), site: :wall)
+  sit_out_storm(tab)
+  expect tab.is_visible(role(:img, "3 of 3 stars"))
+  expect advice(tab).starts_with("518 L reached the road in all.")
+  tab.click("Start again")
+  expect not tab.is_visible("Give up this season?")
+  expect crawler_at(tab) == (7, 11) and gauge(tab, "straw-left") == "230 rows"
+  tab.click("Sites")
+  expect best_stars(tab, "The Long Wall") == "3 of 3 stars"
+}
+
+test "left alone, The Long Wall closes its road in the fourth storm" {
+  set_time_limit(180s)
+  tab = open_game(site: :wall)
+  for litres in [0, 119, 377] {
+    sit_out_storm(tab)
+    expect advice(tab).starts_with("It left {litres} L on the road, which the crew can clear.")
+    tab.click("Clear the road")
+    wait(600ms)
+  }
+
+  sit_out_storm(tab)
+  expect tab.is_visible("Storm 4 closed the road")
+  expect advice(tab)
+    == "It left 51,442 L on the road, and the crew can only clear 8,000 L. You had closed no cells."
 }
 
 test "a closed road earns nothing, and its last calm or the whole season can be tried again" {
@@ -139,6 +168,15 @@ test "a stored record of 99 stars counts as none, and the other records stand" {
   tab.click("Sites")
   expect best_stars(tab, "The Long Wall") == "0 of 3 stars"
   expect best_stars(tab, "The Crescent") == "2 of 3 stars"
+}
+
+test "if any stored record isn't a whole number, all count as none" {
+  tab = open_game()
+  tab.store(:local, records_key, `{"stars":{"wall":2.5,"crescent":2}}`)
+  tab.reload()
+  tab.click("Sites")
+  expect best_stars(tab, "The Long Wall") == "0 of 3 stars"
+  expect best_stars(tab, "The Crescent") == "0 of 3 stars"
 }
 
 test "a record counts only from 0 to 3, and a win takes the place of any other" {
