@@ -1,4 +1,5 @@
 @import "stet/look";
+@import "./sideways.css";
 
 @palette { color: #f0bd55; gray: warm }
 
@@ -59,28 +60,4 @@
   .game dialog.confirm { margin-top: 1rem; }
   .game > header { gap: 0.3rem; padding: 0.5rem 0.6rem 0.5rem 1rem; }
   .game > header h1 { font-size: 1.1rem; }
-}
-
-/* A sideways phone has the panel beside the map, and the pad and the heading in a strip under it.
-   The sheets for the stage and the panel's parts use the same query. */
-@media (pointer: coarse) and (min-width: 560px) and (max-height: 540px) {
-  .game {
-    --strip: 6rem;
-    --panel-width: clamp(14.5rem, 30vw, 18rem);
-    grid-template: minmax(0, 1fr) / minmax(0, 1fr) var(--panel-width);
-  }
-
-  .game > header {
-    inset: auto var(--panel-width) 0 9.5rem;
-    gap: 0.2rem;
-    height: var(--strip);
-    padding: 0;
-    color: var(--cream);
-  }
-
-  .game > header h1 { min-width: 0; font-size: min(5vw - 1.1rem, 1.2rem); }
-  .game > header .wide-only { display: none; }
-
-  /* A late second tap on an answer mustn't call a storm, so a question stays off the panel. */
-  .game dialog.confirm { right: var(--panel-width); max-width: calc(100vw - var(--panel-width) - 2rem); }
 }

@@ -43,8 +43,3 @@ small { font-size: 0.78rem; font-weight: 400; color: var(--dim); }
   .gauge:nth-child(4):not(#road) { grid-column: span 2; }
   #road:nth-child(4) { grid-column: 1 / -1; }
 }
-
-@media (pointer: coarse) and (min-width: 560px) and (max-height: 540px) {
-  b { font-size: 1rem; }
-  .gauge:not(#straw-left, #grip) { grid-column: 1 / -1; }
-}

@@ -12,9 +12,3 @@
   .lapse input[type=range] { flex-basis: 50%; }
   #moment { flex: 1; }
 }
-
-@media (pointer: coarse) and (min-width: 560px) and (max-height: 540px) {
-  .lapse { grid-column: 1 / -1; flex-wrap: wrap; gap: 0.2rem 0.8rem; }
-  .lapse input[type=range] { flex-basis: 0; }
-  #moment { flex: 1; }
-}

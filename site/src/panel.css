@@ -81,22 +81,3 @@
 @media (max-width: 640px) and (max-height: 740px) {
   .marking .gauges { display: none; }
 }
-
-/* On a sideways phone the panel is a column, which begins with what the player can't do without. */
-@media (pointer: coarse) and (min-width: 560px) and (max-height: 540px) {
-  .panel {
-    grid-template-columns: 1fr 1.3fr;
-    align-items: start;
-    gap: 0.35rem 0.5rem;
-    padding: 0.5rem;
-  }
-
-  .panel :is(.actions, .gauges) { display: contents; }
-  .panel > .advice { min-height: 0; font-size: 0.85rem; }
-  .panel > footer { display: block; }
-  .actions > button { padding-inline: 0.4rem; font-size: 0.9rem; }
-  .actions > button :global(svg) { display: none; }
-  .actions > button:last-child { grid-column: 1 / -1; }
-  .panel:not(.marking) .actions > button { order: -1; }
-  .panel:not(.marking) :global(:is(#straw-left, #grip)) { order: -2; }
-}

@@ -31,11 +31,3 @@
   .patching { gap: 0.25rem; }
   .patching button { flex: auto; padding-inline: 0.4rem; }
 }
-
-@media (pointer: coarse) and (min-width: 560px) and (max-height: 540px) {
-  .patching { grid-column: 1 / -1; order: -1; flex-wrap: wrap; min-width: 0; gap: 0.35rem 0.5rem; }
-  .patching > *, .segmented button { flex: auto; }
-  .patching > button { padding-inline: 0.4rem; font-size: 0.9rem; }
-  .patching .segmented { flex-basis: 100%; }
-  #preview { min-height: 0; font-size: 0.85rem; }
-}

@@ -117,20 +117,3 @@ h2 {
     .marking .pad { grid-template: var(--low-pad); }
   }
 }
-
-/* A sideways phone always shows the whole map, over a strip that has the pad. */
-@media (pointer: coarse) and (min-width: 560px) and (max-height: 540px) {
-  .stage { box-sizing: border-box; padding-bottom: var(--strip); background-clip: content-box; }
-  .stage::after { bottom: var(--strip); }
-
-  .stage .scene {
-    --width: min(100cqw, 290cqh);
-    bottom: var(--strip);
-    left: calc(50cqw - var(--width) / 2);
-    transition: none;
-  }
-
-  .stage .pad { inset: auto auto 0.2rem 0.5rem; grid-template: var(--low-pad); }
-  .pad button { background: #523a30; }
-  h2 { top: 0.2rem; }
-}
