@@ -40,6 +40,4 @@ small { font-size: 0.78rem; font-weight: 400; color: var(--dim); }
 @media (max-width: 640px) {
   b { font-size: 1rem; }
   #account { font-size: 0.7rem; }
-  .gauge:nth-child(4):not(#road) { grid-column: span 2; }
-  #road:nth-child(4) { grid-column: 1 / -1; }
 }

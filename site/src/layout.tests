@@ -271,6 +271,14 @@ test "in a low window, where the picture is flattened, a click still finds its p
   expect crawler_at(tab) == (5, 20)
 }
 
+test "on a phone, the road's gauge has the forecast's column in a calm, and a line at a report" {
+  tab = open_on_a_phone()
+  (road, forecast) = (tab.bounding_box(css("#road")), tab.bounding_box(css("#forecast")))
+  expect (road.x, road.width) == (forecast.x, forecast.width)
+  load(tab, "!")
+  expect tab.bounding_box(css("#road")).width.round() == tab.bounding_box(css(".gauges")).width
+}
+
 test "on a phone, Back up takes no line of its own" {
   tab = open_on_a_phone()
   load(tab, "w")
