@@ -5,6 +5,7 @@ import ./progress
 import ./rules/diary { Diary }
 import ./rules/grid { Heading }
 import ./rules/site { Site }
+import ./words { Question }
 
 const gusts_per_second = 15.0
 
@@ -70,30 +71,21 @@ pub fn redo_calm() {
 // needs no question, but a closed road may yet be saved by redoing its calm.
 pub fn begin_season(site: Site) -> Bool {
   is_at_stake = not @diary.log.is_empty() and @season.phase != :won
-  if is_at_stake and not await confirm_giving_up() { return false }
+  if is_at_stake and not await ask(:give_up) { return false }
   switch_to(Diary(site))
   _ = save()
   true
 }
 
-fn confirm_giving_up() -> Bool {
-  await ask(
-    "Give up this season?",
-    detail: "All that you've planted in it will be lost.",
-    accept: "Give it up",
-    is_destructive: true,
-  )
-}
-
 // Asks a question about this season. If another takes its place, the question goes unanswered.
-pub fn ask(question: Str, detail: Str, accept: Str, is_destructive: Bool = false) -> Bool {
+pub fn ask(question: Question) -> Bool {
   asked_at = @upheavals
   await race(
     () => await dialog.confirm(
-      question,
-      detail: detail,
-      accept: accept,
-      is_destructive: is_destructive,
+      question.title,
+      detail: words.detail(question),
+      accept: question.yes,
+      is_destructive: question.is_destructive,
     ),
     () => {
       await until @upheavals != asked_at

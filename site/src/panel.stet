@@ -13,20 +13,14 @@ action call_storm() {
   skip if running
 
   driving.stop()
-  detail = "You haven't planted anything since the calm began."
-  if game.has_driven or await game.ask("Face the storm now?", detail: detail, accept: "Face it") {
-    game.begin_storm()
-  }
+  if game.has_driven or await game.ask(:face_storm) { game.begin_storm() }
 }
 
 action redo_calm() {
   skip if running
 
   driving.stop()
-  detail = "The rows that you planted in it are pulled up, and you get their straw back."
-  if await game.ask("Go back to the start of the latest calm?", detail: detail, accept: "Go back") {
-    game.redo_calm()
-  }
+  if await game.ask(:redo_calm) { game.redo_calm() }
 }
 
 fn current_advice() -> Text {

@@ -80,3 +80,31 @@ test "redoing a calm gives back its straw, but only after a yes" {
   expect gauge(tab, "straw-left") == "180 rows" and gauge(tab, "shelter") == "0 m² in 0 cells"
   expect crawler_at(tab) == start
 }
+
+test "each question says what's at stake, and only giving up is marked as a danger" {
+  (log, button, words): (Str, Str, List<Text>) = each(
+    (
+      "",
+      "Bring on the storm",
+      ["Face the storm now?", "You haven't planted anything since the calm began."],
+    ),
+    (
+      "w",
+      "Redo the calm",
+      [
+        "Go back to the start of the latest calm?",
+        "The rows that you planted in it are pulled up, and you get their straw back.",
+      ],
+    ),
+    (
+      "!.!.!",
+      "Start again",
+      ["Give up this season?", "All that you've planted in it will be lost."],
+    ),
+  )
+
+  tab = open_game(log: log)
+  tab.click(button)
+  expect tab.texts(css("dialog :is(h2, p)")) == words
+  expect tab.is_visible(css("dialog .danger")) == (button == "Start again")
+}

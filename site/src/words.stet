@@ -114,3 +114,16 @@ pub fn headline(season: Season) -> Text? {
     :won => "The road stayed open"
   }
 }
+
+// All that the page asks before it acts. `yes` is the label of the button that goes ahead.
+pub table Question | title: Str                                 | yes: Str     | is_destructive: Bool {
+  face_storm       | "Face the storm now?"                      | "Face it"    | false
+  redo_calm        | "Go back to the start of the latest calm?" | "Go back"    | false
+  give_up          | "Give up this season?"                     | "Give it up" | true
+}
+
+pub table detail(question: Question) -> Str {
+  :face_storm => "You haven't planted anything since the calm began."
+  :redo_calm  => "The rows that you planted in it are pulled up, and you get their straw back."
+  :give_up    => "All that you've planted in it will be lost."
+}
