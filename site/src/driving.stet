@@ -1,7 +1,7 @@
 // Turns what the player asks for into the crawler's moves, one post at a time, and eases the drawn
 // crawler after them.
 import math { pi, tau }
-import ./game
+import ./game { Era }
 import ./picture/machine { Pose }
 import ./picture/scene { Point }
 import ./rules/grid { Heading, Post }
@@ -19,14 +19,14 @@ const hold_delay = 0.2
 // A key, or one of the pad's buttons.
 data Held { heading: Heading, is_key: Bool, seconds: F64 = 0.0 }
 
-// A job that has been started, and what `game.upheavals` was then.
-data Run { job: Job, upheavals: Int }
+// A job that has been started.
+data Run { job: Job, era: Era }
 
 var run: Run? = none
 var moves_made = 0
 
 // The job that's running. It's gone the moment that the season is no longer the one it was for.
-pub live job = if @run?.upheavals == game.upheavals { @run?.job } else { none }
+pub live job = if @run is some(run) and not game.has_ended(run.era) { run.job } else { none }
 pub live is_on_a_job = @job is not none
 
 // The moves that have been asked for and not yet made.
@@ -70,7 +70,7 @@ pub fn start_job(take planned: Job) {
   require not planned.moves.is_empty()
 
   stop()
-  (@run, @moves_made) = (Run { job: planned, upheavals: game.upheavals }, 0)
+  (@run, @moves_made) = (Run { job: planned, era: game.era }, 0)
 }
 
 pub fn finish_job() {

@@ -18,53 +18,67 @@ pub live is_after_storm = not @is_calm and not @is_storming
 pub live has_driven = @diary.has_driven_this_calm()
 pub live can_back_up = @diary.can_back_up()
 
-// How often the season has changed other than by a move, after which no plan for it holds.
-pub var upheavals = 0
+// A job, a marked patch or a question holds only in the era that it began in. An era goes on
+// through moves, slides and a storm's gusts, which just carry the season on. Any other change ends
+// it.
+pub type Era { number: Int }
+
+pub var era = Era { number: 0 }
+
+pub fn has_ended(past: Era) -> Bool { past != @era }
+
+fn end_era() { @era.number += 1 }
 
 // The part of a gust that's due, but hasn't blown yet.
 var gust_due = 0.0
 
-// Returns false if another tab has played since, whose season then takes the place of this one.
-fn save() -> Bool {
-  switch_to(progress.save(@diary.season.site, @diary.log) else return true)
-  false
+// If another tab has played since, its season takes the place of this one, and nothing is saved.
+fn save_or_catch_up() {
+  if progress.save(@diary.season.site, @diary.log) is :overtaken(newer) { switch_to(newer) }
 }
 
 fn switch_to(take other: Diary) {
   @diary = other
-  @upheavals += 1
+  end_era()
 }
 
-pub fn drive(heading: Heading) -> Bool { @diary.drive(heading) and save() }
+// Returns false if the move was refused, or was lost by catching up with another tab.
+pub fn drive(heading: Heading) -> Bool {
+  driven_in = @era
+  if not @diary.drive(heading) { return false }
+  save_or_catch_up()
+  not has_ended(driven_in)
+}
 
 // Makes the rest of a job's moves, and saves once.
 pub fn drive_all(headings: [Heading]) {
   @diary.drive_all(headings)
-  _ = save()
+  save_or_catch_up()
 }
 
 pub fn slide() { @diary.slide() }
 
 pub fn back_up() {
   @diary.back_up()
-  @upheavals += 1
-  _ = save()
+  end_era()
+  save_or_catch_up()
 }
 
 pub fn begin_storm() {
   @diary.begin_storm()
-  @upheavals += 1
-  _ = save()
+  end_era()
+  save_or_catch_up()
 }
 
 pub fn begin_calm() {
   @diary.begin_calm()
-  _ = save()
+  end_era()
+  save_or_catch_up()
 }
 
 pub fn redo_calm() {
   switch_to(@diary.rewound())
-  _ = save()
+  save_or_catch_up()
 }
 
 // Returns false if the player would rather keep this season. A win has been paid in stars, so it
@@ -73,13 +87,13 @@ pub fn begin_season(site: Site) -> Bool {
   is_at_stake = not @diary.log.is_empty() and @season.phase != :won
   if is_at_stake and not await ask(:give_up) { return false }
   switch_to(Diary(site))
-  _ = save()
+  save_or_catch_up()
   true
 }
 
-// Asks a question about this season. If another takes its place, the question goes unanswered.
+// Asks a question about this season. If its era ends first, the question closes as if canceled.
 pub fn ask(question: Question) -> Bool {
-  asked_at = @upheavals
+  asked_in = @era
   await race(
     () => await dialog.confirm(
       question.title,
@@ -88,7 +102,7 @@ pub fn ask(question: Question) -> Bool {
       is_destructive: question.is_destructive,
     ),
     () => {
-      await until @upheavals != asked_at
+      await until has_ended(asked_in)
       double_press.note_vanished_question()
       false
     },

@@ -8,10 +8,12 @@ import ./rules/patch { Side }
 
 const first_side = 2
 
-// This is none unless the player is marking.
-pub var picked: Corners? = none
+var last_picked: Corners? = none
+var began_in = game.era
 pub var side: Side = first_side
 
+// This is none unless the player is marking.
+pub live picked = if game.has_ended(@began_in) { none } else { @last_picked }
 pub live is_on = @picked is not none
 pub live can_begin = game.is_calm and not game.season.crawler.is_sliding
 
@@ -23,7 +25,8 @@ pub fn begin() {
   if not @can_begin { return }
   driving.stop()
   if not @is_on {
-    (@picked, @side) = (Corners { latest: game.season.crawler.post }, first_side)
+    @last_picked = Corners { latest: game.season.crawler.post }
+    (@began_in, @side) = (game.era, first_side)
   }
 
   take_focus()
@@ -36,7 +39,7 @@ pub fn go() {
   }
 }
 
-pub fn leave() { @picked = none }
+pub fn leave() { @last_picked = none }
 
 // Enter belongs to a button for as long as that has the focus.
 fn take_focus() { Window.focus("stage") }
@@ -46,23 +49,17 @@ pub fn choose_side(chosen: Side) {
   if @marked is none { take_focus() }
 }
 
-pub fn place(post: Post) { @picked = @picked?.placed(post) }
+pub fn place(post: Post) { @last_picked = @picked?.placed(post) }
 
 pub fn drag(from: Post, to: Post) {
   if @is_on {
-    @picked = Corners { latest: to, other: from, is_placed: true }
+    @last_picked = Corners { latest: to, other: from, is_placed: true }
   }
 }
 
-pub fn nudge(heading: Heading) { @picked = @picked?.nudged(heading) }
+pub fn nudge(heading: Heading) { @last_picked = @picked?.nudged(heading) }
 
 pub fn carry(heading: Heading) {
-  @picked = @picked?.carried(heading)
+  @last_picked = @picked?.carried(heading)
   take_focus()
-}
-
-task drop_when_overtaken {
-  restart on game.upheavals
-
-  leave()
 }

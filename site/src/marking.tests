@@ -1,6 +1,8 @@
 import test_tabs { css, wait }
 import ./aim { click_at, drag_along, point_at }
-import ./pilot { advice, crawler_at, gauge, mark, open_game, open_in_a_slide, preview, six_squares }
+import ./pilot {
+  advice, crawler_at, gauge, mark, open_game, open_in_a_slide, preview, six_squares, steer,
+}
 import ./saves { saved_log }
 
 with test_tabs
@@ -65,6 +67,18 @@ test "marking stops the crawler, and can't begin in a slide or a storm" {
   tab.click("Bring on the storm")
   tab.press("p")
   expect not tab.is_visible("Cancel") and tab.is_disabled("Stitch a patch")
+}
+
+test "marking that was dropped doesn't come back, and the next begins afresh" {
+  tab = open_game(log: "w")
+  mark(tab, (9, 11), (7, 9))
+  tab.click("4 m")
+  tab.press("backspace")
+  steer(tab, "n")
+  expect crawler_at(tab) == (10, 10) and not tab.is_visible("Cancel")
+  tab.press("p")
+  expect advice(tab).ends_with("from (10, 10).") and preview(tab).is_empty()
+  expect tab.texts(css(".patching [aria-pressed=true]")) == ["2 m"]
 }
 
 test "the preview says what's for getting there, and why squares are left out" {

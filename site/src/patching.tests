@@ -146,11 +146,11 @@ test "a job goes on behind the help, and when the tab is left and shown again" {
   expect saved_log(tab).size > moves and tab.is_visible("Stop")
 }
 
-type Upheaval = storm | redo | new_season
+type Change = storm | redo | new_season
 
 // Returns the log that the season is left with.
-fn bring_about(tab: BrowserTab, upheaval: Upheaval) -> Text {
-  match upheaval {
+fn bring_about(tab: BrowserTab, change: Change) -> Text {
+  match change {
     :storm => {
       log = saved_log(tab)
       tab.click("Bring on the storm")
@@ -170,12 +170,12 @@ fn bring_about(tab: BrowserTab, upheaval: Upheaval) -> Text {
 
 test "a storm, a redo or a new season drops a preview or a job" {
   set_time_limit(120s)
-  upheaval = each(Upheaval.storm, :redo, :new_season)
+  change = each(Change.storm, :redo, :new_season)
   tab = open_game(log: "w")
   mark(tab, (9, 11), (5, 7))
   if each(true, false) { tab.click("Go") }
   wait(300ms)
-  log = bring_about(tab, upheaval)
+  log = bring_about(tab, change)
   wait(500ms)
   expect saved_log(tab) == log and preview(tab).is_empty() and tab.is_visible("Stitch a patch")
 }

@@ -22,13 +22,16 @@ pub fn take_newer() -> Diary? {
   resume()
 }
 
-// This never saves over another tab's work, and returns that instead. It isn't given the whole
-// diary, since the page would look through every land in that before the call, which is slow.
-pub fn save(site: Site, log: Str) -> Diary? {
-  if take_newer() is some(newer) { return newer }
+// A save never goes over another tab's work. It's overtaken by that tab's season instead.
+pub type Saving = saved | overtaken(newer: Diary)
+
+// This isn't given the whole diary, since the page would look through every land in that before the
+// call, which is slow.
+pub fn save(site: Site, log: Str) -> Saving {
+  if take_newer() is some(newer) { return :overtaken(newer) }
   @saved.set(Saved { site, log })
   @known = @saved.found
-  none
+  :saved
 }
 
 pub type StarCount = Int where 0 <= it <= 3

@@ -96,6 +96,16 @@ test "the picker asks before it gives up a season, even in a storm" {
   expect gauge(tab, "straw-left") == "230 rows" and tab.has_text(css("#account"), "+ 0 blown in")
 }
 
+test "a question that's asked in a storm is still there when the storm has passed" {
+  set_time_limit(120s)
+  tab = open_game(log: "w")
+  for button in ["Bring on the storm", "Sites", "Start The Long Wall"] { tab.click(button) }
+  wait(8500ms)
+  expect tab.is_visible("Storm 1 has passed")
+  tab.click("Give it up")
+  expect gauge(tab, "straw-left") == "230 rows"
+}
+
 test "a later, worse season doesn't lower the best stars" {
   tab = open_game(log: logs.winning(:crescent) + "!")
   tab.click("Sites")
