@@ -41,7 +41,6 @@
 
 .scene canvas { position: absolute; inset: 0; width: 100%; height: 100%; }
 #action { touch-action: none; cursor: crosshair; }
-.horizon { position: absolute; top: 0; width: 100%; height: 16.7%; }
 
 /* A storm's haze lies over the sky as well as the ground. */
 .stage::after {
@@ -74,46 +73,16 @@ h2 {
   h2 { top: 0.7rem; font-size: 1.7rem; }
 }
 
-.pad { display: none; }
-
-@media (pointer: coarse) {
-  .pad {
-    --low-pad: "west north east" 2.8rem "west south east" 2.8rem / 2.8rem 2.8rem 2.8rem;
-    position: absolute;
-    right: 0.4rem;
-    bottom: 0.4rem;
-    display: grid;
-    grid-template: ". north ." 2.8rem "west . east" 2.8rem ". south ." 2.8rem / 2.8rem 2.8rem 2.8rem;
-    pointer-events: none;
-  }
-}
-
-.pad button {
-  align-self: center;
-  height: 2.8rem;
-  padding: 0;
-  border-radius: 50%;
-  background: #2b1d1b90;
-  touch-action: none;
-  user-select: none;
-  pointer-events: auto;
-}
-
-.pad-north { grid-area: north; }
-.pad-east { grid-area: east; rotate: 90deg; }
-.pad-south { grid-area: south; rotate: 180deg; }
-.pad-west { grid-area: west; rotate: 270deg; }
-
 /* While marking, any post may be wanted, so the pad stands beside the map, or else above it. */
 @media (pointer: coarse) {
   .marking .scene { --width: min(100cqw - 9.2rem, 290cqh); left: 0; }
 
   @container (max-aspect-ratio: 5 / 4) {
     .marking .scene { --width: 100cqw; }
-    .marking .pad { bottom: calc(100cqw / 2.2 * 0.86); }
+    .marking :global(.pad) { bottom: calc(100cqw / 2.2 * 0.86); }
   }
 
   @container (max-aspect-ratio: 5 / 4) and (max-height: 23rem) {
-    .marking .pad { grid-template: var(--low-pad); }
+    .marking :global(.pad) { grid-template: var(--low-pad); }
   }
 }
