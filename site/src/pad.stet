@@ -1,10 +1,10 @@
 // The pad, which is arrow keys for a touch screen.
 import icons { Icon }
-import ./double_press
+import ./double_press { Surface }
 import ./driving
 import ./marking
-import ./picture/scene { Point }
 import ./rules/grid { Heading }
+import ./screen { ScreenSpot }
 
 // A press's click comes within this many milliseconds of its release.
 const longest_click_delay = 500.0
@@ -17,25 +17,24 @@ pub view Pad() {
 
 // A press moves the crawler at once, so a click only does if it isn't the end of a press.
 view PadButton(heading: Heading) {
-  var pressed_spot = Point {}
+  var pressed_spot = ScreenSpot {}
 
   // When the latest press ended, if its click may be yet to come.
   var released_at: F64? = none
 
   fn push(event: PointerEvent) {
-    if double_press.is_stray_on_pad(event) { return }
+    if double_press.is_stray(event, :pad) { return }
     if marking.is_on { marking.nudge(heading) } else { driving.press(heading) }
   }
 
   fn press(event: PointerEvent) {
     push(event)
-    @pressed_spot = Point { x: event.client_x, y: event.client_y }
+    @pressed_spot = screen.spot_of(event)
   }
 
   fn release(event: PointerEvent) {
     driving.release(heading)
-    travel = Point { x: event.client_x, y: event.client_y } - @pressed_spot
-    has_slid_off = travel.length() > event.width
+    has_slid_off = @pressed_spot.distance_to(screen.spot_of(event)) > event.width
     @released_at = if has_slid_off { none } else { event.time_stamp }
   }
 
@@ -48,6 +47,7 @@ view PadButton(heading: Heading) {
   <button
     class="pad-{heading.name}"
     aria-label="{if marking.is_on { "Nudge the corner" } else { "Drive" }} {heading.name}"
+    data-surface={Surface.pad.name}
     on.pointerdown={press(event)}
     on.pointerup={release(event)}
     on.pointerleave={driving.release(heading)}

@@ -104,6 +104,18 @@ test "a double click on a dialog's button doesn't drive, but a click a second la
   expect crawler_at(tab) != post
 }
 
+test "a triple click on a dialog's button doesn't drive, though its second lands on the map" {
+  tab = open_game(log: "www")
+  tab.click("Redo the calm")
+  wait(600ms)
+  click_twice(tab, "Go back")
+  wait(150ms)
+  tab.pointer_down()
+  tab.pointer_up()
+  wait(1s)
+  expect crawler_at(tab) == (10, 11) and saved_log(tab) == ""
+}
+
 test "a click that's far from a dialog's button counts, however soon it comes" {
   tab = open_game()
   steer(tab, "www")

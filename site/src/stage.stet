@@ -1,5 +1,5 @@
 // The picture of the dune, and all that lies over it.
-import ./double_press
+import ./double_press { Surface }
 import ./frames
 import ./game
 import ./horizon { Horizon }
@@ -33,7 +33,6 @@ pub view Stage() {
     class.storming={game.is_storming}
     class.marking={marking.is_on}
     tabindex={if marking.is_on { 0 } else { none }}
-    on.mount={double_press.listen()}
   >
     <div
       class="scene"
@@ -49,6 +48,7 @@ pub view Stage() {
         height={height}
         role="img"
         aria-label="The dune. The crawler is {@post.x} m east and {@post.y} m south."
+        data-surface={Surface.map.name}
         on.pointerdown={pointer.press(event)}
         on.pointermove={pointer.move(event)}
         on.pointerup={pointer.release(event)}
