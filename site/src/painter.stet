@@ -22,7 +22,7 @@ import ./rules/route
 // How many of a canvas's pixels there are across each of the scene's, where lines are drawn.
 pub const sharpness = 1.5
 
-// The land that the two lower canvases show.
+// The land that the two lower canvases show. Only `paint` reads it.
 var drawn: Land? = none
 
 // When the sand last moved, and whether it was painted roughly then.
@@ -36,8 +36,14 @@ var closed_at = -1.0
 // `seconds` is the page's age.
 pub fn paint(seconds: F64) {
   land = lapse.land
-  refresh_ground(land, seconds)
-  if @drawn != land { refresh_straw(land, seconds) }
+  has_sand_moved = @drawn?.sand.depths != land.sand.depths
+  refresh_ground(land, has_sand_moved, seconds)
+  if @drawn != land {
+    paint_straw(land)
+    if @drawn is some(before) { note_new_cells(before, land, seconds) }
+    @drawn = land
+  }
+
   if clean_pen(document.element("canvas#action")) is some(pen) {
     draw_action(pen, land, seconds)
     draw_surroundings(pen, land, seconds)
@@ -48,13 +54,9 @@ pub fn paint(seconds: F64) {
 pub fn repaint_after_resets() { window.on_contextrestored(_ => @drawn = none, capture: true) }
 
 // While the sand keeps moving it's painted at half the detail, to keep up with it.
-fn refresh_ground(land: Land, seconds: F64) {
+fn refresh_ground(land: Land, has_sand_moved: Bool, seconds: F64) {
   is_moving = game.is_storming or lapse.is_playing or seconds - @moved_at < 0.25
-  if @drawn?.sand.depths != land.sand.depths {
-    @moved_at = seconds
-  } else if is_moving or not @is_rough {
-    return
-  }
+  if has_sand_moved { @moved_at = seconds } else if is_moving or not @is_rough { return }
 
   @is_rough = is_moving
   paint_ground(land, if is_moving { scene.pixels_per_metre / 2 } else { scene.pixels_per_metre })
@@ -69,18 +71,17 @@ fn paint_ground(land: Land, detail: Int) {
   pen.put_image_data(ImageData(Uint8ClampedArray(image.bytes), image.width, sh: image.height), 0, 0)
 }
 
-fn refresh_straw(land: Land, seconds: F64) {
-  if clean_pen(document.element("canvas#straw")) is some(pen) {
-    stitches.draw(pen, land)
-    life.draw_shrubs(pen, land)
-  }
+fn paint_straw(land: Land) {
+  pen = clean_pen(document.element("canvas#straw")) else return
+  stitches.draw(pen, land)
+  life.draw_shrubs(pen, land)
+}
 
-  if game.is_calm and @drawn is some(before) and before.sand == land.sand {
-    closed = land.cells.improved_since(before.cells)
-    if not closed.is_empty() { (@just_closed, @closed_at) = (closed, seconds) }
-  }
-
-  @drawn = land
+// A cell flashes when the crawler closes it, but not when a storm or the time lapse changes it.
+fn note_new_cells(before: Land, land: Land, seconds: F64) {
+  if not game.is_calm or before.sand != land.sand { return }
+  closed = land.cells.improved_since(before.cells)
+  if not closed.is_empty() { (@just_closed, @closed_at) = (closed, seconds) }
 }
 
 fn draw_action(pen: CanvasRenderingContext2D, land: Land, seconds: F64) {

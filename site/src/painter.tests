@@ -34,6 +34,18 @@ test "a row is red while it's loose, and gold once it closes a cell" {
   expect goldness(tab, 6.0, 10.0) > 0.65
 }
 
+test "a cell flashes as it's closed, and only for a moment" {
+  tab = open_game(log: "wwnnees")
+  tab.set_reduced_motion(true)
+  wait(200ms)
+  expect color_at(tab, "#action", 8.5, 9.5).a == 0
+  tab.press("down")
+  wait(200ms)
+  expect color_at(tab, "#action", 8.5, 9.5).a > 50
+  wait(500ms)
+  expect color_at(tab, "#action", 8.5, 9.5).a == 0
+}
+
 test "backing up wipes the row that it pulls up, and opens the cell that the row closed" {
   tab = open_game(log: "wwwwnnwwssee")
   expect goldness(tab, 6.0, 10.0) > 0.65 and color_at(tab, "#straw", 5.5, 11.0).a > 50
