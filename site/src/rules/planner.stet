@@ -15,6 +15,16 @@ pub type Planner {
 // A trip that's looking for a square. It may plant only until it has arrived at the patch.
 data Scout { trip: Trip, has_arrived: Bool }
 
+// How a scout has come to its post. The search keeps only the best scouts of each approach. A way's
+// last row may help to close a cell, so ways that plant are kept apart by the side that they came
+// from.
+data Approach { post_number: Int, has_arrived: Bool, came_by: Heading? }
+
+fn Scout.approach(self) -> Approach {
+  came_by = if @trip.planted.is_empty() { none } else { @trip.moves.last() }
+  Approach { post_number: @trip.post.number(), has_arrived: @has_arrived, came_by }
+}
+
 pub fn Planner.new(take draft: Draft, take squares: List<Square>) -> Planner {
   var squares_at = List.filled(grid.post_count, List<Int>())
   for number, square in squares {
@@ -61,9 +71,9 @@ fn Planner.next_trip(self) -> Trip? {
   var waiting =
     Heap.of([Scout { trip: start, has_arrived: @is_on_a_border(start.post) }], is_cheaper)
 
-  // Scouts come cheapest first, so a later one at a post only matters if it has more grip. But
-  // a way's last row may help to close a cell, so ways from different sides are kept apart.
-  var most_grip = Map<(Int, Bool, Heading?), Int>()
+  // Scouts come cheapest first, so a later one with the same approach only matters if it has more
+  // grip.
+  var most_grip = Map<Approach, Int>()
   var best: Trip? = none, best_straw = 0
   while waiting.pop(is_cheaper) is some(scout) {
     trip = scout.trip
@@ -71,10 +81,9 @@ fn Planner.next_trip(self) -> Trip? {
       break
     }
 
-    came_by = if trip.planted.is_empty() { none } else { trip.moves.last() }
-    place = (trip.post.number(), scout.has_arrived, came_by)
-    if trip.grip <= (most_grip.get(place) else -1) { continue }
-    most_grip[place] = trip.grip
+    approach = scout.approach()
+    if trip.grip <= (most_grip.get(approach) else -1) { continue }
+    most_grip[approach] = trip.grip
 
     if @best_lap(trip) is some(lap) and lap.grip > (best?.grip else -1) {
       (best, best_straw) = (lap, trip.planted.size)
