@@ -2,7 +2,7 @@
 // could carry more, as it speeds up over a dune's back, and drops it in the lee. That's all it
 // takes to make a dune walk.
 import ./cells { Cells, Percent }
-import ./grid { Edge, Plot, columns, lines, outside, plot_count }
+import ./grid { Edge, Place, Plot, columns, lines, outside, plot_count }
 import ./sand { Litres, Sand }
 
 part gust
@@ -95,7 +95,7 @@ pub proof fn loose_rows_hold_nothing(
   claim 0 <= gained - gain(air, depth, shelter, Snag {}) <= air.carried
 }
 
-// What stands on each plot: the road's rails, and the loose rows around it.
+// What catches sand on each plot: the road, and the loose rows around it.
 pub fn snags(loose_rows: [Edge]) -> List<Snag> {
   claim result.size == plot_count
 
@@ -106,23 +106,24 @@ pub fn snags(loose_rows: [Edge]) -> List<Snag> {
 
   claim every plot in 0..plot_count { result[plot].is_road == grid.is_road(plot) }
 
-  rails = Snag { share: road_catch, is_road: true }
-  var snags = List.filled_by(plot_count, plot => if grid.is_road(plot) { rails } else { Snag {} })
+  road = Snag { share: road_catch, is_road: true }
+  var snags = List.filled_by(plot_count, plot => if grid.is_road(plot) { road } else { Snag {} })
   for row in loose_rows {
-    (a, b) = grid.sides(row)
-    shares = if grid.runs_north_south(row) {
-      [(a, 0), (b, facing_row_catch)]
+    (north_or_west, south_or_east) = grid.sides(row)
+    if grid.runs_north_south(row) {
+      add_catch(edit snags, south_or_east, facing_row_catch)
     } else {
-      [(a, lengthwise_row_catch), (b, lengthwise_row_catch)]
-    }
-
-    for (place, share) in shares {
-      if place == outside { continue }
-      snags[place].share = min(snags[place].share + share, 100)
+      add_catch(edit snags, north_or_west, lengthwise_row_catch)
+      add_catch(edit snags, south_or_east, lengthwise_row_catch)
     }
   }
 
   snags
+}
+
+// A row on the rim has the outside on one side, where nothing is caught.
+fn add_catch(edit snags: [Snag], place: Place, share: Percent) {
+  if place != outside { snags[place].share = min(snags[place].share + share, 100) }
 }
 
 // What a gust brings onto the map. One lane comes in at each line of the western rim, and one more
