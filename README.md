@@ -39,146 +39,113 @@ The rest of this file is the fine print.
 
 ## The rules
 
-A *plot* is one square metre of the map, and *posts* are its corners. A *cell* is ground that rows close in. It can have any shape, and the map's rim is no border. A storm is made of *gusts*, each of which crosses the map in *lanes* a metre wide.
+The rules that are listed in this section are proved. The words after each list say what isn't.
+
+A *plot* is one square metre of the map, and *posts* are its corners. A *cell* is ground of any shape that rows close in, and the map's rim is no border. A row is *sound* while it shows from 150 to 650 mm, and otherwise it's *worn*. A storm is made of *gusts*, which cross the map in *lanes* a metre wide.
 
 ### Sand
 
-These are proved:
-
-- Sand moves in whole litres. What lies on the map is always what it began with, plus what blew in, less what blew out and what was hauled away. No depth is ever negative, and no sand moves in a calm.
-- However it slants, a gust books exactly the storm's supply for each lane that crosses the map. Slumping books nothing.
+- Sand moves in whole litres, and never in a calm. What lies on the map is what it began with, plus what blew in, less what blew out and what was hauled away. No depth is negative.
+- A gust books exactly the storm's supply for each lane that crosses the map, and slumping books nothing.
 - The crew takes all the sand on the road and no other, and books just that.
 
-The claims about a gust use a model, site/src/rules/gust.stet, which shares the code's figures for the wind. Those figures and the angle of repose are only tested, as is that dunes walk and grow a steep lee face.
+The claims about a gust use a model, gust.stet, which shares the code's figures for the wind. Those figures and the angle of repose are only tested, as is that dunes walk and grow a steep lee face.
 
 ### Rows and cells
 
-A cell of 1 m² keeps off all of the wind, one of 4 m² keeps off 90%, and one of 16 m² only 35%. A loose row that runs north to south drops 33% of the passing sand in its lee, and one that runs along the wind drops 2% on each side.
-
-A fresh row shows 300 mm, and a row is *sound* while it shows from 150 to 650 mm. Otherwise it's *worn*, and closes its cell until it's lost. Worn rows look dull in a cell's border, and grey where they're loose.
-
-These are proved:
-
-- After every planting, gust and clearing of the road, each stretch of each cell's border has a row whose top is above the sand. The sand along a row is the mean of the two plots beside it, rounded down, or on the rim that of the one plot.
+- Each stretch of a cell's border has a row, sound or worn, whose top is above the sand. The sand along a row is the mean of the plots beside it, rounded down.
 - No closed border is missed, a cell's area is the count of its plots, and open ground has no shelter.
-- The road and loose rows catch passing sand, and the wind can't take it back from the road.
-- Off the road, only a cell lessens the wind's power to lift sand. The same air lifts as much from a plot with loose rows around it as with none, drift and all, so they can add only sand that was already blowing past. A drift is part of the ground, and has a lee as any dune does.
-- A gust blows and then slumps the sand under the cells that were closed as it began, so a row that it buries counts until it ends.
-- A gust buries a row exactly when it leaves the sand at the row's top or higher, and blows it away exactly when it leaves the sand more than a metre below its top. Neither stands again unless it's replanted. No storm or clearing adds a row or raises one.
-- A sound row would still stand if the sand along it rose or fell by 100 mm.
+- The road and loose rows catch passing sand, and the wind can't take it back from the road. Loose rows never lessen what the wind lifts, though their drift has a lee as any dune does.
+- A gust blows and then slumps the sand under the cells that were closed as it began.
+- A gust buries a row exactly when it leaves the sand at the row's top or higher, and blows it away exactly when it leaves the sand more than a metre below that. Only planting adds, raises or restores a row.
+- A fresh row shows 300 mm, and any sound row would still stand if its sand rose or fell by 100 mm.
 
-These are only tested:
-
-- The shelter for each area is as above, and the cells match a plain flood fill.
-- Loose rows pile up ridges, and are buried.
-- In each site's first storm, a square of 1 or 2 m that stays closed keeps more sand than it would with any one row left out, on ground that would lose sand if it were bare. That's tried along every third line of the map. A gap can still catch more where sand settles anyway, where the storm breaks the square, or in a larger square.
+The figures are only tested. A square of 1 m keeps off all of the wind, one of 2 m keeps off 90%, and one of 4 m only 35%. A loose row that runs north to south drops 33% of the passing sand in its lee, and one along the wind drops 2% on each side. Tests also sample each site's first storm, where a square of 1 or 2 m keeps more sand closed than with a gap. A gap can catch more where sand settles anyway, where the storm breaks the square, or in a larger one.
 
 ### Smaller cells
 
-Smaller cells protect at least as well as larger ones while their borders stand. Once a row is lost it can go the other way, as it does at one patch of The Crescent.
-
-These are proved for one plot in one gust, if all else is equal:
+These hold for one plot in one gust, if all else is equal.
 
 - A smaller cell's shelter is never less.
-- The wind crosses each plot once, and takes or leaves sand by that plot's own shelter. It leaves at least as much on a plot that's in a smaller cell, if it has met the same shelter on its way there. That leaves out most of a cell's plots, since the wind crosses others of the same cell first.
-- Whatever lies upwind, the wind takes nothing from a 1 m square, though sand can still slump out of one. For larger cells there's only a ceiling on what it takes, which falls with their shelter. That ceiling is loose, and a 2 m square could lose as much as bare ground usually does and still be under it.
-- Sand slumps only off a plot that stands steeper than its own shelter holds, and a smaller cell holds at least as steep. If any plot is too steep, some sand slumps.
+- The wind leaves at least as much on a plot that's in a smaller cell, if it has met the same shelter on its way there. That leaves out most of a cell's plots, since the wind crosses others of the same cell first.
+- The wind takes nothing from a 1 m square, though sand can slump out of one. For larger cells there's only a loose ceiling on what it takes, which falls with their shelter.
+- Sand slumps only off a plot that's steeper than its shelter holds, and a smaller cell holds at least as steep. If any plot is too steep, some sand slumps.
 
-The proofs compare the wind and the slumping each alone. What happens to a whole patch, or over a whole storm, is only tested:
-
-- Over each site's first two storms, at 18 patches of 4 by 4, smaller squares never lose more sand than larger ones until a row is lost. In one gust on the fresh dune, nor does any one of their plots.
-- Over a season, a site that's covered in squares of 1, 2, 3, 4 or 6 m lets less reach the road the smaller they are.
+The wind and the slumping together are only tested. At 18 patches of each site, over two storms, smaller squares never lose more sand until a row is lost. After that it can go the other way. Over a season, a site that's covered in smaller squares lets less reach the road.
 
 ### The crawler
-
-These are proved:
 
 - Each move, driven or slid, goes one post and leaves a sound row. It plants there, for one row of straw, exactly when the row was missing or worn, and it touches no other row.
 - In a calm, a move is refused only in a slide, when it would leave the map or come within a metre of the road, or when it needs straw and there's none.
 - A post is firm exactly when it touches a cell of 4 m² or less. There the crawler gets all 5 points of grip back, and doesn't slide.
-- Anywhere else only the slope counts. A move takes one point from 340 mm in a metre, and two from 560, and the crawler slides exactly when it hasn't that many. Unless you take moves back, only firm footing or a new calm gives grip back.
-- Each step of a slide, including the last, goes downhill to the lowest post that the crawler can reach. A slide ends exactly when it gets to firm or gentle ground, or can reach no lower post. So a crawler with no straw stops where it would have to plant, even on a sheer face. No slide outlasts its calm.
+- Anywhere else, a move takes one point on a slope of 340 mm in a metre, and two from 560, and the crawler slides exactly when it hasn't that many. Unless you back up, only a firm post or a new calm gives grip back.
+- Each step of a slide goes down to the lowest post that the crawler can reach. It ends exactly on firm or gentle ground, or where it can reach no lower post, as when it has no straw to plant with. No slide outlasts its calm.
 
 It's only tested that a storm that's called in a slide comes out as if the slide had ended first.
 
 ### Winning
 
-These are proved:
-
 - Each calm brings one load of straw, and what you don't use is kept.
-- A storm is 120 gusts of the site's next wind, after which each plot of the road's three columns is counted once. The road closes, and the season is lost, exactly when there's more on it than the crew can haul.
+- A storm is 120 gusts of the site's next wind. The road closes, and the season is lost, exactly when a storm leaves more on its three columns than the crew can haul.
 - Nobody wins without weathering every storm, and the stars follow from the total that reached the road.
 
-It's only tested that simple players earn three stars at every site, both by driving and by patches alone. Doing nothing loses at every site, and so do loose lines, even ones that are laid a metre apart beside the road and mended in every calm.
+It's only tested that simple players earn three stars at every site, by driving or by patches alone, and that doing nothing or planting loose lines loses.
 
 ### Stitching a patch
 
-A *job* is the run of ordinary moves that stitches a patch. The patch is ruled into squares from its north-west post, and the narrower pieces at the east and south count too. A square is *done* when every row of its border is sound, so marking old work mends it.
+A *job* is the run of ordinary moves that stitches a patch, and its *way* is the part that gets there. A square is *done* when every row of its border is sound, so marking old work mends it.
 
-These are proved:
+- Each plot of a patch is in exactly one of its squares, and no other plot is in any. Squares have the chosen size, but for narrower ones at the east and south.
+- The preview's straw and sheltered area are those that the job's moves leave, and its straw for getting there is what its way takes.
+- It calls a square done already, or to be finished, exactly when it's done now, or only after the job.
+- "Finish now" leaves the season that driving the rest by hand would.
 
-- Each plot between a patch's corners is in exactly one of its squares, and no other plot is in any. No square is wider than the chosen size, and only those at the east and south are narrower.
-- The preview's straw needed, straw left and sheltered area are those of the season that the moves leave. Its straw for getting there is what the way that's shown takes, and that way is the start of the moves.
-- The squares that it calls done already are just those that are done now, and those to be finished are just the others that are done after the moves. Finding a square's border and adding up the sheltered area are only tested.
-- Making the rest of the moves at once, as "Finish now" does, leaves the season that driving them by hand would.
+A job is never refused a move, and never slides. That's checked on every call, since each preview rehearses it with the real crawler, and panics if that fails.
 
-No move of a job is refused or starts a slide. That's checked on every call, since the real crawler rehearses the moves for each preview, and panics if it can't make them. That it always can is only tested.
-
-A job with no moves would meet all of those claims. Which moves it makes is only tested, by examples and against a slow model at 192 random patches in the sites' first two calms:
-
-- The same season and patch always give the same job.
-- It takes the way that needs least straw, of those after which a square can be finished. If there's none, it stays where it is.
-- The way ends where it first touches the border of any square, so a crawler that's on one already spends nothing on it.
-- The way gets grip from any cell that its rows happen to close, but it doesn't set out to build footholds, so it can miss a way that needs them. To cross a face that's too steep for it, mark a patch over that face.
-- Beyond the way, the job plants only the borders of squares that it finishes. It ends when no other square can be finished by driving over sound rows to its border and once round it.
-- A square is left out for want of straw if the job would go on to finish it with more, and otherwise for want of grip.
+Finding a square's border and adding up the sheltered area are only tested. So is the choice of moves, since a job with none would meet the claims above. That choice is the same for the same season and patch. The way is the cheapest in straw after which a square can be finished, and with none the crawler stays put. It ends where it first touches any square's border. It gets grip from cells that it happens to close, but doesn't set out to build footholds, so mark a patch over a face that's too steep for it. After the way, the job plants only the borders of squares that it finishes, until it can't get to another over sound rows and go once round it. A square is left out for want of straw if more would finish it, and otherwise for want of grip.
 
 ### Backing up
 
-These are proved:
-
-- After a move and any number of steps of its slide, backing up leaves the season and its log just as they were before that move, with the same straw, grip, post, rows and cells. So a worn or lost row that the move renewed is worn or lost again. A refused move changes nothing, and doesn't count.
-- There are just as many moves to take back as this calm has logged, and none from the call for a storm until the next calm. With none, backing up changes nothing.
+- Backing up takes back a move with any slide that it began, and leaves the season and its log just as they were. So a worn or lost row that the move renewed is worn or lost again.
+- Each move of this calm can be taken back, and a refused one doesn't count. There are none to take back from the call for a storm until the next calm.
 - It never moves sand, takes back a storm or a clearing, or replays a storm.
 
-It's only tested that a job's moves and those from before a reload count one by one, and that after any mix of moves, slides and storms, backing up leaves the season that a log without those moves replays to.
+It's only tested that a job's moves, and those from before a reload, count one by one.
 
 ## The page
 
-None of this is proved. The compiler does check that every question is asked through one function.
+None of this is proved, though the compiler checks that every question is asked through one function.
 
 ### Driving
 
-- You drive with the arrow keys or WASD, by a click where you want to go, or by dragging a route. Escape stops the crawler, and Command lets go of every held key. A key that's pressed with Ctrl, Alt or Command is left to the browser.
-- A touch screen also gets a pad. Its buttons move one post for a tap, a key or a screen reader, and drive on under a finger.
-- Slopes are marked near the crawler and on the way to the mouse, and M marks them everywhere.
-- "Back up" or Backspace takes back one move and asks no question, and a held Backspace repeats. It also calls off a route, and lets go of a held arrow key. With no move to take back, the button is disabled and the key does nothing at all. Nor does the key work behind a dialog.
-- You can always redo the latest calm, and the page asks before it gives up a season that you haven't won. So until you win, no single press but Back up loses a move.
-- The time lapse's untouched land meets the same storms as yours.
+- You drive with the arrow keys or WASD, by a click, or by dragging a route. Escape stops, and Command lets go of every held key. A key with Ctrl, Alt or Command is left to the browser.
+- A touch screen also gets a pad, whose buttons move one post for a tap, a key or a screen reader, and drive on under a finger.
+- Slopes are marked near the crawler and on the way to the mouse, and M marks them everywhere. Worn rows look dull in a border, and grey where they're loose.
+- Backspace backs up, and repeats if it's held. Backing up asks no question, calls off a route and lets go of a held arrow key. With no move to take back, or behind a dialog, it does nothing at all.
+- You can always redo the latest calm. The page asks before it gives up a season that you haven't won, so until then no single press but Back up loses a move.
 
 ### Marking a patch
 
-- In a calm, and not in a slide, "Stitch a patch" or P stops the crawler and starts marking, which moves, spends and saves nothing. The whole map shows, with every slope. Escape or "Cancel" leaves.
-- You pick two opposite corners by a drag, by two clicks or taps, or by the arrow keys and Enter. The arrows and the pad nudge the latest corner, and a third click or Enter begins another patch.
+- In a calm, and not in a slide, "Stitch a patch" or P stops the crawler and shows the whole map with every slope. Marking moves, spends and saves nothing, and Escape or "Cancel" leaves it.
+- You pick two opposite corners by a drag, two clicks or taps, or the arrow keys and Enter. The arrows and the pad nudge the latest corner, and a third click or Enter begins another patch.
 - Squares are 1, 2, 3 or 4 m, and each marking begins at 2. The preview shows the way, the squares to be finished in blue, and those left out in a dark tint.
-- Escape, "Stop", steering or a press on the map stops a job at its post. That tap or press makes no move of its own, though a key that's held drives on. Unlike a route, a job goes on behind How to play or Sites, and when the window loses the focus.
+- Escape, "Stop", steering or a press on the map stops a job without a move of its own, though a held key drives on. Unlike a route, a job goes on behind How to play or Sites, and when the window loses the focus.
 - Calling the storm, backing up, redoing the calm, beginning a season or catching up with another tab ends marking or a job.
 
 ### Saving
 
 - The season and your best stars are kept in the browser. A record outside 0 to 3 stars counts as none.
-- A reload shows the very same season, though it skips to the end of a slide or a storm, and drops the moves that a job had yet to make.
+- A reload skips to the end of a slide or a storm, and drops the rest of a job.
 - A save from older rules still opens, without any moves that can't be made now, and costs no stars.
-- All tabs share the one season, and none saves over a season that it hasn't shown. A tab catches up with the others when you come back to it, or else in place of its next move. Any question that it has open then closes as if canceled, and for half a second the map and the pad ignore a press, which may have been meant for that question.
+- All tabs share one season. A tab catches up with the others when you come back to it, or else in place of its next move, so it never saves over their work. Any open question then closes as if canceled, and the map and the pad ignore presses for half a second.
 
 ### Screens and presses
 
 - The page never scrolls, since a swipe on the map drives. Some of the panel always shows, and a swipe on it reaches the rest. It goes back to its top when marking, a storm or a calm begins or ends.
-- A sideways phone is a touch screen at least 560 px wide and at most 540 high. It has the whole map over the pad, and the panel beside them. From 640 by 280 up, the straw, the grip and the season's buttons need no swipe, and nor do the sizes, Cancel, Go and the preview while marking.
-- From 320 px wide, every control fits the width.
-- Driving never shifts the map, except where a narrow screen follows the crawler.
-- A question's yes is at its left, and on a phone the question opens over the map. That keeps it clear of the button that asked, so two presses on one spot never answer it.
-- The map ignores a press that's within half a second and 40 px of one on anything else. So does the pad, unless the first press was on the pad. A double press on a button that goes away therefore does what a single one does, while each press of Back up counts.
+- On a sideways phone, which is a touch screen at least 560 px wide and at most 540 high, the whole map is over the pad, and the panel is beside them. From 640 by 280 up, the straw, the grip, the season's buttons and all that marking needs show without a swipe.
+- From 320 px wide, every control fits the width. Driving never shifts the map, except where a narrow screen follows the crawler.
+- A question's yes is at its left, and on a phone the question opens over the map, so two presses on one spot never answer it.
+- The map ignores a press within half a second and 40 px of one on anything else. So does the pad, unless the first was on the pad. Each press of Back up counts.
 - After a graphics reset, the picture is painted again as soon as the browser restores it.
 
 ## Limits
@@ -188,7 +155,7 @@ None of this is proved. The compiler does check that every question is asked thr
 - On an upright phone, a tap just under the pad can go to the pad. While marking at 390 by 800, that has been seen at (34, 0) to (37, 0), and at (35, 1). The pad can nudge a corner there.
 - A browser that's killed can lose the last minute of play.
 - Stet's pages are experimental, and this one has only been tried in Chromium. Its layout is tested on samples of screens from 320 by 280 up, with emulated touch, and never on a real phone.
-- The tests read only a few pixels of the picture. The scenery and the route's line have only been looked at, and nobody has listened to the sounds.
+- The tests read only a few pixels of the picture, and none of the scenery or the route's line. Nobody has listened to the sounds.
 - Speed has only been measured by hand, late in a season at The Long Wall and with no GPU. A preview of the whole map in 1 m squares took at most 0.35 s, and backing up took about 0.1 s with its redrawing.
 
 ## The code
